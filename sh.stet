@@ -1,0 +1,3 @@
+// Renders commands, pipelines and redirections as safely quoted POSIX shell text.
+
+pub module
