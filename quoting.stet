@@ -1,0 +1,65 @@
+// Writes text so that a POSIX shell reads it back unchanged.
+
+// Where a word stands. The shell gives more spellings a meaning in a command's first word.
+pub type Position = program | argument
+
+// This lists what's known to be safe, so anything that was overlooked gets quoted. It leaves out
+// all of non-ASCII, since the locale decides which of those bytes separate words.
+const harmless = ascii_set_where(byte => {
+  byte is 'a'..='z' | 'A'..='Z' | '0'..='9' | '_' | '-' | '.' | '/' | ':' | ',' | '+' | '=' | '@'
+    | '%'
+})
+
+// POSIX's reserved words that are made of harmless characters, and then those that other shells
+// add.
+const reserved_words: List<Text> = [
+  "case", "do", "done", "elif", "else", "esac", "fi", "for", "if", "in", "then", "until", "while",
+  "coproc", "end", "foreach", "function", "namespace", "nocorrect", "repeat", "select", "time",
+]
+
+// Returns shell text that stands for exactly `text`, as a word or as part of one.
+pub fn spell(text: Str, position: Position) -> Text {
+  if needs_no_quotes(text, position) { return text }
+  if text.is_empty() { return "''" }
+
+  // Double quotes save writing each apostrophe as '\'', which the next layer would quote again.
+  if text.has('\'') and not text.bytes.any(is_special_in_double_quotes) { return "\"{text}\"" }
+  single_quoted(text)
+}
+
+fn needs_no_quotes(text: Str, position: Position) -> Bool {
+  if text.is_empty() or not text.bytes.all(byte => harmless.has(byte)) { return false }
+
+  match position {
+    // zsh, which people often paste into, replaces =name with a program's path.
+    :argument => text.size == 1 or text[0] != '='
+    :program => not is_special_as_program(text)
+  }
+}
+
+fn is_special_as_program(text: Str) -> Bool {
+  is_assignment = text.has('=')
+  is_reserved = reserved_words.any(word => word == text) or text.size > 1 and text.ends_with(":")
+
+  // `sh -c` would take a line that began this way for its own options.
+  is_option = text.starts_with("-") or text.starts_with("+")
+  is_assignment or is_reserved or is_option
+}
+
+// An interactive shell may expand ! from its history, even between double quotes.
+fn is_special_in_double_quotes(byte: u8) -> Bool { byte is '$' | '`' | '"' | '\\' | '!' }
+
+// Puts each run of other characters in single quotes, and a backslash before each apostrophe.
+fn single_quoted(text: Str) -> Text {
+  var out = List<u8>(), is_open = false
+  for byte in text.bytes {
+    needs_quotes = byte != '\''
+    if needs_quotes != is_open { out.push('\'') }
+    if not needs_quotes { out.push('\\') }
+    out.push(byte)
+    is_open = needs_quotes
+  }
+
+  if is_open { out.push('\'') }
+  out.into_text() else panic("quotes are only added between characters")
+}
