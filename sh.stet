@@ -1,3 +1,19 @@
 // Renders commands, pipelines and redirections as safely quoted POSIX shell text.
 
 pub module
+
+part words
+
+import ./quoting { Position }
+
+// Why a value couldn't be built. Rendering one never fails.
+pub type Problem = null_byte | invalid_variable_name
+
+Problem is Shown {
+  fn text(self) -> LogLine {
+    match self {
+      :null_byte => "a shell word can't contain a null byte"
+      :invalid_variable_name => "a variable's name is letters, digits and _, with no digit first"
+    }
+  }
+}

@@ -1,0 +1,26 @@
+test "only the parts that are marked can expand" {
+  word = variable("HOME").plus("/my $logs*/").plus(any_text()).plus(".").plus(any_char())
+  expect word.spell(:argument) == `"$HOME"'/my $logs*/'*.?`
+}
+
+test "text after a variable doesn't become part of its name" {
+  expect variable("a").plus("b").spell(:argument) == `"$a"b`
+  expect positional(1).plus("0").spell(:argument) == `"$1"0`
+  expect positional(10).spell(:argument) == `"${10}"`
+  expect all_arguments().spell(:argument) == `"$@"`
+}
+
+test "a keyword or an assignment can't be put together from parts" {
+  expect literal("i").plus("").plus("f").spell(:program) == "'if'"
+  expect literal("A=").plus(variable("b")).spell(:program) == `'A='"$b"`
+}
+
+test "a null byte is refused" {
+  expect literal("a\0b") fails :null_byte
+  expect any_text().plus("\0") fails :null_byte
+}
+
+test "a variable's name can't carry code" {
+  name = each("", "1a", "a b", "a\"", "a}", "a:-b", "(id)", "*", "é", "a\0", "a\n")
+  expect variable(name) fails :invalid_variable_name
+}

@@ -1,0 +1,98 @@
+// Words, which are made of literal text, variables and wildcards.
+
+part of sh
+
+// A shell would drop a null byte, or cut the word short at it.
+type LiteralText = Text where not it.has(0)
+type VariableName = Text where is_variable_name(it)
+
+type Part =
+  | literal(LiteralText)
+  | variable(VariableName)
+  | positional(Size)
+  | all_arguments
+  | any_text
+  | any_char
+
+// One word of a command. Only its variables and wildcards expand.
+pub type Word { parts: List<Part> }
+
+// What can be given where a word is expected: a Word, or text, which is always literal.
+pub trait Argument { to_word(self) -> Word fails Problem }
+
+pub Word is Argument {
+  fn to_word(self) -> Word { self }
+}
+
+pub Str is Argument {
+  fn to_word(self) -> Word { literal(self) }
+}
+
+pub Text is Argument {
+  fn to_word(self) -> Word { literal(self) }
+}
+
+// A word that arrives as exactly `text`. Fails if that contains a null byte.
+pub fn literal(text: Str) -> Word fails Problem {
+  claim fails == text.has(0)
+
+  if text.has(0) { fail Problem.null_byte }
+  Word { parts: [:literal(text)] }
+}
+
+// A variable's value, which is never split into words or matched against file names.
+pub fn variable(name: Str) -> Word fails Problem {
+  if not is_variable_name(name) { fail Problem.invalid_variable_name }
+  Word { parts: [:variable(name)] }
+}
+
+// One of the arguments that the script was given: "$1" for 1.
+pub fn positional(number: Size) -> Word { Word { parts: [:positional(number)] } }
+
+// "$@", which gives one word for each argument that the script was given.
+pub fn all_arguments() -> Word { Word { parts: [:all_arguments] } }
+
+// The wildcard *, which matches any run of characters in a file's name.
+pub fn any_text() -> Word { Word { parts: [:any_text] } }
+
+// The wildcard ?, which matches one character in a file's name.
+pub fn any_char() -> Word { Word { parts: [:any_char] } }
+
+// Adds `more` to the end of this word, as in `variable("HOME").plus("/my logs/").plus(any_text())`.
+pub fn Word.plus(take self, more: any Argument) -> Word fails Problem {
+  var word = take self
+  for part in more.to_word().parts { word.add(part) }
+  word
+}
+
+// Neighboring literals are merged, so that "i" and "f" are seen to spell a keyword.
+fn Word.add(edit self, take part: Part) {
+  if part is :literal(text) and @parts.last() is some(:literal(before)) {
+    @parts[@parts.size - 1] = :literal(before + text)
+  } else {
+    @parts.push(part)
+  }
+}
+
+fn is_variable_name(name: Str) -> Bool {
+  if name.is_empty() or name[0].is_digit() { return false }
+  name.bytes.all(byte => byte.is_letter() or byte.is_digit() or byte == '_')
+}
+
+fn Word.spell(self, position: Position) -> Text {
+  var out = ""
+  for part in @parts { out.add(part.spell(position)) }
+  out
+}
+
+fn Part.spell(self, position: Position) -> Text {
+  match self {
+    :literal(text) => quoting.spell(text, position)
+    :variable(name) => "\"${name}\""
+    // $10 would mean $1 and then a 0.
+    :positional(number) => if number < 10 { "\"${number}\"" } else { "\"$\{{number}}\"" }
+    :all_arguments => `"$@"`
+    :any_text => "*"
+    :any_char => "?"
+  }
+}
