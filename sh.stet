@@ -2,7 +2,7 @@
 
 pub module
 
-part words
+part words, commands, layout
 
 import ./quoting { Position }
 

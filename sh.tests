@@ -24,3 +24,18 @@ test "a variable's name can't carry code" {
   name = each("", "1a", "a b", "a\"", "a}", "a:-b", "(id)", "*", "é", "a\0", "a\n")
   expect variable(name) fails :invalid_variable_name
 }
+
+test "a command's words are quoted one by one" {
+  expect command("ls").line() == "ls"
+  expect command("grep", ["-e", "a b", "", "if"]).line() == "grep -e 'a b' '' if"
+  expect command("my tool").arg("it's").arg(variable("f")).line() == `'my tool' "it's" "$f"`
+  expect command(variable("EDITOR")).args([positional(1), any_text()]).line() == `"$EDITOR" "$1" *`
+  expect command("A=1", ["B=2"]).line() == "'A=1' B=2"
+}
+
+test "a null byte is refused in a command" {
+  expect command("l\0s") fails :null_byte
+  expect command("ls", ["a", "\0"]) fails :null_byte
+  expect command("ls").arg("\0") fails :null_byte
+  expect command("ls").args("a \0".split(' ').list()) fails :null_byte
+}
