@@ -4,6 +4,7 @@ pub module
 
 part words, commands, layout
 
+import ./escapes
 import ./quoting { Position }
 
 // Why a value couldn't be built. Rendering one never fails.

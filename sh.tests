@@ -39,3 +39,15 @@ test "a null byte is refused in a command" {
   expect command("ls").arg("\0") fails :null_byte
   expect command("ls").args("a \0".split(' ').list()) fails :null_byte
 }
+
+test "control characters are escaped" {
+  expect command("cut", ["-d", "\t"]).line() == `cut -d "$(printf %b '\t')"`
+  expect command("log", ["one\ntwo"]).line() == `log "$(printf %b 'one\ntwo')"`
+  expect command("log", ["one\n"]).line() == `eval "$(printf %b 'log \0047one\n\0047')"`
+}
+
+test "a line is safe to paste" (before: LiteralText, after: LiteralText) {
+  hidden = each("", "\n", "\r", "\u{15}", "\u{1b}", "\u{7f}", "\u{9b}", "\u{2028}", "\u{202e}")
+  line = command(before + hidden, [hidden + after, before + hidden + after]).line()
+  expect not line.chars.any(char => char.is_unsafe_to_print())
+}

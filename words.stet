@@ -87,7 +87,11 @@ fn Word.spell(self, position: Position) -> Text {
 
 fn Part.spell(self, position: Position) -> Text {
   match self {
-    :literal(text) => quoting.spell(text, position)
+    :literal(text) => if needs_escapes(text) {
+      escapes.spell(text)
+    } else {
+      quoting.spell(text, position)
+    }
     :variable(name) => "\"${name}\""
     // $10 would mean $1 and then a 0.
     :positional(number) => if number < 10 { "\"${number}\"" } else { "\"$\{{number}}\"" }
@@ -95,4 +99,11 @@ fn Part.spell(self, position: Position) -> Text {
     :any_text => "*"
     :any_char => "?"
   }
+}
+
+// A terminal acts on a pasted control character whether or not it's in quotes.
+fn needs_escapes(text: Str) -> Bool {
+  // printf can't supply a final line break, so `line` has to deal with such a word anyway.
+  keeps_line_breaks = text.ends_with("\n")
+  text.chars.any(char => char.is_unsafe_to_print() and not (keeps_line_breaks and char == '\n'))
 }
