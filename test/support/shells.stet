@@ -1,0 +1,58 @@
+// Runs shell text in the real shells that this machine has.
+
+import exec
+import io
+import system
+
+pub data Shell { program: Text, options: List<Text> = [] }
+pub data Outcome { status: Int, output: Text, errors: Text }
+
+// The system's own sh is always tried, so the tests can't pass for want of a shell.
+pub fn installed() -> List<Shell> {
+  others = [
+    Shell { program: "dash" },
+    Shell { program: "bash" },
+    Shell { program: "bash", options: ["--posix"] },
+  ]
+  [Shell { program: "sh" }] + others.filter(shell => is_installed(shell.program))
+}
+
+pub fn is_installed(program: Str) -> Bool {
+  Shell { program: "sh" }.run(["-c", `command -v "$1"`, "sh", program], ".").status == 0
+}
+
+pub fn Shell.run(self, arguments: [Text], folder: Path, input: Str = "") -> Outcome {
+  command = exec.any_program(@program, @options + arguments)
+  options = exec.Start { folder, overrides: exec.any_start(), group: :new_session }
+  result = exec.run(command, options, timeout: 60s, input: input.bytes)
+  Outcome {
+    status: result.code(),
+    output: result.unchecked_output.utf8_lossy(),
+    errors: result.error.utf8_lossy(),
+  }
+}
+
+// Ends the test unless `line` succeeds, prints exactly `expected` and reports no errors.
+pub fn Shell.expect_output(self, line: Str, folder: Path, expected: Str) {
+  @expect_outcome(line, @run(["-c", line], folder), Outcome {
+    status: 0,
+    output: expected,
+    errors: "",
+  })
+}
+
+pub fn Shell.expect_outcome(self, text: Str, actual: Outcome, expected: Outcome) {
+  if actual == expected { return }
+  Console.print("{self} ran:\n{text.first_bytes(2000)}")
+  Console.print(
+    "expected: {"{expected}".first_bytes(2000)}\nactual: {"{actual}".first_bytes(2000)}"
+  )
+  panic("a shell didn't do what was built")
+}
+
+// Makes a folder with files in it, so that a wildcard that wasn't quoted has something to match.
+pub fn add_files(folder: Path) {
+  for name in ["a", "b.log", "c d.log", "[x]*.txt", "xy.txt"] {
+    io.save("{folder}/{name}", "", durable: false)
+  }
+}

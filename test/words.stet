@@ -1,0 +1,78 @@
+// Checks that real shells receive each word as it was built.
+
+import io
+import sh
+import ./support/samples { awkward_texts, show, shown }
+import ./support/shells { Outcome, Shell }
+
+fn main() {
+  io.with_temp_folder(folder => {
+    shells.add_files(folder)
+    for shell in shells.installed() {
+      literals_arrive_unchanged(shell, folder)
+      only_marked_parts_expand(shell, folder)
+      any_name_can_be_a_program(shell, folder)
+    }
+
+    if shells.is_installed("bash") { lines_can_be_pasted(folder) }
+  })
+}
+
+// One word that ends with a line break changes how its whole line is written, so the rest are also
+// tried without those.
+fn batches() -> List<List<Text>> {
+  texts = awkward_texts()
+  (texts.filter(text => not text.ends_with("\n")) + texts).chunks(100).map(batch => copy batch)
+}
+
+fn literals_arrive_unchanged(shell: Shell, folder: Path) {
+  for texts in batches() {
+    shell.expect_output(show(texts).line(), folder, shown(texts))
+  }
+}
+
+fn only_marked_parts_expand(shell: Shell, folder: Path) {
+  line = show([])
+    .args([
+      sh.any_text().plus(".log"),
+      sh.any_char(),
+      sh.literal("[x]*").plus(sh.any_text()),
+      sh.literal("missing ").plus(sh.any_text()),
+      sh.literal("<").plus(sh.positional(1)).plus("0>"),
+      sh.positional(10),
+      sh.variable("never_set"),
+      sh.all_arguments(),
+    ])
+    .line()
+
+  given: List<Text> = ["* $(echo run)", "2", "", "4", "5", "6", "7", "8", "9", "t e n"]
+  expanded: List<Text> = [
+    "b.log", "c d.log", "a", "[x]*.txt", "missing *", "<* $(echo run)0>", "t e n", "",
+  ]
+  actual = shell.run(["-c", line, "sh"] + given, folder)
+  shell.expect_outcome(line, actual, Outcome {
+    status: 0,
+    output: shown(expanded + given),
+    errors: "",
+  })
+}
+
+// None of these is installed, so each has to be looked for and not found.
+fn any_name_can_be_a_program(shell: Shell, folder: Path) {
+  for name in ["if", "done", "function", "coproc", "!", `{`, "[[", "A=1", "A+=1", "#", "-e", "+e"] {
+    line = sh.command(name, ["true"]).line()
+    status = shell.run(["-c", line], folder).status
+    if status != 127 { panic("{shell.program} ended with {status} for {line}") }
+  }
+}
+
+// An interactive bash also edits its input and expands its history.
+fn lines_can_be_pasted(folder: Path) {
+  bash = Shell { program: "bash", options: ["--norc", "-i"] }
+  lines = batches().map(texts => show(texts).line()).join("\n")
+  pasted = bash.run([], folder, input: "unset HISTFILE\n{lines}\n")
+  expected = batches().map(texts => shown(texts)).join("")
+
+  // Its prompts go to standard error.
+  bash.expect_outcome(lines, pasted, Outcome { status: 0, output: expected, errors: pasted.errors })
+}
