@@ -23,3 +23,123 @@ pub fn Command.args<T: Argument>(take self, arguments: [T]) -> Command fails Pro
   for argument in arguments { longer.arguments.push(argument.to_word()) }
   longer
 }
+
+// One or more commands, combined in any way.
+pub type Script { node: Node }
+
+// Long pipelines and chains are kept as lists, so their length doesn't deepen any recursion.
+type Node =
+  | simple(Command)
+  | pipeline(List<Node>)
+  | negation(Node)
+  | chain(Node, List<Link>)
+  | sequence(List<Node>)
+  | conditional(List<Branch>, Node?)
+  | subshell(Node)
+
+type Link { operator: Operator, node: Node }
+type Branch { condition: Node, body: Node }
+
+table Operator | symbol: Str {
+  and_then     | "&&"
+  or_else      | "||"
+}
+
+// A Command or a Script. Each method applies to the whole of what it's called on, and to the whole
+// of its argument.
+pub trait Runnable { to_script(take self) -> Script }
+
+pub Script is Runnable {
+  fn to_script(take self) -> Script { self }
+}
+
+pub Command is Runnable {
+  fn to_script(take self) -> Script { Script { node: :simple(self) } }
+}
+
+// Sends this one's output to the input of `next`.
+pub fn Runnable.pipe(take self, take next: any Runnable) -> Script {
+  var stages = stages_of(@to_script().node)
+  stages.append(stages_of(next.to_script().node))
+  Script { node: :pipeline(stages) }
+}
+
+// Runs `next` if this succeeds.
+pub fn Runnable.and_then(take self, take next: any Runnable) -> Script {
+  Script { node: chain(@to_script().node, :and_then, next.to_script().node) }
+}
+
+// Runs `next` if this fails.
+pub fn Runnable.or_else(take self, take next: any Runnable) -> Script {
+  Script { node: chain(@to_script().node, :or_else, next.to_script().node) }
+}
+
+// Runs `next` after this, whether or not this succeeds.
+pub fn Runnable.then(take self, take next: any Runnable) -> Script {
+  var steps = steps_of(@to_script().node)
+  steps.append(steps_of(next.to_script().node))
+  Script { node: :sequence(steps) }
+}
+
+// Succeeds if this fails, and fails if it succeeds.
+pub fn Runnable.negated(take self) -> Script { Script { node: :negation(@to_script().node) } }
+
+// Runs this in a copy of the shell, so that a `cd` or an `exit` in it goes no further.
+pub fn Runnable.in_subshell(take self) -> Script { Script { node: :subshell(@to_script().node) } }
+
+// Runs `body` if `condition` succeeds. Unlike `and_then`, it succeeds if the condition fails.
+pub fn if_then(take condition: any Runnable, take body: any Runnable) -> Script {
+  Script { node: :conditional([branch(condition, body)], none) }
+}
+
+// Runs `body` if `condition` succeeds, and `otherwise` if it fails.
+pub fn if_else(
+  take condition: any Runnable,
+  take body: any Runnable,
+  take otherwise: any Runnable,
+) -> Script {
+  first = [branch(condition, body)].list()
+  node: Node = match take otherwise.to_script().node {
+    :conditional(branches, last) => :conditional(first + branches, last)
+    last => :conditional(first, last)
+  }
+
+  Script { node }
+}
+
+fn branch(take condition: any Runnable, take body: any Runnable) -> Branch {
+  Branch { condition: condition.to_script().node, body: body.to_script().node }
+}
+
+fn stages_of(take node: Node) -> List<Node> {
+  match take node {
+    :pipeline(stages) => stages
+    other => [other]
+  }
+}
+
+fn steps_of(take node: Node) -> List<Node> {
+  match take node {
+    :sequence(steps) => steps
+    other => [other]
+  }
+}
+
+// && and || have the same precedence and group from the left. So any chain on the left can be
+// continued, but one on the right can only be merged if it has no other operator.
+fn chain(take left: Node, operator: Operator, take right: Node) -> Node {
+  var (first, links) = match take left {
+    :chain(head, rest) => (head, rest)
+    other => (other, List<Link>())
+  }
+
+  match take right {
+    :chain(head, rest) if rest.all(link => link.operator == operator) => {
+      links.push(Link { operator, node: head })
+      links.append(rest)
+    }
+    other => links.push(Link { operator, node: other })
+  }
+
+  :chain(first, links)
+}

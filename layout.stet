@@ -1,16 +1,105 @@
-// Turns commands into text.
+// Turns commands into text, and groups them where the shell's precedence calls for it.
 
 part of sh
 
-// Returns the command as a single line, which has no line breaks or other control characters.
-pub fn Command.line(self) -> Text {
-  var out = @program.spell(:program)
-  for argument in @arguments { out.add(" {argument.spell(:argument)}") }
-  without_line_breaks(out)
+// Returns a single line, which has no line breaks or other control characters.
+pub fn Runnable.line(take self) -> Text {
+  var writer = Writer {}
+  writer.write(@to_script().node)
+  without_line_breaks(writer.text)
 }
 
 // A word that ends with a line break can only be written with a real one. So the whole text, which
 // never ends with one, is escaped and given to eval.
 fn without_line_breaks(take text: Text) -> Text {
   if text.has('\n') { "eval {escapes.spell(text)}" } else { text }
+}
+
+// From the form that binds most tightly to the one that binds least.
+type Precedence = command | pipeline | negation | chain | sequence
+
+fn Node.precedence(self) -> Precedence {
+  match self {
+    :simple(_) | :conditional(_, _) | :subshell(_) => :command
+    :pipeline(_) => :pipeline
+    :negation(_) => :negation
+    :chain(_, _) => :chain
+    :sequence(_) => :sequence
+  }
+}
+
+type Writer { text: Text = "" }
+
+fn Writer.write(edit self, node: Node) {
+  match node {
+    :simple(simple) => @write_command(simple)
+    :pipeline(stages) => {
+      for index, stage in stages {
+        if index > 0 { @text.add(" | ") }
+        @write_operand(stage, :command)
+      }
+    }
+    :negation(inner) => {
+      @text.add("! ")
+      @write_operand(inner, :pipeline)
+    }
+    :chain(first, links) => {
+      @write_operand(first, :negation)
+      for link in links {
+        @text.add(" {link.operator.symbol} ")
+        @write_operand(link.node, :negation)
+      }
+    }
+    :sequence(steps) => {
+      for index, step in steps {
+        if index > 0 { @text.add("; ") }
+        @write(step)
+      }
+    }
+    :conditional(branches, otherwise) => @write_conditional(branches, otherwise)
+    :subshell(inner) => {
+      // The space matters, since (( begins arithmetic in many shells.
+      @text.add("( ")
+      @write(inner)
+      @text.add(" )")
+    }
+  }
+}
+
+// Groups `node` if it binds less tightly than `loosest`. Parentheses would start a subshell, and
+// lose the effect of a `cd` or an `exit`, so it uses braces.
+fn Writer.write_operand(edit self, node: Node, loosest: Precedence) {
+  if Int(node.precedence()) <= Int(loosest) { return @write(node) }
+
+  @text.add(`{`)
+  @write_body(node)
+  @text.add("}")
+}
+
+// Writes what goes between two keywords or braces.
+fn Writer.write_body(edit self, body: Node) {
+  @text.add(" ")
+  @write(body)
+  @text.add("; ")
+}
+
+fn Writer.write_conditional(edit self, branches: [Branch], otherwise: Node?) {
+  for index, next in branches {
+    @text.add(if index == 0 { "if" } else { "elif" })
+    @write_body(next.condition)
+    @text.add("then")
+    @write_body(next.body)
+  }
+
+  if otherwise is some(last) {
+    @text.add("else")
+    @write_body(last)
+  }
+
+  @text.add("fi")
+}
+
+fn Writer.write_command(edit self, simple: Command) {
+  @text.add(simple.program.spell(:program))
+  for argument in simple.arguments { @text.add(" {argument.spell(:argument)}") }
 }

@@ -51,3 +51,36 @@ test "a line is safe to paste" (before: LiteralText, after: LiteralText) {
   line = command(before + hidden, [hidden + after, before + hidden + after]).line()
   expect not line.chars.any(char => char.is_unsafe_to_print())
 }
+
+fn abc() -> (Command, Command, Command) { (command("a"), command("b"), command("c")) }
+
+test "there are no braces where precedence already gives the meaning" {
+  (a, b, c) = abc()
+  expect a.pipe(b).pipe(c).line() == "a | b | c"
+  expect a.pipe(b.pipe(c)).line() == "a | b | c"
+  expect a.pipe(b).negated().and_then(c.negated()).line() == "! a | b && ! c"
+  expect a.or_else(b).and_then(c).line() == "a || b && c"
+  expect a.and_then(b.and_then(c)).line() == "a && b && c"
+  expect a.then(b.or_else(c).then(a)).line() == "a; b || c; a"
+  expect if_then(a, b).pipe(c).line() == "if a; then b; fi | c"
+  expect a.then(b).in_subshell().in_subshell().pipe(c).line() == "( ( a; b ) ) | c"
+}
+
+test "braces are added where precedence demands them" {
+  (a, b, c) = abc()
+  expect a.and_then(b).pipe(c).line() == `{ a && b; } | c`
+  expect a.pipe(b.negated()).line() == `a | { ! b; }`
+  expect a.negated().pipe(b).line() == `{ ! a; } | b`
+  expect a.or_else(b.and_then(c)).line() == `a || { b && c; }`
+  expect a.and_then(b.or_else(c).and_then(a)).line() == `a && { b || c && a; }`
+  expect a.then(b).and_then(c).line() == `{ a; b; } && c`
+  expect a.or_else(b).negated().line() == `! { a || b; }`
+  expect a.negated().negated().line() == `! { ! a; }`
+}
+
+test "a condition in the last branch becomes an elif" {
+  (a, b, c) = abc()
+  expect if_else(a.then(b), b, c).line() == "if a; b; then b; else c; fi"
+  expect if_else(a, b, if_else(b, c, a)).line() == "if a; then b; elif b; then c; else a; fi"
+  expect if_else(a, if_then(b, c), a).line() == "if a; then if b; then c; fi; else a; fi"
+}

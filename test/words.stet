@@ -1,7 +1,7 @@
 // Checks that real shells receive each word as it was built.
 
 import io
-import sh
+import sh { Runnable }
 import ./support/samples { awkward_texts, show, shown }
 import ./support/shells { Outcome, Shell }
 
