@@ -3,7 +3,9 @@
 part of sh
 
 // A program and its arguments.
-pub type Command { program: Word, arguments: List<Word> = [] }
+pub type Command { environment: List<Assignment> = [], program: Word, arguments: List<Word> = [] }
+
+type Assignment { name: VariableName, value: Word }
 
 // Runs `program`, which may be text or a Word, with some literal arguments.
 pub fn command(program: any Argument, arguments: [Text] = []) -> Command fails Problem {
@@ -24,12 +26,31 @@ pub fn Command.args<T: Argument>(take self, arguments: [T]) -> Command fails Pro
   longer
 }
 
+// Sets an environment variable for this command. Its own arguments still see the old value.
+pub fn Command.env(take self, name: Str, value: any Argument) -> Command fails Problem {
+  var longer = take self
+  longer.environment.push(assignment(name, value))
+  longer
+}
+
+// Sets a variable for the later commands in the same shell.
+pub fn assign(name: Str, value: any Argument) -> Script fails Problem {
+  Script { node: :assignment(assignment(name, value)) }
+}
+
+fn assignment(name: Str, value: any Argument) -> Assignment {
+  if not is_variable_name(name) { fail Problem.invalid_variable_name }
+  Assignment { name, value: single_word(value) }
+}
+
 // One or more commands, combined in any way.
 pub type Script { node: Node }
 
 // Long pipelines and chains are kept as lists, so their length doesn't deepen any recursion.
 type Node =
   | simple(Command)
+  | assignment(Assignment)
+  | redirected(Node, List<Redirection>)
   | pipeline(List<Node>)
   | negation(Node)
   | chain(Node, List<Link>)

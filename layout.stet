@@ -16,11 +16,12 @@ fn without_line_breaks(take text: Text) -> Text {
 }
 
 // From the form that binds most tightly to the one that binds least.
-type Precedence = command | pipeline | negation | chain | sequence
+type Precedence = command | redirected | pipeline | negation | chain | sequence
 
 fn Node.precedence(self) -> Precedence {
   match self {
-    :simple(_) | :conditional(_, _) | :subshell(_) => :command
+    :simple(_) | :assignment(_) | :conditional(_, _) | :subshell(_) => :command
+    :redirected(_, _) => :redirected
     :pipeline(_) => :pipeline
     :negation(_) => :negation
     :chain(_, _) => :chain
@@ -33,10 +34,15 @@ type Writer { text: Text = "" }
 fn Writer.write(edit self, node: Node) {
   match node {
     :simple(simple) => @write_command(simple)
+    :assignment(setting) => @text.add(setting.spell())
+    :redirected(inner, redirections) => {
+      @write_operand(inner, :command)
+      for redirection in redirections { @text.add(" {redirection.spell()}") }
+    }
     :pipeline(stages) => {
       for index, stage in stages {
         if index > 0 { @text.add(" | ") }
-        @write_operand(stage, :command)
+        @write_operand(stage, :redirected)
       }
     }
     :negation(inner) => {
@@ -100,6 +106,9 @@ fn Writer.write_conditional(edit self, branches: [Branch], otherwise: Node?) {
 }
 
 fn Writer.write_command(edit self, simple: Command) {
+  for setting in simple.environment { @text.add("{setting.spell()} ") }
   @text.add(simple.program.spell(:program))
   for argument in simple.arguments { @text.add(" {argument.spell(:argument)}") }
 }
+
+fn Assignment.spell(self) -> Text { "{@name}={@value.spell(:argument)}" }

@@ -2,19 +2,21 @@
 
 pub module
 
-part words, commands, layout
+part words, commands, redirections, layout
 
 import ./escapes
 import ./quoting { Position }
 
 // Why a value couldn't be built. Rendering one never fails.
-pub type Problem = null_byte | invalid_variable_name
+pub type Problem = null_byte | invalid_variable_name | needs_one_word
 
 Problem is Shown {
   fn text(self) -> LogLine {
     match self {
       :null_byte => "a shell word can't contain a null byte"
       :invalid_variable_name => "a variable's name is letters, digits and _, with no digit first"
+      :needs_one_word =>
+        "a redirection or an assignment takes one word, so it can't have a wildcard or $@"
     }
   }
 }

@@ -84,3 +84,40 @@ test "a condition in the last branch becomes an elif" {
   expect if_else(a, b, if_else(b, c, a)).line() == "if a; then b; elif b; then c; else a; fi"
   expect if_else(a, if_then(b, c), a).line() == "if a; then if b; then c; fi; else a; fi"
 }
+
+test "redirections are written in the order given" {
+  (a, _, _) = abc()
+  expect a.redirect([]).line() == "a"
+  expect a.redirect([output_to("my log"), errors_to_output()]).line() == "a >'my log' 2>&1"
+  expect a.redirect([input_from(variable("f")), errors_to("&1")]).line() == `a <"$f" 2>'&1'`
+  expect a.redirect([append_to("x"), append_to("y").on(2)]).line() == "a >>x 2>>y"
+  expect a.redirect([input_from("x").on(3), duplicate(0, 3)]).line() == "a 3<x <&3"
+  expect a.arg("2").redirect([output_to_errors()]).line() == "a 2 >&2"
+}
+
+test "a redirection covers all that it's applied to" {
+  (a, b, _) = abc()
+  log = [output_to("log")]
+  expect a.and_then(b).redirect(log).line() == `{ a && b; } >log`
+  expect a.pipe(b).redirect(log).line() == `{ a | b; } >log`
+  expect a.redirect([errors_to_output()]).pipe(b.redirect(log)).line() == "a 2>&1 | b >log"
+  expect if_then(a, b).redirect(log).line() == "if a; then b; fi >log"
+  expect a.redirect([output_to("dump")]).redirect(log).line() == `{ a >dump; } >log`
+}
+
+test "variables are set for a command, or for the shell" {
+  expect command("make").env("CC", "gcc -O2").env("A", "").line() == "CC='gcc -O2' A='' make"
+  expect assign("p", variable("PATH").plus(":~/bin")).line() == `p="$PATH"':~/bin'`
+  expect assign("a b", "c") fails :invalid_variable_name
+  expect command("make").env("1", "c") fails :invalid_variable_name
+}
+
+test "a path or a value has to be one word, with no null byte" {
+  several = literal("a").plus(each(any_text(), any_char(), all_arguments()))
+  expect input_from(several) fails :needs_one_word
+  expect output_to(several) fails :needs_one_word
+  expect append_to(several) fails :needs_one_word
+  expect assign("a", several) fails :needs_one_word
+  expect output_to("\0") fails :null_byte
+  expect command("make").env("a", "\0") fails :null_byte
+}

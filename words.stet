@@ -74,6 +74,16 @@ fn Word.add(edit self, take part: Part) {
   }
 }
 
+// Where a shell takes only one word, it doesn't expand wildcards, and shells disagree about "$@".
+fn single_word(argument: any Argument) -> Word {
+  word = argument.to_word()
+  if word.parts.any(part => part is :any_text | :any_char | :all_arguments) {
+    fail Problem.needs_one_word
+  }
+
+  word
+}
+
 fn is_variable_name(name: Str) -> Bool {
   if name.is_empty() or name[0].is_digit() { return false }
   name.bytes.all(byte => byte.is_letter() or byte.is_digit() or byte == '_')

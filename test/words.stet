@@ -10,6 +10,8 @@ fn main() {
     shells.add_files(folder)
     for shell in shells.installed() {
       literals_arrive_unchanged(shell, folder)
+      values_arrive_unchanged(shell, folder)
+      paths_arrive_unchanged(shell)
       only_marked_parts_expand(shell, folder)
       any_name_can_be_a_program(shell, folder)
     }
@@ -28,6 +30,34 @@ fn batches() -> List<List<Text>> {
 fn literals_arrive_unchanged(shell: Shell, folder: Path) {
   for texts in batches() {
     shell.expect_output(show(texts).line(), folder, shown(texts))
+  }
+}
+
+fn values_arrive_unchanged(shell: Shell, folder: Path) {
+  for texts in batches() {
+    var script = sh.command("true").to_script()
+    for text in texts {
+      script = script.then(sh.assign("v", text)).then(show([]).arg(sh.variable("v")))
+    }
+
+    shell.expect_output(script.line(), folder, shown(texts))
+  }
+
+  value = "~:~ $HOME *"
+  shell.expect_output(sh.command("printenv", ["v"]).env("v", value).line(), folder, "{value}\n")
+}
+
+fn paths_arrive_unchanged(shell: Shell) {
+  names = ["1", "-", "&1", "|x", ">x", "(x)", "~", "*", "a b", "it's $x", "a\nb", "a\n"]
+  for name in names {
+    io.with_temp_folder(folder => {
+      script = show(["one"])
+        .redirect([sh.output_to(name)])
+        .then(show(["two"]).redirect([sh.append_to(name)]))
+        .then(sh.command("cat").redirect([sh.input_from(name)]))
+        .then(show([]).arg(sh.any_text()))
+      shell.expect_output(script.line(), folder, shown(["one", "two", name]))
+    })
   }
 }
 

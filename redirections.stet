@@ -1,0 +1,65 @@
+// Redirections of input and output.
+
+part of sh
+
+// POSIX shells only have to understand one digit.
+pub type Descriptor = Int where 0 <= it <= 9
+
+// Connects a descriptor to a file, or to another descriptor.
+pub type Redirection { descriptor: Descriptor, target: Target }
+
+type Target = read_file(Word) | write_file(Word) | append_file(Word) | duplicate(Descriptor)
+
+// <path
+pub fn input_from(path: any Argument) -> Redirection fails Problem {
+  Redirection { descriptor: 0, target: :read_file(single_word(path)) }
+}
+
+// >path
+pub fn output_to(path: any Argument) -> Redirection fails Problem {
+  Redirection { descriptor: 1, target: :write_file(single_word(path)) }
+}
+
+// >>path
+pub fn append_to(path: any Argument) -> Redirection fails Problem {
+  Redirection { descriptor: 1, target: :append_file(single_word(path)) }
+}
+
+// 2>path
+pub fn errors_to(path: any Argument) -> Redirection fails Problem { output_to(path).on(2) }
+
+// 2>&1
+pub fn errors_to_output() -> Redirection { duplicate(2, 1) }
+
+// >&2
+pub fn output_to_errors() -> Redirection { duplicate(1, 2) }
+
+// Makes `descriptor` lead to wherever `source` does at this point.
+pub fn duplicate(descriptor: Descriptor, source: Descriptor) -> Redirection {
+  Redirection { descriptor, target: :duplicate(source) }
+}
+
+// Redirects another descriptor instead, so `append_to("log").on(2)` is 2>>log.
+pub fn Redirection.on(take self, descriptor: Descriptor) -> Redirection {
+  Redirection { ..self, descriptor }
+}
+
+// Applies `redirections` from left to right, as a shell does. They surround any that this already
+// has, so output that it sends to one file isn't diverted to another.
+pub fn Runnable.redirect(take self, redirections: [Redirection]) -> Script {
+  script = @to_script()
+  if redirections.is_empty() { return script }
+  Script { node: :redirected(script.node, copy redirections) }
+}
+
+fn Redirection.spell(self) -> Text {
+  (operator, operand) = match @target {
+    :read_file(path) => ("<", path.spell(:argument))
+    :write_file(path) => (">", path.spell(:argument))
+    :append_file(path) => (">>", path.spell(:argument))
+    :duplicate(source) => (if @descriptor == 0 { "<&" } else { ">&" }, "{source}")
+  }
+
+  implied = if operator.starts_with("<") { 0 } else { 1 }
+  if @descriptor == implied { "{operator}{operand}" } else { "{@descriptor}{operator}{operand}" }
+}
