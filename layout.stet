@@ -29,15 +29,22 @@ fn Node.precedence(self) -> Precedence {
   }
 }
 
-type Writer { text: Text = "" }
+type Writer {
+  text: Text = "",
+  // The most layers in any word that has been written.
+  layers: Size = 0,
+}
 
 fn Writer.write(edit self, node: Node) {
   match node {
     :simple(simple) => @write_command(simple)
-    :assignment(setting) => @text.add(setting.spell())
+    :assignment(setting) => @write_assignment(setting)
     :redirected(inner, redirections) => {
       @write_operand(inner, :command)
-      for redirection in redirections { @text.add(" {redirection.spell()}") }
+      for redirection in redirections {
+        @text.add(" ")
+        @write_redirection(redirection)
+      }
     }
     :pipeline(stages) => {
       for index, stage in stages {
@@ -106,9 +113,33 @@ fn Writer.write_conditional(edit self, branches: [Branch], otherwise: Node?) {
 }
 
 fn Writer.write_command(edit self, simple: Command) {
-  for setting in simple.environment { @text.add("{setting.spell()} ") }
-  @text.add(simple.program.spell(:program))
-  for argument in simple.arguments { @text.add(" {argument.spell(:argument)}") }
+  for setting in simple.environment {
+    @write_assignment(setting)
+    @text.add(" ")
+  }
+
+  @write_word("", simple.program, :program)
+  for argument in simple.arguments { @write_word(" ", argument) }
 }
 
-fn Assignment.spell(self) -> Text { "{@name}={@value.spell(:argument)}" }
+fn Writer.write_assignment(edit self, setting: Assignment) {
+  @write_word("{setting.name}=", setting.value)
+}
+
+fn Writer.write_redirection(edit self, redirection: Redirection) {
+  descriptor = redirection.descriptor
+  reader = if descriptor == 0 { "<" } else { "{descriptor}<" }
+  writer = if descriptor == 1 { ">" } else { "{descriptor}>" }
+  match redirection.target {
+    :read_file(path) => @write_word(reader, path)
+    :write_file(path) => @write_word(writer, path)
+    :append_file(path) => @write_word("{writer}>", path)
+    :duplicate(source) => @text.add("{if descriptor == 0 { reader } else { writer }}&{source}")
+  }
+}
+
+fn Writer.write_word(edit self, prefix: Str, word: Word, position: Position = :argument) {
+  @text.add(prefix)
+  @text.add(word.spell(position))
+  @layers = max(@layers, word.layers)
+}

@@ -51,15 +51,3 @@ pub fn Runnable.redirect(take self, redirections: [Redirection]) -> Script {
   if redirections.is_empty() { return script }
   Script { node: :redirected(script.node, copy redirections) }
 }
-
-fn Redirection.spell(self) -> Text {
-  (operator, operand) = match @target {
-    :read_file(path) => ("<", path.spell(:argument))
-    :write_file(path) => (">", path.spell(:argument))
-    :append_file(path) => (">>", path.spell(:argument))
-    :duplicate(source) => (if @descriptor == 0 { "<&" } else { ">&" }, "{source}")
-  }
-
-  implied = if operator.starts_with("<") { 0 } else { 1 }
-  if @descriptor == implied { "{operator}{operand}" } else { "{@descriptor}{operator}{operand}" }
-}

@@ -2,7 +2,7 @@
 
 pub module
 
-part words, commands, redirections, layout
+part words, commands, redirections, nesting, layout
 
 import ./escapes
 import ./quoting { Position }
@@ -16,7 +16,7 @@ Problem is Shown {
       :null_byte => "a shell word can't contain a null byte"
       :invalid_variable_name => "a variable's name is letters, digits and _, with no digit first"
       :needs_one_word =>
-        "a redirection or an assignment takes one word, so it can't have a wildcard or $@"
+        "a path, a value or a destination is one word, so it can't have a wildcard or $@"
     }
   }
 }

@@ -121,3 +121,45 @@ test "a path or a value has to be one word, with no null byte" {
   expect output_to("\0") fails :null_byte
   expect command("make").env("a", "\0") fails :null_byte
 }
+
+test "a nested command is requoted at every layer" {
+  remove = command("rm", ["my file"])
+  expect command("uptime").over_ssh("web1").line() == "ssh -- web1 uptime"
+  expect remove.in_shell().line() == `sh -c "rm 'my file'"`
+  expect command("su", ["app", "-c"]).arg(remove.as_word()).line() == `su app -c "rm 'my file'"`
+  expect remove.in_shell(["sudo"]).over_ssh("web1", ["-p", "22"]).line()
+    == `ssh -p 22 -- web1 'sudo sh -c "rm '\''my file'\''"'`
+}
+
+test "only the innermost shell expands a nested command" {
+  list = command("ls").arg(positional(1).plus(any_text()))
+  expect list.in_shell(arguments: [variable("dir")]).line() == `sh -c 'ls "$1"*' sh "$dir"`
+}
+
+test "a destination can't be an option, or spill into the remote line" {
+  (a, _, _) = abc()
+  expect a.over_ssh("-oProxyCommand=id").line() == "ssh -- -oProxyCommand=id a"
+  expect a.over_ssh(all_arguments()) fails :needs_one_word
+  expect a.over_ssh("web\0") fails :null_byte
+  expect a.in_shell(["\0"]) fails :null_byte
+}
+
+test "twice the layers make a line at most four times as long" {
+  (a, _, _) = abc()
+  way = each(0..4)
+  var script = command("echo", [`it's "$5" \`]).to_script()
+  var sizes = List<Int>()
+  for _ in 0..=100 {
+    sizes.push(script.line().size)
+    word = literal("x").plus(script.as_word())
+    script = match way {
+      0 => script.over_ssh("host")
+      1 => a.arg(word).then(a)
+      2 => a.env("v", word).to_script()
+      else => a.redirect([output_to(word)])
+    }
+  }
+
+  expect sizes[20] <= 4 * sizes[10]
+  expect sizes[100] <= 4 * sizes[50]
+}

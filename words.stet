@@ -2,6 +2,10 @@
 
 part of sh
 
+// Each layer of quotes can triple a word's size, while escapes grow by a few bytes each. Quotes are
+// easier to read, so they're used for as many layers as people write by hand.
+const max_quoted_layers = 3
+
 // A shell would drop a null byte, or cut the word short at it.
 type LiteralText = Text where not it.has(0)
 type VariableName = Text where is_variable_name(it)
@@ -15,7 +19,11 @@ type Part =
   | any_char
 
 // One word of a command. Only its variables and wildcards expand.
-pub type Word { parts: List<Part> }
+pub type Word {
+  parts: List<Part>,
+  // How many levels of commands are nested in it.
+  layers: Size = 0,
+}
 
 // What can be given where a word is expected: a Word, or text, which is always literal.
 pub trait Argument { to_word(self) -> Word fails Problem }
@@ -61,7 +69,9 @@ pub fn any_char() -> Word { Word { parts: [:any_char] } }
 // Adds `more` to the end of this word, as in `variable("HOME").plus("/my logs/").plus(any_text())`.
 pub fn Word.plus(take self, more: any Argument) -> Word fails Problem {
   var word = take self
-  for part in more.to_word().parts { word.add(part) }
+  ending = more.to_word()
+  for part in ending.parts { word.add(part) }
+  word.layers = max(word.layers, ending.layers)
   word
 }
 
@@ -74,7 +84,7 @@ fn Word.add(edit self, take part: Part) {
   }
 }
 
-// Where a shell takes only one word, it doesn't expand wildcards, and shells disagree about "$@".
+// Refuses what may become several words. Shells disagree about those in a path or a value.
 fn single_word(argument: any Argument) -> Word {
   word = argument.to_word()
   if word.parts.any(part => part is :any_text | :any_char | :all_arguments) {
@@ -91,13 +101,13 @@ fn is_variable_name(name: Str) -> Bool {
 
 fn Word.spell(self, position: Position) -> Text {
   var out = ""
-  for part in @parts { out.add(part.spell(position)) }
+  for part in @parts { out.add(part.spell(position, @layers)) }
   out
 }
 
-fn Part.spell(self, position: Position) -> Text {
+fn Part.spell(self, position: Position, layers: Size) -> Text {
   match self {
-    :literal(text) => if needs_escapes(text) {
+    :literal(text) => if layers > max_quoted_layers or needs_escapes(text) {
       escapes.spell(text)
     } else {
       quoting.spell(text, position)

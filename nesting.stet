@@ -1,0 +1,35 @@
+// Commands that are passed to other commands.
+
+part of sh
+
+// Returns this one's line as a literal word, for a program that hands it to a shell, as `su -c`
+// does. Its variables and wildcards expand in that shell, and not in any that it passes through.
+pub fn Runnable.as_word(take self) -> Word {
+  var writer = Writer {}
+  writer.write(@to_script().node)
+  Word { parts: [:literal(without_line_breaks(writer.text))], layers: writer.layers + 1 }
+}
+
+// Runs this in a new `sh`, which is started by `runner` if there is one, as in
+// `in_shell(["sudo", "-u", "app"])`. The outer shell expands `arguments`, and the inner one reads
+// them with `positional`.
+pub fn Runnable.in_shell(take self, runner: [Text] = [], arguments: [Word] = []) -> Script
+    fails Problem {
+  words = runner + ["sh", "-c"]
+  var shell = command(words[0], words[1..]).arg(@as_word())
+
+  // The first word after the line is the new shell's own name, $0.
+  if not arguments.is_empty() { shell = shell.arg("sh").args(arguments) }
+  shell.to_script()
+}
+
+// Runs this at `destination`, whose login shell has to be a POSIX one. `options` are for ssh.
+pub fn Runnable.over_ssh(take self, destination: any Argument, options: [Text] = []) -> Script
+    fails Problem {
+  // ssh joins all later words into the remote line without quoting them. So the destination can't
+  // be several words, and the result is a Script, which can't be given more.
+  host = single_word(destination)
+
+  // Without the --, a destination such as -oProxyCommand=… would be an option that runs code.
+  command("ssh", options).arg("--").arg(host).arg(@as_word()).to_script()
+}
