@@ -102,6 +102,18 @@ pub fn Runnable.then(take self, take next: any Runnable) -> Script {
   Script { node: :sequence(steps) }
 }
 
+// Runs each of `steps` in turn, whether or not the one before succeeded.
+pub fn sequence<T: Runnable + Copy>(steps: [T]) -> Script {
+  // A shell rejects an empty block.
+  if steps.is_empty() {
+    return Command { program: Word { parts: [:literal("true")] } }.to_script()
+  }
+
+  var script = steps[0].to_script()
+  for step in steps[1..] { script = script.then(step) }
+  script
+}
+
 // Succeeds if this fails, and fails if it succeeds.
 pub fn Runnable.negated(take self) -> Script { Script { node: :negation(@to_script().node) } }
 

@@ -163,3 +163,69 @@ test "twice the layers make a line at most four times as long" {
   expect sizes[20] <= 4 * sizes[10]
   expect sizes[100] <= 4 * sizes[50]
 }
+
+test "a sequence can be made from a list of any length" {
+  (a, b, c) = abc()
+  expect sequence([a, b, c]).line() == "a; b; c"
+  expect sequence([a]).pipe(b).line() == "a | b"
+  expect if_then(a, sequence(List<Script>())).line() == "if a; then true; fi"
+}
+
+test "a script has a line for each step, and indents its blocks" {
+  (a, b, c) = abc()
+  script = sequence([a.pipe(b), a.or_else(b.then(c)), if_else(a, b.then(c), if_else(b, c, a))])
+  expect script.script()
+    == `
+      #!/bin/sh
+      a | b
+      a || { b; c; }
+      if a; then
+        b
+        c
+      elif b; then
+        c
+      else
+        a
+      fi
+      `
+      + "\n"
+}
+
+test "a script breaks what's too long for one line" {
+  (a, b, _) = abc()
+  name = "a_name_that_takes_up_about_half_of_a_line"
+  long = command(name)
+  script = sequence([
+    long.pipe(long).and_then(a.pipe(b)).or_else(long.then(long)),
+    if_then(long.and_then(long), a.args([name, name, "x"])),
+    long.then(long).in_subshell().redirect([output_to("log")]),
+  ])
+
+  expect script.script()
+    == `
+      #!/bin/sh
+      a_name_that_takes_up_about_half_of_a_line |
+        a_name_that_takes_up_about_half_of_a_line &&
+        a | b || {
+          a_name_that_takes_up_about_half_of_a_line
+          a_name_that_takes_up_about_half_of_a_line
+        }
+      if
+        a_name_that_takes_up_about_half_of_a_line &&
+          a_name_that_takes_up_about_half_of_a_line
+      then
+        a a_name_that_takes_up_about_half_of_a_line \
+          a_name_that_takes_up_about_half_of_a_line x
+      fi
+      (
+        a_name_that_takes_up_about_half_of_a_line
+        a_name_that_takes_up_about_half_of_a_line
+      ) >log
+      `
+      + "\n"
+}
+
+test "a script keeps a literal's line breaks, and doesn't indent after them" {
+  script = if_then(command("true"), command("log", ["one\ntwo", "\r"])).script()
+  expect script == "#!/bin/sh\nif true; then\n  log 'one\ntwo' \"$(printf %b '\\0015')\"\nfi\n"
+}

@@ -99,19 +99,17 @@ fn is_variable_name(name: Str) -> Bool {
   name.bytes.all(byte => byte.is_letter() or byte.is_digit() or byte == '_')
 }
 
-fn Word.spell(self, position: Position) -> Text {
+fn Word.spell(self, position: Position, layout: Layout = :line) -> Text {
   var out = ""
-  for part in @parts { out.add(part.spell(position, @layers)) }
+  for part in @parts { out.add(part.spell(position, layout, @layers)) }
   out
 }
 
-fn Part.spell(self, position: Position, layers: Size) -> Text {
+fn Part.spell(self, position: Position, layout: Layout, layers: Size) -> Text {
   match self {
-    :literal(text) => if layers > max_quoted_layers or needs_escapes(text) {
+    :literal(text) if layers > max_quoted_layers or needs_escapes(text, layout) =>
       escapes.spell(text)
-    } else {
-      quoting.spell(text, position)
-    }
+    :literal(text) => quoting.spell(text, position)
     :variable(name) => "\"${name}\""
     // $10 would mean $1 and then a 0.
     :positional(number) => if number < 10 { "\"${number}\"" } else { "\"$\{{number}}\"" }
@@ -122,8 +120,8 @@ fn Part.spell(self, position: Position, layers: Size) -> Text {
 }
 
 // A terminal acts on a pasted control character whether or not it's in quotes.
-fn needs_escapes(text: Str) -> Bool {
+fn needs_escapes(text: Str, layout: Layout) -> Bool {
   // printf can't supply a final line break, so `line` has to deal with such a word anyway.
-  keeps_line_breaks = text.ends_with("\n")
+  keeps_line_breaks = layout == :script or text.ends_with("\n")
   text.chars.any(char => char.is_unsafe_to_print() and not (keeps_line_breaks and char == '\n'))
 }

@@ -28,8 +28,9 @@ fn main() {
     for shell in installed {
       expected = observe(shell, sample.plain)
       if expected.status != 0 { panic("the plain rendering failed: {sample.plain}") }
-      line = sample.script.line()
-      shell.expect_outcome(line, observe(shell, line), expected)
+      for text in [sample.script.line(), sample.script.script()] {
+        shell.expect_outcome(text, observe(shell, text), expected)
+      }
     }
   }
 }

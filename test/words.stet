@@ -30,6 +30,7 @@ fn batches() -> List<List<Text>> {
 fn literals_arrive_unchanged(shell: Shell, folder: Path) {
   for texts in batches() {
     shell.expect_output(show(texts).line(), folder, shown(texts))
+    shell.expect_output(sh.if_then(sh.command("true"), show(texts)).script(), folder, shown(texts))
   }
 }
 
