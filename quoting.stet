@@ -1,5 +1,7 @@
 // Writes text so that a POSIX shell reads it back unchanged.
 
+import ./shell_model { items_read, literally, mode_after, stands_for }
+
 // Where a word stands. The shell gives more spellings a meaning in a command's first word.
 pub type Position = program | argument
 
@@ -19,15 +21,25 @@ const reserved_words: List<Text> = [
 
 // Returns shell text that stands for exactly `text`, as a word or as part of one.
 pub fn spell(text: Str, position: Position) -> Text {
+  claim if not text.has(0) { stands_for(result, literally(text)) }
+  claim result.size > 0
+
   if needs_no_quotes(text, position) { return text }
   if text.is_empty() { return "''" }
 
   // Double quotes save writing each apostrophe as '\'', which the next layer would quote again.
-  if text.has('\'') and not text.bytes.any(is_special_in_double_quotes) { return "\"{text}\"" }
+  if text.has('\'') and not text.bytes.any(is_special_in_double_quotes) {
+    return double_quoted(text)
+  }
+
   single_quoted(text)
 }
 
 fn needs_no_quotes(text: Str, position: Position) -> Bool {
+  claim if result { text.size > 0 and stands_for(text, literally(text)) } by {
+    shell_model.reads_plainly(:unquoted, text)
+  }
+
   if text.is_empty() or not text.bytes.all(byte => harmless.has(byte)) { return false }
 
   match position {
@@ -49,10 +61,34 @@ fn is_special_as_program(text: Str) -> Bool {
 // An interactive shell may expand ! from its history, even between double quotes.
 fn is_special_in_double_quotes(byte: u8) -> Bool { byte is '$' | '`' | '"' | '\\' | '!' }
 
+fn double_quoted(text: Str) -> Text {
+  proved require not text.bytes.any(is_special_in_double_quotes)
+
+  claim if not text.has(0) { stands_for(result, literally(text)) } by {
+    shell_model.reads_plainly(:double_quoted, text)
+    shell_model.reads_in_turn(:unquoted, "\"", text)
+    shell_model.reads_in_turn(:unquoted, "\"" + text, "\"")
+  }
+
+  claim result.size > 0
+
+  "\"{text}\""
+}
+
 // Puts each run of other characters in single quotes, and a backslash before each apostrophe.
 fn single_quoted(text: Str) -> Text {
+  claim if not text.has(0) { stands_for(result, literally(text)) }
+  claim result.size >= text.size
+
   var out = List<u8>(), is_open = false
-  for byte in text.bytes {
+  for at, byte in text.bytes {
+    invariant out.size >= at
+    invariant if not text.has(0) {
+      mode_after(:unquoted, out) == if is_open { :single_quoted } else { :unquoted }
+    }
+
+    invariant if not text.has(0) { items_read(:unquoted, out) == literally(text.bytes[..at]) }
+
     needs_quotes = byte != '\''
     if needs_quotes != is_open { out.push('\'') }
     if not needs_quotes { out.push('\\') }

@@ -1,0 +1,149 @@
+// How a POSIX shell reads a word, for the package's claims. It's written from sections 2.2, 2.3 and
+// 2.6 of the standard and its page on printf, and shares nothing with the code that writes words.
+//
+// It only knows some of the language. Anything else, including whatever would end the word, leads
+// to `:unknown`, which no claim accepts.
+
+// What the shell takes a word to be made of.
+pub spec type Item = byte(u8) | parameter(List<u8>) | wildcard(u8)
+
+pub spec type Mode =
+  | unquoted
+  | after_backslash
+  | single_quoted
+  | double_quoted
+  // These follow a $ between double quotes, and hold what has been read since.
+  | parameter(List<u8>)
+  | substitution(List<u8>)
+  // These are inside $(printf %b '…'), and hold what it has printed so far.
+  | operand(List<u8>)
+  | operand_escape(List<u8>)
+  | operand_octal(List<u8>, Int, Int)
+  | after_operand(List<u8>)
+  | unknown
+
+// Whether the shell reads `source` as exactly `items`, with no quote left open.
+pub spec fn stands_for(source: [u8], items: [Item]) -> Bool {
+  mode_after(:unquoted, source) == :unquoted and items_read(:unquoted, source) == items
+}
+
+pub spec fn literally(text: [u8]) -> [Item] { text.map(byte => Item.byte(byte)) }
+
+pub spec fn mode_after(start: Mode, source: [u8]) -> Mode {
+  last = source.last() else return start
+  next_mode(mode_after(start, source[..source.size - 1]), last)
+}
+
+pub spec fn items_read(start: Mode, source: [u8]) -> [Item] {
+  last = source.last() else return []
+  before = source[..source.size - 1]
+  items_read(start, before) + next_items(mode_after(start, before), last)
+}
+
+pub spec fn next_mode(mode: Mode, byte: u8) -> Mode {
+  if byte == 0 { return :unknown }
+
+  match mode {
+    :unquoted => match byte {
+      '\\' => :after_backslash
+      '\'' => :single_quoted
+      '"' => :double_quoted
+      else => if is_special(byte) { :unknown } else { :unquoted }
+    }
+    :after_backslash => if byte == '\n' { :unknown } else { :unquoted }
+    :single_quoted => if byte == '\'' { :unquoted } else { :single_quoted }
+    :double_quoted => match byte {
+      '"' => :unquoted
+      '$' => :parameter([])
+      '`' | '\\' | '!' => :unknown
+      else => :double_quoted
+    }
+    :parameter(name) => match byte {
+      '(' if name.size == 0 => :substitution([])
+      '"' => if is_parameter(name) { :unquoted } else { :unknown }
+      else => :parameter(name + [byte])
+    }
+    :substitution(command) => match byte {
+      '\'' => if command == "printf %b ".bytes { :operand([]) } else { :unknown }
+      else => :substitution(command + [byte])
+    }
+    :operand(printed) => match byte {
+      '\'' => :after_operand(printed)
+      '\\' => :operand_escape(printed)
+      else => :operand(printed + [byte])
+    }
+    :operand_escape(printed) => match byte {
+      'n' => :operand(printed + ['\n'])
+      't' => :operand(printed + ['\t'])
+      '0' => :operand_octal(printed, 0, 0)
+      else => :unknown
+    }
+    :operand_octal(printed, digits, value) => after_octal_digit(printed, digits, value, byte)
+    // The shell would drop a final line break.
+    :after_operand(printed) => if byte == ')' and printed.last() != '\n' {
+      :double_quoted
+    } else {
+      :unknown
+    }
+    :unknown => :unknown
+  }
+}
+
+pub spec fn next_items(mode: Mode, byte: u8) -> [Item] {
+  match mode {
+    :unquoted => match byte {
+      '\\' | '\'' | '"' => []
+      '*' | '?' => [:wildcard(byte)]
+      else => [:byte(byte)]
+    }
+    :after_backslash => [:byte(byte)]
+    :single_quoted => if byte == '\'' { [] } else { [:byte(byte)] }
+    :double_quoted => if byte is '"' | '$' { [] } else { [:byte(byte)] }
+    :parameter(name) => if byte == '"' { [:parameter(name)] } else { [] }
+    :after_operand(printed) => literally(printed)
+    else => []
+  }
+}
+
+spec fn after_octal_digit(printed: [u8], digits: Int, value: Int, byte: u8) -> Mode {
+  if byte is not '0'..='7' { return :unknown }
+  total = value * 8 + (Int(byte) - '0')
+  if digits < 2 { return :operand_octal(printed, digits + 1, total) }
+  if 1 <= total <= 255 { :operand(printed + [u8(total)]) } else { :unknown }
+}
+
+// Whether an unquoted byte may end the word or begin something else, in POSIX or in bash.
+spec fn is_special(byte: u8) -> Bool {
+  byte is not '!'..='~'
+    or byte is '|' | '&' | ';' | '<' | '>' | '(' | ')' | '$' | '`' | '#' | '~' | '[' | ']' | '{'
+      | '}' | '!' | '^'
+}
+
+// Whether all of `name` is one parameter when it follows a $.
+pub spec fn is_parameter(name: [u8]) -> Bool {
+  if name.size == 0 { return false }
+  if name[0] == '{' {
+    return name.size > 2
+      and name[name.size - 1] == '}'
+      and every byte in name[1..name.size - 1] { byte is '0'..='9' }
+  }
+
+  if name[0] is '0'..='9' | '@' { return name.size == 1 }
+  every byte in name { byte is 'a'..='z' | 'A'..='Z' | '0'..='9' | '_' }
+}
+
+// Reading two texts in a row is reading the second from where the first left off.
+pub proof fn reads_in_turn(start: Mode, first: [u8], second: [u8]) {
+  claim mode_after(start, first + second) == mode_after(mode_after(start, first), second)
+  claim items_read(start, first + second)
+    == items_read(start, first) + items_read(mode_after(start, first), second)
+}
+
+// A run of bytes that each stand for themselves does too.
+pub proof fn reads_plainly(mode: Mode, text: [u8]) {
+  require every byte in text {
+    next_mode(mode, byte) == mode and next_items(mode, byte) == [Item.byte(byte)]
+  }
+
+  claim mode_after(mode, text) == mode and items_read(mode, text) == literally(text)
+}
