@@ -68,7 +68,7 @@ table Operator | symbol: Str {
 
 // A Command or a Script. Each method applies to the whole of what it's called on, and to the whole
 // of its argument.
-pub trait Runnable { to_script(take self) -> Script }
+pub trait Runnable: Copy { to_script(take self) -> Script }
 
 pub Script is Runnable {
   fn to_script(take self) -> Script { self }
@@ -103,7 +103,7 @@ pub fn Runnable.then(take self, take next: any Runnable) -> Script {
 }
 
 // Runs each of `steps` in turn, whether or not the one before succeeded.
-pub fn sequence<T: Runnable + Copy>(steps: [T]) -> Script {
+pub fn sequence<T: Runnable>(steps: [T]) -> Script {
   // A shell rejects an empty block.
   if steps.is_empty() {
     return Command { program: Word { parts: [:literal("true")] } }.to_script()

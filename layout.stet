@@ -8,14 +8,14 @@ const script_width = 80
 type Layout = line | script
 
 // Returns a single line, which has no line breaks or other control characters.
-pub fn Runnable.line(take self) -> Text {
+pub fn Runnable.line(self) -> Text {
   var writer = Writer { layout: :line }
   writer.write(@to_script().node)
   without_line_breaks(writer.text)
 }
 
 // Returns an indented script that does the same as `line`, and is ready to be saved as a file.
-pub fn Runnable.script(take self) -> Text {
+pub fn Runnable.script(self) -> Text {
   var writer = Writer { layout: :script, is_spread: true, text: "#!/bin/sh\n" }
   writer.write(@to_script().node)
   writer.text + "\n"
@@ -55,6 +55,8 @@ type Writer {
 
 fn Writer.write(edit self, node: Node) {
   was_spread = @is_spread
+
+  // allow(may-not-terminate): each round of this recursion goes one level down a finite tree.
   if was_spread and node is not :sequence(_) | :conditional(_, _) { @is_spread = not @fits(node) }
 
   match node {

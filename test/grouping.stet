@@ -54,6 +54,7 @@ fn random_sample(edit rng: random.Rng, name: Str, depth: Int) -> Sample {
     }
   }
 
+  // allow(may-not-terminate): `depth` counts down to 0.
   a = random_sample(edit rng, "{name}a", depth - 1)
   b = random_sample(edit rng, "{name}b", depth - 1)
   (script, plain) = match rng.below(11) {
