@@ -5,6 +5,8 @@ part of sh
 // Returns this one's line as a literal word, for a program that hands it to a shell, as `su -c`
 // does. Its variables and wildcards expand in that shell, and not in any that it passes through.
 pub fn Runnable.as_word(take self) -> Word {
+  claim result.items() == literally((old self).line())
+
   var writer = Writer { layout: :line }
   writer.write(@to_script().node)
   Word { parts: [:literal(without_line_breaks(writer.text))], layers: writer.layers + 1 }

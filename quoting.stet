@@ -23,6 +23,7 @@ const reserved_words: List<Text> = [
 pub fn spell(text: Str, position: Position) -> Text {
   claim if not text.has(0) { stands_for(result, literally(text)) }
   claim result.size > 0
+  claim if position == :argument and is_plain_word(text) { result == text }
 
   if needs_no_quotes(text, position) { return text }
   if text.is_empty() { return "''" }
@@ -33,6 +34,13 @@ pub fn spell(text: Str, position: Position) -> Text {
   }
 
   single_quoted(text)
+}
+
+// Names, numbers, paths and options, which nobody would expect to see in quotes.
+pub spec fn is_plain_word(text: [u8]) -> Bool {
+  text.size > 0 and every byte in text {
+    byte is 'a'..='z' | 'A'..='Z' | '0'..='9' | '_' | '-' | '.' | '/'
+  }
 }
 
 fn needs_no_quotes(text: Str, position: Position) -> Bool {

@@ -6,6 +6,7 @@ part words, commands, redirections, nesting, layout
 
 import ./escapes
 import ./quoting { Position }
+import ./shell_model { Item, literally, stands_for }
 
 // Why a value couldn't be built. Rendering one never fails.
 pub type Problem = null_byte | invalid_variable_name | needs_one_word

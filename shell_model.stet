@@ -147,3 +147,10 @@ pub proof fn reads_plainly(mode: Mode, text: [u8]) {
 
   claim mode_after(mode, text) == mode and items_read(mode, text) == literally(text)
 }
+
+pub proof fn reads_name(name: [u8]) {
+  require every byte in name { byte is not 0 | '(' | '"' }
+
+  claim mode_after(:parameter([]), name) == :parameter(name)
+    and items_read(:parameter([]), name) == []
+}

@@ -23,6 +23,21 @@ pub type Word {
   parts: List<Part>,
   // How many levels of commands are nested in it.
   layers: Size = 0,
+} where parts.size > 0
+
+// The bytes, parameters and wildcards that a shell has to find in this word.
+spec fn Word.items(self) -> [Item] { @parts.flat_map(part => part.items()) }
+
+spec fn Part.items(self) -> [Item] {
+  match self {
+    :literal(text) => literally(text)
+    :variable(name) => [:parameter(name.bytes)]
+    :positional(number) if number < 10 => [:parameter(signed_decimal(number))]
+    :positional(number) => [:parameter(['{'] + signed_decimal(number) + ['}'])]
+    :all_arguments => [:parameter(['@'])]
+    :any_text => [:wildcard('*')]
+    :any_char => [:wildcard('?')]
+  }
 }
 
 // What can be given where a word is expected: a Word, or text, which is always literal.
@@ -43,6 +58,7 @@ pub Text is Argument {
 // A word that arrives as exactly `text`. Fails if that contains a null byte.
 pub fn literal(text: Str) -> Word fails Problem {
   claim fails == text.has(0)
+  claim if succeeds { result.items() == literally(text) }
 
   if text.has(0) { fail Problem.null_byte }
   Word { parts: [:literal(text)] }
@@ -50,6 +66,8 @@ pub fn literal(text: Str) -> Word fails Problem {
 
 // A variable's value, which is never split into words or matched against file names.
 pub fn variable(name: Str) -> Word fails Problem {
+  claim if succeeds { result.items() == [Item.parameter(name.bytes)] }
+
   if not is_variable_name(name) { fail Problem.invalid_variable_name }
   Word { parts: [:variable(name)] }
 }
@@ -68,15 +86,31 @@ pub fn any_char() -> Word { Word { parts: [:any_char] } }
 
 // Adds `more` to the end of this word, as in `variable("HOME").plus("/my logs/").plus(any_text())`.
 pub fn Word.plus(take self, more: any Argument) -> Word fails Problem {
+  claim if succeeds {
+    result.items() == (old self).items() + more.to_word().items()
+  }
+
   var word = take self
-  ending = more.to_word()
-  for part in ending.parts { word.add(part) }
-  word.layers = max(word.layers, ending.layers)
+  word.append(more.to_word())
   word
+}
+
+fn Word.append(edit self, ending: Word) {
+  claim @items() == (old self).items() + ending.items()
+
+  for at, part in ending.parts {
+    invariant @items() == (old self).items() + ending.parts[..at].flat_map(each => each.items())
+
+    @add(part)
+  }
+
+  @layers = max(@layers, ending.layers)
 }
 
 // Neighboring literals are merged, so that "i" and "f" are seen to spell a keyword.
 fn Word.add(edit self, take part: Part) {
+  claim @items() == (old self).items() + part.items()
+
   if part is :literal(text) and @parts.last() is some(:literal(before)) {
     @parts[@parts.size - 1] = :literal(before + text)
   } else {
@@ -100,23 +134,49 @@ fn is_variable_name(name: Str) -> Bool {
 }
 
 fn Word.spell(self, position: Position, layout: Layout = :line) -> Text {
+  claim stands_for(result, @items())
+
+  // Even an empty literal has to leave a word behind.
+  claim result.size > 0
+
   var out = ""
-  for part in @parts { out.add(part.spell(position, layout, @layers)) }
+  for at, part in @parts {
+    invariant stands_for(out, @parts[..at].flat_map(each => each.items())) and out.size >= at
+
+    spelled = part.spell(position, layout, @layers)
+    proof shell_model.reads_in_turn(:unquoted, out, spelled)
+    out.add(spelled)
+  }
+
   out
 }
 
 fn Part.spell(self, position: Position, layout: Layout, layers: Size) -> Text {
+  claim stands_for(result, @items()) and result.size > 0
+
   match self {
     :literal(text) if layers > max_quoted_layers or needs_escapes(text, layout) =>
       escapes.spell(text)
     :literal(text) => quoting.spell(text, position)
-    :variable(name) => "\"${name}\""
+    :variable(name) => spell_parameter(name)
     // $10 would mean $1 and then a 0.
-    :positional(number) => if number < 10 { "\"${number}\"" } else { "\"$\{{number}}\"" }
-    :all_arguments => `"$@"`
+    :positional(number) => spell_parameter(if number < 10 { "{number}" } else { "\{{number}}" })
+    :all_arguments => spell_parameter("@")
     :any_text => "*"
     :any_char => "?"
   }
+}
+
+// The quotes stop the value from being split or matched, and end the name.
+fn spell_parameter(name: Str) -> Text {
+  proved require shell_model.is_parameter(name)
+
+  claim stands_for(result, [Item.parameter(name.bytes)]) and result.size > 0
+
+  proof shell_model.reads_name(name)
+  proof shell_model.reads_in_turn(:unquoted, `"$`, name)
+  proof shell_model.reads_in_turn(:unquoted, `"$` + name, `"`)
+  `"$` + name + `"`
 }
 
 // A terminal acts on a pasted control character whether or not it's in quotes.
