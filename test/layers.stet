@@ -59,6 +59,10 @@ fn variables_expand_in_their_own_layer(shell: Shell, folder: Path) {
   script = sh.assign("place", "local").then(remote.over_ssh("web1")).then(show([]).arg(place))
   expected = shown(["inner *", "remote '$x'", "b.log", "c d.log", "local"])
   shell.expect_output(with_fake_ssh(script), folder, expected)
+
+  // This is deep enough for the outer layers to be escaped instead of quoted.
+  deep = script.in_shell().over_ssh("web2").in_shell().over_ssh("gateway")
+  shell.expect_output(with_fake_ssh(deep), folder, expected)
 }
 
 fn literals_pass_through_a_hundred_layers(shell: Shell, folder: Path) {

@@ -12,6 +12,7 @@ fn main() {
       literals_arrive_unchanged(shell, folder)
       values_arrive_unchanged(shell, folder)
       paths_arrive_unchanged(shell)
+      large_scripts_work(shell, folder)
       only_marked_parts_expand(shell, folder)
       any_name_can_be_a_program(shell, folder)
     }
@@ -59,6 +60,21 @@ fn paths_arrive_unchanged(shell: Shell) {
         .then(show([]).arg(sh.any_text()))
       shell.expect_output(script.line(), folder, shown(["one", "two", name]))
     })
+  }
+}
+
+// These are too long to be an argument, so they go to the shell's input.
+fn large_scripts_work(shell: Shell, folder: Path) {
+  long_text = "it's \"$5\" é\n".repeat(100_000)
+  script = sh.sequence(List.filled(10_000, show(["a b"]))).then(show([long_text]))
+  expected = Outcome {
+    status: 0,
+    output: shown(["a b"]).repeat(10_000) + shown([long_text]),
+    errors: "",
+  }
+
+  for text in [script.line(), script.script()] {
+    shell.expect_outcome(text, shell.run([], folder, input: text), expected)
   }
 }
 
