@@ -15,3 +15,21 @@
 5. A null byte is refused, and is never dropped or passed on.
 6. A line is one line, and pasting it sends no control character to my terminal.
 7. The script does the same as the line.
+
+## Other rules that a user would notice
+- A harmless word has only ASCII letters, digits and `_-./:,+=@%`. One that begins with `=` and goes
+  on is quoted, for zsh's sake.
+- A program's name is also quoted if it's a keyword, has `=`, begins with `-` or `+`, or ends with `:`
+  and is more than that. Other names aren't, so an interactive shell's aliases apply to them.
+- Text with an apostrophe goes in double quotes if nothing in it is special there.
+- A literal with a control character, a Unicode line separator or a direction mark is written as
+  `"$(printf %b '…')"`. A script keeps line breaks as they are.
+- If a literal ends with a line break, its whole line is written as `eval "$(printf %b '…')"`.
+- The three innermost layers are quoted. Any further ones are written with `printf`, so that a line
+  grows with the square of its depth, and not exponentially. Linux's limit of 128 KiB on an argument
+  is reached at about 100 layers.
+- A nested command is on one line even in a script, so both pass on the same argument.
+- Redirections in one `redirect` call apply from left to right. Those in a later call surround them.
+- A wildcard that matches nothing is passed as it is, and an unset variable gives an empty word.
+- An empty `sequence` is `true`.
+- A script doesn't set `-e`, and its lines are broken at about 80 bytes, but never inside a word.

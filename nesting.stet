@@ -15,6 +15,8 @@ pub fn Runnable.as_word(take self) -> Word {
 // Runs this in a new `sh`, which is started by `runner` if there is one, as in
 // `in_shell(["sudo", "-u", "app"])`. The outer shell expands `arguments`, and the inner one reads
 // them with `positional`.
+//
+// Careful: the runner has to pass its arguments on unchanged, which `ssh` and `sudo -i` don't.
 pub fn Runnable.in_shell(take self, runner: [Text] = [], arguments: [Word] = []) -> Script
     fails Problem {
   words = runner + ["sh", "-c"]

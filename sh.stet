@@ -1,4 +1,9 @@
-// Renders commands, pipelines and redirections as safely quoted POSIX shell text.
+// Renders commands, pipelines and redirections as safely quoted POSIX shell text, without running
+// anything.
+//
+//     import scope/sh { Runnable }
+//
+//     sh.command("rm", ["--", "my file"]).over_ssh("web1").line()  // ssh -- web1 "rm -- 'my file'"
 
 pub module
 
