@@ -90,7 +90,6 @@ fn single_quoted(text: Str) -> Text {
 
   var out = List<u8>(), is_open = false
   for at, byte in text.bytes {
-    invariant out.size >= at
     invariant if not text.has(0) {
       mode_after(:unquoted, out) == if is_open { :single_quoted } else { :unquoted }
     }

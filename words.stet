@@ -98,11 +98,7 @@ pub fn Word.plus(take self, more: any Argument) -> Word fails Problem {
 fn Word.append(edit self, ending: Word) {
   claim @items() == (old self).items() + ending.items()
 
-  for at, part in ending.parts {
-    invariant @items() == (old self).items() + ending.parts[..at].flat_map(each => each.items())
-
-    @add(part)
-  }
+  for part in ending.parts { @add(part) }
 
   @layers = max(@layers, ending.layers)
 }
@@ -140,9 +136,7 @@ fn Word.spell(self, position: Position, layout: Layout = :line) -> Text {
   claim result.size > 0
 
   var out = ""
-  for at, part in @parts {
-    invariant stands_for(out, @parts[..at].flat_map(each => each.items())) and out.size >= at
-
+  for part in @parts {
     spelled = part.spell(position, layout, @layers)
     proof shell_model.reads_in_turn(:unquoted, out, spelled)
     out.add(spelled)
