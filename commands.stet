@@ -7,13 +7,35 @@ pub type Command { environment: List<Assignment> = [], program: Word, arguments:
 
 type Assignment { name: VariableName, value: Word }
 
+// The words that a shell has to find in this command, beginning with the program's name.
+spec fn Command.words(self) -> [List<Item>] {
+  [@program.items()] + @arguments.map(argument => argument.items())
+}
+
+// The variables that a shell has to set for this command.
+spec fn Command.settings(self) -> [Setting] { @environment.map(each => each.setting()) }
+
+spec fn Assignment.setting(self) -> Setting { Setting { name: @name.bytes, value: @value.items() } }
+
 // Runs `program`, which may be text or a Word, with some literal arguments.
 pub fn command(program: any Argument, arguments: [Text] = []) -> Command fails Problem {
+  claim succeeds == (program.to_word() succeeds and not arguments.any(text => text.has(0)))
+  claim if succeeds {
+    result.words() == [program.to_word().items()] + arguments.map(text => literally(text))
+      and result.settings() == []
+  }
+
   Command { program: program.to_word() }.args(arguments)
 }
 
 // Adds an argument. Text is passed literally.
 pub fn Command.arg(take self, argument: any Argument) -> Command fails Problem {
+  claim succeeds == (argument.to_word() succeeds)
+  claim if succeeds {
+    result.words() == (old self).words() + [argument.to_word().items()]
+      and result.settings() == (old self).settings()
+  }
+
   var longer = take self
   longer.arguments.push(argument.to_word())
   longer
@@ -21,6 +43,20 @@ pub fn Command.arg(take self, argument: any Argument) -> Command fails Problem {
 
 // Adds an argument for each item.
 pub fn Command.args<T: Argument>(take self, arguments: [T]) -> Command fails Problem {
+  spec before = (old self).words()
+  claim succeeds == every argument in arguments { argument.to_word() succeeds }
+  claim if succeeds {
+    result.words().size == before.size + arguments.size
+      and before.is_prefix_of(result.words())
+      and result.settings() == (old self).settings()
+  }
+
+  claim if succeeds {
+    every at, argument in arguments {
+      result.words()[before.size + at] == argument.to_word().items()
+    }
+  }
+
   var longer = take self
   for argument in arguments { longer.arguments.push(argument.to_word()) }
   longer
@@ -28,6 +64,13 @@ pub fn Command.args<T: Argument>(take self, arguments: [T]) -> Command fails Pro
 
 // Sets an environment variable for this command. Its own arguments still see the old value.
 pub fn Command.env(take self, name: Str, value: any Argument) -> Command fails Problem {
+  claim succeeds == (is_name(name) and single_word(value) succeeds)
+  claim if succeeds {
+    result.settings()
+        == (old self).settings() + [Setting { name: name.bytes, value: value.to_word().items() }]
+      and result.words() == (old self).words()
+  }
+
   var longer = take self
   longer.environment.push(assignment(name, value))
   longer

@@ -11,7 +11,7 @@ part words, commands, redirections, nesting, layout
 
 import ./escapes
 import ./quoting { Position }
-import ./shell_model { Item, literally, stands_for }
+import ./shell_model { Item, Setting, is_name, is_one_word, literally, stands_for }
 
 // Why a value couldn't be built. Rendering one never fails.
 pub type Problem = null_byte | invalid_variable_name | needs_one_word

@@ -7,6 +7,9 @@
 // What the shell takes a word to be made of.
 pub spec type Item = byte(u8) | parameter(List<u8>) | wildcard(u8)
 
+// What `name=value` sets.
+pub spec data Setting { name: List<u8>, value: List<Item> }
+
 pub spec type Mode =
   | unquoted
   | after_backslash
@@ -130,6 +133,18 @@ pub spec fn is_parameter(name: [u8]) -> Bool {
 
   if name[0] is '0'..='9' | '@' { return name.size == 1 }
   every byte in name { byte is 'a'..='z' | 'A'..='Z' | '0'..='9' | '_' }
+}
+
+// What POSIX calls a name, which is what a variable has.
+pub spec fn is_name(text: [u8]) -> Bool {
+  text.size > 0
+    and text[0] is not '0'..='9'
+    and every byte in text { byte is 'a'..='z' | 'A'..='Z' | '0'..='9' | '_' }
+}
+
+// Whether a word that's made of `items` is still one word after it's expanded.
+pub spec fn is_one_word(items: [Item]) -> Bool {
+  every item in items { item is not :wildcard(_) and item != :parameter(['@']) }
 }
 
 // Reading two texts in a row is reading the second from where the first left off.

@@ -44,15 +44,29 @@ spec fn Part.items(self) -> [Item] {
 pub trait Argument { to_word(self) -> Word fails Problem }
 
 pub Word is Argument {
-  fn to_word(self) -> Word { self }
+  fn to_word(self) -> Word {
+    claim succeeds and result == self
+
+    self
+  }
 }
 
 pub Str is Argument {
-  fn to_word(self) -> Word { literal(self) }
+  fn to_word(self) -> Word {
+    claim fails == @has(0)
+    claim if succeeds { result.items() == literally(self) }
+
+    literal(self)
+  }
 }
 
 pub Text is Argument {
-  fn to_word(self) -> Word { literal(self) }
+  fn to_word(self) -> Word {
+    claim fails == @has(0)
+    claim if succeeds { result.items() == literally(self) }
+
+    literal(self)
+  }
 }
 
 // A word that arrives as exactly `text`. Fails if that contains a null byte.
@@ -66,6 +80,7 @@ pub fn literal(text: Str) -> Word fails Problem {
 
 // A variable's value, which is never split into words or matched against file names.
 pub fn variable(name: Str) -> Word fails Problem {
+  claim succeeds == is_name(name)
   claim if succeeds { result.items() == [Item.parameter(name.bytes)] }
 
   if not is_variable_name(name) { fail Problem.invalid_variable_name }
@@ -73,19 +88,38 @@ pub fn variable(name: Str) -> Word fails Problem {
 }
 
 // One of the arguments that the script was given: "$1" for 1.
-pub fn positional(number: Size) -> Word { Word { parts: [:positional(number)] } }
+pub fn positional(number: Size) -> Word {
+  spec digits = signed_decimal(number)
+  claim result.items()
+    == [Item.parameter(if number < 10 { digits } else { ['{'] + digits + ['}'] })]
+
+  Word { parts: [:positional(number)] }
+}
 
 // "$@", which gives one word for each argument that the script was given.
-pub fn all_arguments() -> Word { Word { parts: [:all_arguments] } }
+pub fn all_arguments() -> Word {
+  claim result.items() == [Item.parameter(['@'])]
+
+  Word { parts: [:all_arguments] }
+}
 
 // The wildcard *, which matches any run of characters in a file's name.
-pub fn any_text() -> Word { Word { parts: [:any_text] } }
+pub fn any_text() -> Word {
+  claim result.items() == [Item.wildcard('*')]
+
+  Word { parts: [:any_text] }
+}
 
 // The wildcard ?, which matches one character in a file's name.
-pub fn any_char() -> Word { Word { parts: [:any_char] } }
+pub fn any_char() -> Word {
+  claim result.items() == [Item.wildcard('?')]
+
+  Word { parts: [:any_char] }
+}
 
 // Adds `more` to the end of this word, as in `variable("HOME").plus("/my logs/").plus(any_text())`.
 pub fn Word.plus(take self, more: any Argument) -> Word fails Problem {
+  claim succeeds == (more.to_word() succeeds)
   claim if succeeds {
     result.items() == (old self).items() + more.to_word().items()
   }
@@ -116,6 +150,9 @@ fn Word.add(edit self, take part: Part) {
 
 // Refuses what may become several words. Shells disagree about those in a path or a value.
 fn single_word(argument: any Argument) -> Word {
+  claim succeeds == (argument.to_word() returns given and is_one_word(given.items()))
+  claim if succeeds { result == argument.to_word() }
+
   word = argument.to_word()
   if word.parts.any(part => part is :any_text | :any_char | :all_arguments) {
     fail Problem.needs_one_word
@@ -125,6 +162,8 @@ fn single_word(argument: any Argument) -> Word {
 }
 
 fn is_variable_name(name: Str) -> Bool {
+  claim result == is_name(name)
+
   if name.is_empty() or name[0].is_digit() { return false }
   name.bytes.all(byte => byte.is_letter() or byte.is_digit() or byte == '_')
 }
