@@ -1,6 +1,6 @@
 // Writes text so that a POSIX shell reads it back unchanged.
 
-import ./shell_model { items_read, literally, mode_after, stands_for }
+import ./shell_model { is_reserved, items_read, literally, mode_after, stands_for }
 
 // Where a word stands. The shell gives more spellings a meaning in a command's first word.
 pub type Position = program | argument
@@ -23,7 +23,7 @@ const reserved_words: List<Text> = [
 pub fn spell(text: Str, position: Position) -> Text {
   claim if not text.has(0) { stands_for(result, literally(text)) }
   claim result.size > 0
-  claim if position == :argument and is_plain_word(text) { result == text }
+  claim (result == text) == is_harmless(text, position)
 
   if needs_no_quotes(text, position) { return text }
   if text.is_empty() { return "''" }
@@ -36,14 +36,23 @@ pub fn spell(text: Str, position: Position) -> Text {
   single_quoted(text)
 }
 
-// Names, numbers, paths and options, which nobody would expect to see in quotes.
-pub spec fn is_plain_word(text: [u8]) -> Bool {
-  text.size > 0 and every byte in text {
-    byte is 'a'..='z' | 'A'..='Z' | '0'..='9' | '_' | '-' | '.' | '/'
+// The words that NOTES.md promises to leave unquoted.
+pub spec fn is_harmless(text: [u8], position: Position) -> Bool {
+  is_plain = text.size > 0 and every byte in text {
+    byte is 'a'..='z' | 'A'..='Z' | '0'..='9' or "_-./:,+=@%".has(byte)
+  }
+
+  is_plain and match position {
+    :argument => text == "=" or text[0] != '='
+    :program => not is_reserved(text)
+      and not text.has('=')
+      and text[0] is not '-' | '+'
+      and (text == ":" or text.last() != ':')
   }
 }
 
 fn needs_no_quotes(text: Str, position: Position) -> Bool {
+  claim result == is_harmless(text, position)
   claim if result { text.size > 0 and stands_for(text, literally(text)) } by {
     shell_model.reads_plainly(:unquoted, text)
   }
@@ -78,7 +87,7 @@ fn double_quoted(text: Str) -> Text {
     shell_model.reads_in_turn(:unquoted, "\"" + text, "\"")
   }
 
-  claim result.size > 0
+  claim result.size > text.size
 
   "\"{text}\""
 }
@@ -86,7 +95,7 @@ fn double_quoted(text: Str) -> Text {
 // Puts each run of other characters in single quotes, and a backslash before each apostrophe.
 fn single_quoted(text: Str) -> Text {
   claim if not text.has(0) { stands_for(result, literally(text)) }
-  claim result.size >= text.size
+  claim text.is_empty() or result.size > text.size
 
   var out = List<u8>(), is_open = false
   for at, byte in text.bytes {

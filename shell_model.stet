@@ -142,6 +142,14 @@ pub spec fn is_name(text: [u8]) -> Bool {
     and every byte in text { byte is 'a'..='z' | 'A'..='Z' | '0'..='9' | '_' }
 }
 
+// The words that are syntax where a command begins, in POSIX and then in bash, ksh or zsh.
+pub spec fn is_reserved(word: [u8]) -> Bool {
+  word is "!" | `{` | "}" | "if" | "then" | "elif" | "else" | "fi" | "case" | "in" | "esac" | "for"
+      | "while" | "until" | "do" | "done"
+    or word is "[[" | "]]" | "function" | "select" | "time" | "coproc" | "namespace" | "foreach"
+      | "end" | "repeat" | "nocorrect"
+}
+
 // Whether a word that's made of `items` is still one word after it's expanded.
 pub spec fn is_one_word(items: [Item]) -> Bool {
   every item in items { item is not :wildcard(_) and item != :parameter(['@']) }
