@@ -94,12 +94,16 @@ type Node =
   | simple(Command)
   | assignment(Assignment)
   | redirected(Node, List<Redirection>)
-  | pipeline(List<Node>)
+  | pipeline(Nodes)
   | negation(Node)
   | chain(Node, List<Link>)
-  | sequence(List<Node>)
-  | conditional(List<Branch>, Node?)
+  | sequence(Nodes)
+  | conditional(Branches, Node?)
   | subshell(Node)
+
+// A shell has no way to write an empty pipeline, sequence or `if`.
+type Nodes = List<Node> where it.size > 0
+type Branches = List<Branch> where it.size > 0
 
 type Link { operator: Operator, node: Node }
 type Branch { condition: Node, body: Node }
@@ -187,14 +191,14 @@ fn branch(take condition: any Runnable, take body: any Runnable) -> Branch {
   Branch { condition: condition.to_script().node, body: body.to_script().node }
 }
 
-fn stages_of(take node: Node) -> List<Node> {
+fn stages_of(take node: Node) -> Nodes {
   match take node {
     :pipeline(stages) => stages
     other => [other]
   }
 }
 
-fn steps_of(take node: Node) -> List<Node> {
+fn steps_of(take node: Node) -> Nodes {
   match take node {
     :sequence(steps) => steps
     other => [other]

@@ -3,12 +3,15 @@
 
 import ./quoting
 import ./shell_model { items_read, literally, mode_after, stands_for }
+import ./terminal_model { is_printable, is_printable_ascii }
 
 // Returns shell text that stands for exactly `text`, as a word or as part of one. It's printable
 // ASCII, apart from any line breaks that `text` ends with.
 pub fn spell(text: Str) -> Text {
   claim if not text.has(0) { stands_for(result, literally(text)) }
   claim result.size > 0
+  claim is_printable(result)
+  claim if text.bytes.last() != '\n' { is_printable_ascii(result) }
 
   // $(…) drops line breaks from the end of what's printed, so those have to stay outside it.
   body = text.trim_end_chars("\n")
@@ -17,6 +20,7 @@ pub fn spell(text: Str) -> Text {
   printed = substitution(body)
   quoted = quoting.spell(line_breaks, :argument)
   proof shell_model.reads_in_turn(:unquoted, printed, quoted)
+  proof terminal_model.joined_is_printable(printed, quoted)
   printed + quoted
 }
 
@@ -24,7 +28,7 @@ fn substitution(text: Str) -> Text {
   proved require text.bytes.last() != '\n'
 
   claim if not text.has(0) { stands_for(result, literally(text)) }
-  claim result.size > 0
+  claim result.size > 0 and is_printable_ascii(result)
 
   opening = `"$(printf %b '`
   operand = encode(text)
@@ -41,6 +45,7 @@ fn substitution(text: Str) -> Text {
 
 fn encode(text: Str) -> Text {
   claim if not text.has(0) { prints(result, [], text) }
+  claim is_printable_ascii(result)
 
   var out = ""
   for at, byte in text.bytes {
@@ -58,6 +63,8 @@ fn encode_byte(byte: u8) -> Text {
   claim if byte != 0 {
     every before: List<u8> { prints(result, before, before + [byte]) }
   }
+
+  claim is_printable_ascii(result)
 
   match byte {
     '\n' => `\n`

@@ -9,6 +9,8 @@ type Layout = line | script
 
 // Returns a single line, which has no line breaks or other control characters.
 pub fn Runnable.line(self) -> Text {
+  claim is_printable(result) and not result.has('\n')
+
   var writer = Writer { layout: :line }
   writer.write(@to_script().node)
   without_line_breaks(writer.text)
@@ -16,6 +18,8 @@ pub fn Runnable.line(self) -> Text {
 
 // Returns an indented script that does the same as `line`, and is ready to be saved as a file.
 pub fn Runnable.script(self) -> Text {
+  claim is_printable(result)
+
   var writer = Writer { layout: :script, is_spread: true, text: "#!/bin/sh\n" }
   writer.write(@to_script().node)
   writer.text + "\n"
@@ -52,8 +56,11 @@ type Writer {
   // The most layers in any word that has been written.
   layers: Size = 0,
 }
+  claim is_printable(@text)
 
 fn Writer.write(edit self, node: Node) {
+  claim @text.bytes.last() != '\n'
+
   was_spread = @is_spread
 
   // allow(may-not-terminate): each round of this recursion goes one level down a finite tree.
@@ -120,6 +127,8 @@ fn Writer.write_link(
   loosest: Precedence,
   outer_indent: Size,
 ) {
+  proved require is_printable(operator)
+
   @text.add(" {operator}")
   if @is_spread and node.needs_braces(loosest) {
     @text.add(" ")
@@ -147,6 +156,8 @@ fn Writer.write_conditional(edit self, branches: [Branch], otherwise: Node?) {
 
 // Writes a block, which stays on one line if it fits, even in a script.
 fn Writer.write_block(edit self, opening: Str, body: Node, closing: Str) {
+  proved require is_printable(opening), is_printable(closing)
+
   was_spread = @is_spread
   @is_spread = was_spread and not @fits(body)
   @text.add(opening)
@@ -157,6 +168,8 @@ fn Writer.write_block(edit self, opening: Str, body: Node, closing: Str) {
 
 // Writes what goes between two keywords or brackets. On one line, it ends with `terminator`.
 fn Writer.write_body(edit self, body: Node, terminator: Str = "; ") {
+  proved require is_printable(terminator)
+
   @indent += 1
   @separate(" ")
   @write(body)
@@ -166,6 +179,8 @@ fn Writer.write_body(edit self, body: Node, terminator: Str = "; ") {
 
 // Starts a new line, or writes `separator` if this part is being kept on one.
 fn Writer.separate(edit self, separator: Str) {
+  proved require is_printable(separator)
+
   if @is_spread { @text.add("\n{"  ".repeat(@indent)}") } else { @text.add(separator) }
 }
 
@@ -213,6 +228,8 @@ fn Writer.write_redirection(edit self, redirection: Redirection) {
 }
 
 fn Writer.write_word(edit self, prefix: Str, word: Word, position: Position = :argument) {
+  proved require is_printable(prefix)
+
   @text.add(prefix)
   @text.add(word.spell(position, @layout))
   @layers = max(@layers, word.layers)

@@ -1,6 +1,7 @@
 // Writes text so that a POSIX shell reads it back unchanged.
 
 import ./shell_model { is_reserved, items_read, literally, mode_after, stands_for }
+import ./terminal_model { is_printable, joined_is_printable }
 
 // Where a word stands. The shell gives more spellings a meaning in a command's first word.
 pub type Position = program | argument
@@ -23,6 +24,7 @@ const reserved_words: List<Text> = [
 pub fn spell(text: Str, position: Position) -> Text {
   claim if not text.has(0) { stands_for(result, literally(text)) }
   claim result.size > 0
+  claim if is_printable(text) { is_printable(result) }
   claim (result == text) == is_harmless(text, position)
 
   if needs_no_quotes(text, position) { return text }
@@ -88,6 +90,10 @@ fn double_quoted(text: Str) -> Text {
   }
 
   claim result.size > text.size
+  claim if is_printable(text) { is_printable(result) } by {
+    joined_is_printable("\"", text)
+    joined_is_printable("\"" + text, "\"")
+  }
 
   "\"{text}\""
 }
@@ -96,20 +102,55 @@ fn double_quoted(text: Str) -> Text {
 fn single_quoted(text: Str) -> Text {
   claim if not text.has(0) { stands_for(result, literally(text)) }
   claim text.is_empty() or result.size > text.size
+  claim if is_printable(text) { is_printable(result) }
 
   var out = List<u8>(), is_open = false
+
+  // `out` ends with the run of `text` that begins at `start`, which may stop inside a character.
+  spec var start = 0
+  spec var before_run: [u8] = []
   for at, byte in text.bytes {
     invariant if not text.has(0) {
       mode_after(:unquoted, out) == if is_open { :single_quoted } else { :unquoted }
     }
 
     invariant if not text.has(0) { items_read(:unquoted, out) == literally(text.bytes[..at]) }
+    invariant 0 <= start <= at and text.is_boundary(start) and is_open == (start < at)
+    invariant out == before_run + text.bytes[start..at]
+    invariant if is_printable(text) { is_printable(before_run) }
 
+    prove if is_printable(text) and text.is_boundary(at) { is_printable(out) } by {
+      terminal_model.slice_is_printable(text, start, at)
+      joined_is_printable(before_run, text.bytes[start..at])
+    }
+
+    spec before = out
     needs_quotes = byte != '\''
     if needs_quotes != is_open { out.push('\'') }
     if not needs_quotes { out.push('\\') }
     out.push(byte)
+    if not needs_quotes {
+      prove if is_printable(text) { is_printable(out) } by {
+        joined_is_printable(before, out[before.size..])
+      }
+
+      spec before_run = out
+      spec start = at + 1
+    } else if not is_open {
+      prove if is_printable(text) { is_printable(before + "'") } by {
+        joined_is_printable(before, "'")
+      }
+
+      spec before_run = before + "'"
+    }
+
     is_open = needs_quotes
+  }
+
+  prove if is_printable(text) { is_printable(out) and is_printable(out + "'") } by {
+    terminal_model.slice_is_printable(text, start, text.size)
+    joined_is_printable(before_run, text.bytes[start..])
+    joined_is_printable(out, "'")
   }
 
   if is_open { out.push('\'') }

@@ -50,6 +50,12 @@ test "a line is safe to paste" (before: LiteralText, after: LiteralText) {
   hidden = each("", "\n", "\r", "\u{15}", "\u{1b}", "\u{7f}", "\u{9b}", "\u{2028}", "\u{202e}")
   line = command(before + hidden, [hidden + after, before + hidden + after]).line()
   expect not line.chars.any(char => char.is_unsafe_to_print())
+  expect hidden.is_empty() or not line.contains(hidden)
+}
+
+test "characters next to the control characters are left as they are" {
+  visible = each("~", "\u{a0}", "\u{61b}", "\u{200d}", "\u{2027}", "\u{202f}", "\u{206a}", "😀")
+  expect command("log", [visible]).line() == "log '{visible}'"
 }
 
 fn abc() -> (Command, Command, Command) { (command("a"), command("b"), command("c")) }

@@ -169,15 +169,16 @@ fn is_variable_name(name: Str) -> Bool {
 }
 
 fn Word.spell(self, position: Position, layout: Layout = :line) -> Text {
-  claim stands_for(result, @items())
+  claim stands_for(result, @items()) and is_printable(result)
 
   // Even an empty literal has to leave a word behind.
-  claim result.size > 0
+  claim result.size > 0 and result.bytes.last() != '\n'
 
   var out = ""
   for part in @parts {
     spelled = part.spell(position, layout, @layers)
     proof shell_model.reads_in_turn(:unquoted, out, spelled)
+    proof joined_is_printable(out, spelled)
     out.add(spelled)
   }
 
@@ -185,7 +186,7 @@ fn Word.spell(self, position: Position, layout: Layout = :line) -> Text {
 }
 
 fn Part.spell(self, position: Position, layout: Layout, layers: Size) -> Text {
-  claim stands_for(result, @items()) and result.size > 0
+  claim stands_for(result, @items()) and result.size > 0 and is_printable(result)
 
   match self {
     :literal(text) if layers > max_quoted_layers or needs_escapes(text, layout) =>
@@ -205,6 +206,7 @@ fn spell_parameter(name: Str) -> Text {
   proved require shell_model.is_parameter(name)
 
   claim stands_for(result, [Item.parameter(name.bytes)]) and result.size > 0
+  claim is_printable(result)
 
   proof shell_model.reads_name(name)
   proof shell_model.reads_in_turn(:unquoted, `"$`, name)
@@ -214,6 +216,8 @@ fn spell_parameter(name: Str) -> Text {
 
 // A terminal acts on a pasted control character whether or not it's in quotes.
 fn needs_escapes(text: Str, layout: Layout) -> Bool {
+  claim result or is_printable(text) by { terminal_model.chars_are_code_points(text) }
+
   // printf can't supply a final line break, so `line` has to deal with such a word anyway.
   keeps_line_breaks = layout == :script or text.ends_with("\n")
   text.chars.any(char => char.is_unsafe_to_print() and not (keeps_line_breaks and char == '\n'))
