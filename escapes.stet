@@ -9,7 +9,7 @@ import ./terminal_model { is_printable, is_printable_ascii }
 // ASCII, apart from any line breaks that `text` ends with.
 pub fn spell(text: Str) -> Text {
   claim if not text.has(0) { stands_for(result, literally(text)) }
-  claim result.size > 0
+  claim result.size > 0 and result[0] == '"'
   claim is_printable(result)
   claim if text.bytes.last() != '\n' { is_printable_ascii(result) }
 
@@ -28,7 +28,7 @@ fn substitution(text: Str) -> Text {
   proved require text.bytes.last() != '\n'
 
   claim if not text.has(0) { stands_for(result, literally(text)) }
-  claim result.size > 0 and is_printable_ascii(result)
+  claim result.size > 0 and result[0] == '"' and is_printable_ascii(result)
 
   opening = `"$(printf %b '`
   operand = encode(text)

@@ -2,6 +2,7 @@
 
 import ./shell_model { is_reserved, items_read, literally, mode_after, stands_for }
 import ./terminal_model { is_printable, joined_is_printable }
+import ./token_model { is_program_name }
 
 // Where a word stands. The shell gives more spellings a meaning in a command's first word.
 pub type Position = program | argument
@@ -25,6 +26,7 @@ pub fn spell(text: Str, position: Position) -> Text {
   claim if not text.has(0) { stands_for(result, literally(text)) }
   claim result.size > 0
   claim if is_printable(text) { is_printable(result) }
+  claim if position == :program { is_program_name(result) }
   claim (result == text) == is_harmless(text, position)
 
   if needs_no_quotes(text, position) { return text }
@@ -89,7 +91,7 @@ fn double_quoted(text: Str) -> Text {
     shell_model.reads_in_turn(:unquoted, "\"" + text, "\"")
   }
 
-  claim result.size > text.size
+  claim result.size > text.size and result[0] == '"'
   claim if is_printable(text) { is_printable(result) } by {
     joined_is_printable("\"", text)
     joined_is_printable("\"" + text, "\"")
@@ -101,7 +103,7 @@ fn double_quoted(text: Str) -> Text {
 // Puts each run of other characters in single quotes, and a backslash before each apostrophe.
 fn single_quoted(text: Str) -> Text {
   claim if not text.has(0) { stands_for(result, literally(text)) }
-  claim text.is_empty() or result.size > text.size
+  claim text.is_empty() or (result.size > text.size and result[0] is '\'' | '\\')
   claim if is_printable(text) { is_printable(result) }
 
   var out = List<u8>(), is_open = false

@@ -13,6 +13,7 @@ import ./escapes
 import ./quoting { Position }
 import ./shell_model { Item, Setting, is_name, is_one_word, literally, stands_for }
 import ./terminal_model { is_printable, joined_is_printable }
+import ./token_model { is_program_name }
 
 // Why a value couldn't be built. Rendering one never fails.
 pub type Problem = null_byte | invalid_variable_name | needs_one_word

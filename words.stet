@@ -24,6 +24,10 @@ pub type Word {
   // How many levels of commands are nested in it.
   layers: Size = 0,
 } where parts.size > 0
+  // Each literal is quoted by itself, so "i" and then "f" would spell a keyword.
+  claim every at in 1..@parts.size {
+    @parts[at - 1] is not :literal(_) or @parts[at] is not :literal(_)
+  }
 
 // The bytes, parameters and wildcards that a shell has to find in this word.
 spec fn Word.items(self) -> [Item] { @parts.flat_map(part => part.items()) }
@@ -137,7 +141,7 @@ fn Word.append(edit self, ending: Word) {
   @layers = max(@layers, ending.layers)
 }
 
-// Neighboring literals are merged, so that "i" and "f" are seen to spell a keyword.
+// Neighboring literals are merged.
 fn Word.add(edit self, take part: Part) {
   claim @items() == (old self).items() + part.items()
 
@@ -170,13 +174,19 @@ fn is_variable_name(name: Str) -> Bool {
 
 fn Word.spell(self, position: Position, layout: Layout = :line) -> Text {
   claim stands_for(result, @items()) and is_printable(result)
+  claim if position == :program { is_program_name(result) }
 
   // Even an empty literal has to leave a word behind.
   claim result.size > 0 and result.bytes.last() != '\n'
 
   var out = ""
-  for part in @parts {
+  for at, part in @parts {
+    invariant if position == :program { is_program_name(out) }
+    invariant (at == 0) == out.is_empty()
+    invariant if at > 0 and @parts[at - 1] is not :literal(_) { token_model.cannot_be_keyword(out) }
+
     spelled = part.spell(position, layout, @layers)
+    proof token_model.joins_program_name(out, spelled)
     proof shell_model.reads_in_turn(:unquoted, out, spelled)
     proof joined_is_printable(out, spelled)
     out.add(spelled)
@@ -187,6 +197,8 @@ fn Word.spell(self, position: Position, layout: Layout = :line) -> Text {
 
 fn Part.spell(self, position: Position, layout: Layout, layers: Size) -> Text {
   claim stands_for(result, @items()) and result.size > 0 and is_printable(result)
+  claim if position == :program { is_program_name(result) }
+  claim self is :literal(_) or result[0] is '"' | '*' | '?'
 
   match self {
     :literal(text) if layers > max_quoted_layers or needs_escapes(text, layout) =>
@@ -206,7 +218,7 @@ fn spell_parameter(name: Str) -> Text {
   proved require shell_model.is_parameter(name)
 
   claim stands_for(result, [Item.parameter(name.bytes)]) and result.size > 0
-  claim is_printable(result)
+  claim is_printable(result) and result[0] == '"'
 
   proof shell_model.reads_name(name)
   proof shell_model.reads_in_turn(:unquoted, `"$`, name)
