@@ -113,6 +113,13 @@ table Operator | symbol: Str {
   or_else      | "||"
 }
 
+spec fn Operator.joint(self) -> Joint {
+  match self {
+    :and_then => :and_then
+    :or_else => :or_else
+  }
+}
+
 // A Command or a Script. Each method applies to the whole of what it's called on, and to the whole
 // of its argument.
 pub trait Runnable: Copy { to_script(take self) -> Script }

@@ -21,6 +21,10 @@ pub fn Runnable.script(self) -> Text {
   claim is_printable(result)
 
   var writer = Writer { layout: :script, is_spread: true, text: "#!/bin/sh\n" }
+  prove scan(writer.text) == Scan { tokens: [], partial: :nothing } by {
+    unfold scan(writer.text) 11
+  }
+
   writer.write(@to_script().node)
   writer.text + "\n"
 }
@@ -59,7 +63,9 @@ type Writer {
   claim is_printable(@text)
 
 fn Writer.write(edit self, node: Node) {
-  claim @text.bytes.last() != '\n'
+  proved require is_ready(@text)
+
+  claim adds(old @text, node.tokens(), @text) and ends_command(@text)
 
   was_spread = @is_spread
 
@@ -71,7 +77,15 @@ fn Writer.write(edit self, node: Node) {
     :assignment(setting) => @write_assignment(setting)
     :redirected(inner, redirections) => {
       @write_operand(inner, :command)
-      for redirection in redirections {
+      for at, redirection in redirections {
+        invariant adds(
+          old @text,
+          grouped(inner, :command, inner.tokens())
+            + redirections[..at].flat_map(each => each.tokens()),
+          @text,
+        ) and ends_command(@text)
+
+        proof scans_blanks(@text, " ")
         @text.add(" ")
         @write_redirection(redirection)
       }
@@ -79,17 +93,30 @@ fn Writer.write(edit self, node: Node) {
     :pipeline(stages) => {
       outer = @indent
       @write_operand(stages[0], :redirected)
-      for stage in stages[1..] { @write_link("|", stage, :redirected, outer) }
+      for at, stage in stages[1..] {
+        invariant adds(old @text, pipeline_tokens(stages, at + 1), @text) and ends_command(@text)
+
+        @write_link("|", stage, :redirected, outer)
+      }
+
       @indent = outer
     }
     :negation(inner) => {
+      proof scans_keyword(@text, "!")
+      proof scans_blanks(@text + "!", " ")
       @text.add("! ")
       @write_operand(inner, :pipeline)
     }
     :chain(first, links) => {
       outer = @indent
       @write_operand(first, :negation)
-      for link in links {
+      for at, link in links {
+        invariant adds(
+          old @text,
+          grouped(first, :negation, first.tokens()) + link_tokens(links, at),
+          @text,
+        ) and ends_command(@text)
+
         @write_link(link.operator.symbol, link.node, :negation, outer)
       }
 
@@ -97,6 +124,9 @@ fn Writer.write(edit self, node: Node) {
     }
     :sequence(steps) => {
       for index, step in steps {
+        invariant adds(old @text, sequence_tokens(steps, index), @text)
+        invariant if index == 0 { is_ready(@text) } else { ends_command(@text) }
+
         if index > 0 { @separate("; ") }
         @write(step)
       }
@@ -104,6 +134,7 @@ fn Writer.write(edit self, node: Node) {
     :conditional(branches, otherwise) => @write_conditional(branches, otherwise)
     :subshell(inner) => {
       // A space or a new line always follows, since (( begins arithmetic in many shells.
+      proof scans_operator(@text, "(")
       @text.add("(")
       @write_body(inner, terminator: " ")
       @text.add(")")
@@ -116,6 +147,10 @@ fn Writer.write(edit self, node: Node) {
 // Groups `node` if it binds less tightly than `loosest`. Parentheses would start a subshell, and
 // lose the effect of a `cd` or an `exit`, so it uses braces.
 fn Writer.write_operand(edit self, node: Node, loosest: Precedence) {
+  proved require is_ready(@text)
+
+  claim adds(old @text, grouped(node, loosest, node.tokens()), @text) and ends_command(@text)
+
   if node.needs_braces(loosest) { @write_block(`{`, node, "}") } else { @write(node) }
 }
 
@@ -127,10 +162,17 @@ fn Writer.write_link(
   loosest: Precedence,
   outer_indent: Size,
 ) {
-  proved require is_printable(operator)
+  proved require is_complete(@text), operator is "|" | "&&" | "||"
 
+  claim adds(old @text, [operator_token(operator)] + grouped(node, loosest, node.tokens()), @text)
+    and ends_command(@text)
+
+  proof scans_blanks(@text, " ")
+  proof scans_operator(@text + " ", operator)
   @text.add(" {operator}")
+  prove adds(old @text, [operator_token(operator)], @text) and may_break(@text)
   if @is_spread and node.needs_braces(loosest) {
+    proof scans_blanks(@text, " ")
     @text.add(" ")
   } else {
     @indent = outer_indent + 1
@@ -141,34 +183,56 @@ fn Writer.write_link(
 }
 
 fn Writer.write_conditional(edit self, branches: [Branch], otherwise: Node?) {
+  proved require is_ready(@text), branches.size > 0
+
+  claim adds(old @text, branch_tokens(branches, branches.size) + ending_tokens(otherwise), @text)
+    and ends_command(@text)
+
   for index, next in branches {
+    invariant adds(old @text, branch_tokens(branches, index), @text) and is_ready(@text)
+
     @write_block(if index == 0 { "if" } else { "elif" }, next.condition, "then")
     @write_body(next.body)
   }
 
   if otherwise is some(last) {
+    proof scans_keyword(@text, "else")
     @text.add("else")
     @write_body(last)
   }
 
+  proof scans_keyword(@text, "fi")
   @text.add("fi")
 }
 
 // Writes a block, which stays on one line if it fits, even in a script.
 fn Writer.write_block(edit self, opening: Str, body: Node, closing: Str) {
-  proved require is_printable(opening), is_printable(closing)
+  proved require is_ready(@text), opening is `{` | "if" | "elif", closing is "}" | "then"
+
+  claim adds(
+    old @text,
+    [keyword_token(opening)] + body.tokens() + [semicolon(), keyword_token(closing)],
+    @text,
+  )
+  claim @text.bytes.last() != '\n'
 
   was_spread = @is_spread
   @is_spread = was_spread and not @fits(body)
+  proof scans_keyword(@text, opening)
   @text.add(opening)
   @write_body(body)
+  proof scans_keyword(@text, closing)
   @text.add(closing)
   @is_spread = was_spread
 }
 
 // Writes what goes between two keywords or brackets. On one line, it ends with `terminator`.
 fn Writer.write_body(edit self, body: Node, terminator: Str = "; ") {
-  proved require is_printable(terminator)
+  proved require may_break(@text), terminator is "; " | " "
+
+  spec expected = tokens_in(old @text) + body.tokens() + [semicolon()]
+  claim is_between_tokens(@text) and terminated(tokens_in(@text)) == expected
+  claim if terminator == "; " { tokens_in(@text) == expected }
 
   @indent += 1
   @separate(" ")
@@ -179,8 +243,22 @@ fn Writer.write_body(edit self, body: Node, terminator: Str = "; ") {
 
 // Starts a new line, or writes `separator` if this part is being kept on one.
 fn Writer.separate(edit self, separator: Str) {
-  proved require is_printable(separator)
+  proved require is_complete(@text), separator is "; " | " "
 
+  spec before = tokens_in(old @text)
+  claim is_between_tokens(@text)
+    and tokens_in(@text)
+      == if @is_spread {
+        token_model.after_line_break(before)
+      } else if separator == "; " {
+        before + [semicolon()]
+      } else {
+        before
+      }
+
+  proof scans_line_break(@text, "  ".repeat(@indent))
+  proof scans_blanks(@text, " ")
+  proof scans_semicolon(@text)
   if @is_spread { @text.add("\n{"  ".repeat(@indent)}") } else { @text.add(separator) }
 }
 
@@ -196,39 +274,89 @@ fn Writer.has_room_for(self, text: Str) -> Bool {
 }
 
 fn Writer.write_command(edit self, simple: Command) {
-  for setting in simple.environment {
+  proved require is_ready(@text)
+
+  claim adds(old @text, setting_tokens(simple.settings()) + word_tokens(simple.words()), @text)
+    and ends_command(@text)
+
+  for at, setting in simple.environment {
+    invariant adds(old @text, setting_tokens(simple.settings()[..at]), @text)
+    invariant is_between_tokens(@text) and awaits_program(tokens_in(@text))
+
     @write_assignment(setting)
+    proof scans_blanks(@text, " ")
     @text.add(" ")
   }
 
   @write_word("", simple.program, :program)
-  for argument in simple.arguments {
+  for at, argument in simple.arguments {
+    invariant adds(
+      old @text,
+      setting_tokens(simple.settings()) + word_tokens(simple.words()[..at + 1]),
+      @text,
+    )
+    invariant ends_command(@text) and not awaits_program(tokens_in(@text))
+
     if @is_spread and not @has_room_for(" {argument.spell(:argument, @layout)}") {
+      proof scans_continued_line(@text, "  ".repeat(@indent) + " ")
       @text.add(" \\\n{"  ".repeat(@indent)} ")
     }
 
+    proof scans_blanks(@text, " ")
     @write_word(" ", argument)
   }
 }
 
 fn Writer.write_assignment(edit self, setting: Assignment) {
+  proved require is_between_tokens(@text), awaits_program(tokens_in(@text))
+
+  claim adds(old @text, [Token.assignment(setting.setting())], @text) and ends_command(@text)
+
   @write_word("{setting.name}=", setting.value)
+  proof scans_assignment(
+    old @text,
+    setting.name,
+    @text.bytes[old @text.size + setting.name.size + 1..],
+  )
 }
 
 fn Writer.write_redirection(edit self, redirection: Redirection) {
+  proved require is_between_tokens(@text)
+
+  claim adds(old @text, redirection.tokens(), @text) and ends_command(@text)
+
   descriptor = redirection.descriptor
   reader = if descriptor == 0 { "<" } else { "{descriptor}<" }
   writer = if descriptor == 1 { ">" } else { "{descriptor}>" }
+  proof scans_redirection(@text, descriptor)
   match redirection.target {
     :read_file(path) => @write_word(reader, path)
     :write_file(path) => @write_word(writer, path)
     :append_file(path) => @write_word("{writer}>", path)
     :duplicate(source) => @text.add("{if descriptor == 0 { reader } else { writer }}&{source}")
   }
+
+  prove if redirection.target is :duplicate(_) { adds(old @text, redirection.tokens(), @text) } by {
+    if redirection.target is :duplicate(source) {
+      prove signed_decimal(source) == [u8('0' + source)]
+      scans_word(@text.bytes[..@text.size - 1], signed_decimal(source))
+    }
+  }
 }
 
 fn Writer.write_word(edit self, prefix: Str, word: Word, position: Position = :argument) {
   proved require is_printable(prefix)
+
+  spec start = old @text + prefix
+  claim start.is_prefix_of(@text)
+    and stands_for(@text.bytes[start.size..], word.items())
+    and @text.bytes.last() != '\n'
+  claim if may_begin_word(start)
+      and (position == :program or not awaits_program(tokens_in(start))) {
+    adds(start, [Token.word(word.items())], @text)
+  } by {
+    scans_word(start, @text.bytes[start.size..])
+  }
 
   @text.add(prefix)
   @text.add(word.spell(position, @layout))

@@ -10,6 +10,23 @@ pub type Redirection { descriptor: Descriptor, target: Target }
 
 type Target = read_file(Word) | write_file(Word) | append_file(Word) | duplicate(Descriptor)
 
+spec fn Target.direction(self) -> Direction {
+  match self {
+    :read_file(_) => :read
+    :write_file(_) => :write
+    :append_file(_) => :append
+    :duplicate(_) => :duplicate
+  }
+}
+
+// The word that a shell has to find after the operator.
+spec fn Target.items(self) -> [Item] {
+  match self {
+    :read_file(path) | :write_file(path) | :append_file(path) => path.items()
+    :duplicate(source) => literally(signed_decimal(source))
+  }
+}
+
 // <path
 pub fn input_from(path: any Argument) -> Redirection fails Problem {
   Redirection { descriptor: 0, target: :read_file(single_word(path)) }

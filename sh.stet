@@ -7,13 +7,18 @@
 
 pub module
 
-part words, commands, redirections, nesting, layout
+part words, commands, redirections, nesting, layout, proofs/tokens
 
 import ./escapes
 import ./quoting { Position }
-import ./shell_model { Item, Setting, is_name, is_one_word, literally, stands_for }
+import ./shell_model {
+  Item, Setting, is_name, is_one_word, items_read, literally, mode_after, stands_for,
+}
 import ./terminal_model { is_printable, joined_is_printable }
-import ./token_model { is_program_name }
+import ./token_model {
+  Direction, Joint, Scan, Token, awaits_command, awaits_program, is_complete, is_program_name,
+  keyword_token, operator_token, scan, terminated, tokens_in, word_token,
+}
 
 // Why a value couldn't be built. Rendering one never fails.
 pub type Problem = null_byte | invalid_variable_name | needs_one_word
