@@ -18,6 +18,7 @@ pub fn Runnable.line(self) -> Text {
 
 // Returns an indented script that does the same as `line`, and is ready to be saved as a file.
 pub fn Runnable.script(self) -> Text {
+  claim parse(result) == @to_script().node.tree()
   claim is_printable(result)
 
   var writer = Writer { layout: :script, is_spread: true, text: "#!/bin/sh\n" }
@@ -26,6 +27,8 @@ pub fn Runnable.script(self) -> Text {
   }
 
   writer.write(@to_script().node)
+  proof scans_line_break(writer.text, "")
+  proof parses(writer.text + "\n", @to_script().node)
   writer.text + "\n"
 }
 

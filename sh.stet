@@ -7,9 +7,13 @@
 
 pub module
 
-part words, commands, redirections, nesting, layout, proofs/tokens
+part words, commands, redirections, nesting, layout, meaning, proofs/tokens, proofs/grammar
 
 import ./escapes
+import ./grammar_model {
+  Arm, Inside, Level, Redirect, Tree, follow, join, nest, parse, read_all, reads_in_turn,
+  with_redirects,
+}
 import ./quoting { Position }
 import ./shell_model {
   Item, Setting, is_name, is_one_word, items_read, literally, mode_after, stands_for,
