@@ -3,7 +3,7 @@
 //
 // It only knows some of the language, and gives none for anything else.
 
-import ./shell_model { Item, Setting }
+import ./shell_model { Item, Setting, literally }
 import ./token_model { Direction, Joint, Token, is_complete, terminated, tokens_in }
 
 // What a shell is to run. Braces only group, so they don't appear.
@@ -22,6 +22,14 @@ pub spec fn parse(text: [u8]) -> Tree? {
   if not is_complete(text) { return none }
   end = try read_all(Level.new(:top), terminated(tokens_in(text)))
   if end.inside is :top { end.finished() } else { none }
+}
+
+// Whether a shell finds `tree` in `line`, or in the literal text that all `line` does is to `eval`.
+pub spec fn runs(line: [u8], tree: Tree) -> Bool {
+  if parse(line) == tree { return true }
+  some(:simple([], [program, argument])) = parse(line) else return false
+  text = argument.map(item => if item is :byte(byte) { byte } else { u8(0) })
+  program == literally("eval") and argument == literally(text) and parse(text) == tree
 }
 
 // Each joint is associative, so `a && { b && c; }` and `a && b && c` are given the same tree.

@@ -9,16 +9,18 @@ type Layout = line | script
 
 // Returns a single line, which has no line breaks or other control characters.
 pub fn Runnable.line(self) -> Text {
+  claim runs(result, @to_script().tree())
   claim is_printable(result) and not result.has('\n')
 
   var writer = Writer { layout: :line }
   writer.write(@to_script().node)
+  proof parses(writer.text, @to_script().node)
   without_line_breaks(writer.text)
 }
 
 // Returns an indented script that does the same as `line`, and is ready to be saved as a file.
 pub fn Runnable.script(self) -> Text {
-  claim parse(result) == @to_script().node.tree()
+  claim parse(result) == @to_script().tree()
   claim is_printable(result)
 
   var writer = Writer { layout: :script, is_spread: true, text: "#!/bin/sh\n" }
@@ -35,6 +37,17 @@ pub fn Runnable.script(self) -> Text {
 // A word that ends with a line break can only be written with a real one. So the whole text, which
 // never ends with one, is escaped and given to eval.
 fn without_line_breaks(take text: Text) -> Text {
+  proved require is_printable(text), text.bytes.last() != '\n'
+
+  claim if parse(old text) is some(tree) { runs(result, tree) } by {
+    if result != old text {
+      terminal_model.has_no_null(old text)
+      parses_eval(result.bytes["eval ".size..], old text)
+    }
+  }
+
+  claim is_printable(result) and not result.has('\n')
+
   if text.has('\n') { "eval {escapes.spell(text)}" } else { text }
 }
 

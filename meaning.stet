@@ -2,6 +2,8 @@
 
 part of sh
 
+spec fn Script.tree(self) -> Tree { @node.tree() }
+
 spec fn Node.tree(self) -> Tree {
   match self {
     :simple(simple) => :simple(simple.settings(), simple.words())

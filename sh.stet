@@ -11,7 +11,7 @@ part words, commands, redirections, nesting, layout, meaning, proofs/tokens, pro
 
 import ./escapes
 import ./grammar_model {
-  Arm, Inside, Level, Redirect, Tree, follow, join, nest, parse, read_all, reads_in_turn,
+  Arm, Inside, Level, Redirect, Tree, follow, join, nest, parse, read_all, reads_in_turn, runs,
   with_redirects,
 }
 import ./quoting { Position }

@@ -244,3 +244,19 @@ proof fn parses(text: [u8], node: Node) {
 
   reads_block(Level.new(:top), [], :top, node)
 }
+
+proof fn parses_eval(argument: [u8], text: [u8]) {
+  require stands_for(argument, literally(text)), argument.size > 0
+
+  claim if parse(text) is some(tree) { runs("eval " + argument, tree) }
+
+  words = [literally("eval"), literally(text)]
+  shell_model.reads_plainly(:unquoted, "eval")
+  scans_word("", "eval")
+  scans_blanks("eval", " ")
+  scans_word("eval ", argument)
+  prove tokens_in("eval " + argument) == word_tokens(words)
+  reads_simple(Level.new(:top), [], words)
+  prove parse("eval " + argument) == Tree.simple([], words)
+  prove literally(text).map(item => if item is :byte(byte) { byte } else { u8(0) }) == text
+}
