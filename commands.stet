@@ -78,6 +78,11 @@ pub fn Command.env(take self, name: Str, value: any Argument) -> Command fails P
 
 // Sets a variable for the later commands in the same shell.
 pub fn assign(name: Str, value: any Argument) -> Script fails Problem {
+  claim succeeds == (is_name(name) and single_word(value) succeeds)
+  claim if succeeds {
+    result.tree() == Tree.simple([Setting { name: name.bytes, value: value.to_word().items() }], [])
+  }
+
   Script { node: :assignment(assignment(name, value)) }
 }
 
@@ -125,15 +130,26 @@ spec fn Operator.joint(self) -> Joint {
 pub trait Runnable: Copy { to_script(take self) -> Script }
 
 pub Script is Runnable {
-  fn to_script(take self) -> Script { self }
+  fn to_script(take self) -> Script {
+    claim result == old self
+
+    self
+  }
 }
 
 pub Command is Runnable {
-  fn to_script(take self) -> Script { Script { node: :simple(self) } }
+  fn to_script(take self) -> Script {
+    claim result.tree() == Tree.simple((old self).settings(), (old self).words())
+
+    Script { node: :simple(self) }
+  }
 }
 
 // Sends this one's output to the input of `next`.
 pub fn Runnable.pipe(take self, take next: any Runnable) -> Script {
+  claim result.tree() == join(:pipe, (old self).to_script().tree(), (old next).to_script().tree())
+
+  proof joins_lists(:pipe, stages_of(@to_script().node), stages_of(next.to_script().node))
   var stages = stages_of(@to_script().node)
   stages.append(stages_of(next.to_script().node))
   Script { node: :pipeline(stages) }
@@ -141,16 +157,26 @@ pub fn Runnable.pipe(take self, take next: any Runnable) -> Script {
 
 // Runs `next` if this succeeds.
 pub fn Runnable.and_then(take self, take next: any Runnable) -> Script {
+  claim result.tree()
+    == join(:and_then, (old self).to_script().tree(), (old next).to_script().tree())
+
   Script { node: chain(@to_script().node, :and_then, next.to_script().node) }
 }
 
 // Runs `next` if this fails.
 pub fn Runnable.or_else(take self, take next: any Runnable) -> Script {
+  claim result.tree()
+    == join(:or_else, (old self).to_script().tree(), (old next).to_script().tree())
+
   Script { node: chain(@to_script().node, :or_else, next.to_script().node) }
 }
 
 // Runs `next` after this, whether or not this succeeds.
 pub fn Runnable.then(take self, take next: any Runnable) -> Script {
+  claim result.tree()
+    == join(:semicolon, (old self).to_script().tree(), (old next).to_script().tree())
+
+  proof joins_lists(:semicolon, steps_of(@to_script().node), steps_of(next.to_script().node))
   var steps = steps_of(@to_script().node)
   steps.append(steps_of(next.to_script().node))
   Script { node: :sequence(steps) }
@@ -158,24 +184,48 @@ pub fn Runnable.then(take self, take next: any Runnable) -> Script {
 
 // Runs each of `steps` in turn, whether or not the one before succeeded.
 pub fn sequence<T: Runnable>(steps: [T]) -> Script {
+  claim if steps.is_empty() {
+    result.tree() == Tree.simple([], [literally("true")])
+  } else {
+    operands(:semicolon, result.tree())
+      == steps.flat_map(step => operands(:semicolon, step.to_script().tree()))
+  }
+
   // A shell rejects an empty block.
   if steps.is_empty() {
     return Command { program: Word { parts: [:literal("true")] } }.to_script()
   }
 
   var script = steps[0].to_script()
-  for step in steps[1..] { script = script.then(step) }
+  for at, step in steps[1..] {
+    invariant operands(:semicolon, script.tree())
+      == steps[..at + 1].flat_map(each => operands(:semicolon, each.to_script().tree()))
+
+    script = script.then(step)
+  }
+
   script
 }
 
 // Succeeds if this fails, and fails if it succeeds.
-pub fn Runnable.negated(take self) -> Script { Script { node: :negation(@to_script().node) } }
+pub fn Runnable.negated(take self) -> Script {
+  claim result.tree() == Tree.negated((old self).to_script().tree())
+
+  Script { node: :negation(@to_script().node) }
+}
 
 // Runs this in a copy of the shell, so that a `cd` or an `exit` in it goes no further.
-pub fn Runnable.in_subshell(take self) -> Script { Script { node: :subshell(@to_script().node) } }
+pub fn Runnable.in_subshell(take self) -> Script {
+  claim result.tree() == Tree.subshell((old self).to_script().tree())
+
+  Script { node: :subshell(@to_script().node) }
+}
 
 // Runs `body` if `condition` succeeds. Unlike `and_then`, it succeeds if the condition fails.
 pub fn if_then(take condition: any Runnable, take body: any Runnable) -> Script {
+  claim result.tree()
+    == Tree.conditional((old condition).to_script().tree(), (old body).to_script().tree(), none)
+
   Script { node: :conditional([branch(condition, body)], none) }
 }
 
@@ -185,9 +235,18 @@ pub fn if_else(
   take body: any Runnable,
   take otherwise: any Runnable,
 ) -> Script {
+  claim result.tree() == Tree.conditional(
+    (old condition).to_script().tree(),
+    (old body).to_script().tree(),
+    (old otherwise).to_script().tree(),
+  )
+
   first = [branch(condition, body)].list()
   node: Node = match take otherwise.to_script().node {
-    :conditional(branches, last) => :conditional(first + branches, last)
+    :conditional(branches, last) => {
+      proof joins_arms(first, branches, branches.size)
+      :conditional(first + branches, last)
+    }
     last => :conditional(first, last)
   }
 
@@ -215,17 +274,24 @@ fn steps_of(take node: Node) -> Nodes {
 // && and || have the same precedence and group from the left. So any chain on the left can be
 // continued, but one on the right can only be merged if it has no other operator.
 fn chain(take left: Node, operator: Operator, take right: Node) -> Node {
+  claim result.tree() == join(operator.joint(), (old left).tree(), (old right).tree())
+
   var (first, links) = match take left {
     :chain(head, rest) => (head, rest)
     other => (other, List<Link>())
   }
 
+  spec earlier = links
   match take right {
     :chain(head, rest) if rest.all(link => link.operator == operator) => {
+      proof merges_links(first.tree(), earlier, Link { operator, node: head }, rest, rest.size)
       links.push(Link { operator, node: head })
       links.append(rest)
     }
-    other => links.push(Link { operator, node: other })
+    other => {
+      proof merges_links(first.tree(), earlier, Link { operator, node: other }, [], 0)
+      links.push(Link { operator, node: other })
+    }
   }
 
   :chain(first, links)

@@ -7,12 +7,20 @@
 
 pub module
 
-part words, commands, redirections, nesting, layout, meaning, proofs/tokens, proofs/grammar
+part words
+part commands
+part redirections
+part nesting
+part layout
+part meaning
+part proofs/tokens
+part proofs/grammar
+part proofs/merging
 
 import ./escapes
 import ./grammar_model {
-  Arm, Inside, Level, Redirect, Tree, follow, join, nest, parse, read_all, reads_in_turn, runs,
-  with_redirects,
+  Arm, Inside, Level, Redirect, Tree, follow, join, nest, operands, parse, read_all, reads_in_turn,
+  runs, with_redirects,
 }
 import ./quoting { Position }
 import ./shell_model {
