@@ -19,6 +19,17 @@ pub fn Runnable.as_word(take self) -> Word {
 // Careful: the runner has to pass its arguments on unchanged, which `ssh` and `sudo -i` don't.
 pub fn Runnable.in_shell(take self, runner: [Text] = [], arguments: [Word] = []) -> Script
     fails Problem {
+  spec shell_words = runner.map(text => literally(text))
+    + [literally("sh"), literally("-c"), literally((old self).line())]
+  spec parameters = if arguments.is_empty() {
+    []
+  } else {
+    [literally("sh")] + arguments.map(word => word.items())
+  }
+
+  claim fails == runner.any(text => text.has(0))
+  claim if succeeds { result.tree() == Tree.simple([], shell_words + parameters) }
+
   words = runner + ["sh", "-c"]
   var shell = command(words[0], words[1..]).arg(@as_word())
 
@@ -30,6 +41,16 @@ pub fn Runnable.in_shell(take self, runner: [Text] = [], arguments: [Word] = [])
 // Runs this at `destination`, whose login shell has to be a POSIX one. `options` are for ssh.
 pub fn Runnable.over_ssh(take self, destination: any Argument, options: [Text] = []) -> Script
     fails Problem {
+  claim succeeds == (single_word(destination) succeeds and not options.any(text => text.has(0)))
+  claim if succeeds {
+    result.tree() == Tree.simple(
+      [],
+      [literally("ssh")]
+        + options.map(text => literally(text))
+        + [literally("--"), destination.to_word().items(), literally((old self).line())],
+    )
+  }
+
   // ssh joins all later words into the remote line without quoting them. So the destination can't
   // be several words, and the result is a Script, which can't be given more.
   host = single_word(destination)
