@@ -1,0 +1,103 @@
+// The proofs are only as good as the models, so these check that they notice wrong text.
+
+spec fn named(name: [u8]) -> Tree { :simple([], [literally(name)]) }
+spec fn a() -> Tree { named("a") }
+spec fn b() -> Tree { named("b") }
+spec fn c() -> Tree { named("c") }
+
+spec fn log(descriptor: Int) -> Redirect {
+  Redirect { descriptor, direction: :write, target: literally("log") }
+}
+
+spec fn errors() -> Redirect {
+  Redirect { descriptor: 2, direction: :duplicate, target: literally("1") }
+}
+
+test "the model gives each joint its precedence" {
+  claim parse("a && b | c") == Tree.joined(:and_then, [a(), :joined(:pipe, [b(), c()])])
+  claim parse(`{ a && b; } | c`) == Tree.joined(:pipe, [:joined(:and_then, [a(), b()]), c()])
+  claim parse("a || b && c") == Tree.joined(:and_then, [:joined(:or_else, [a(), b()]), c()])
+  claim parse("a; b || c") == Tree.joined(:semicolon, [a(), :joined(:or_else, [b(), c()])])
+  claim parse("! a | b && c") == Tree.joined(:and_then, [:negated(:joined(:pipe, [a(), b()])), c()])
+  claim parse("( a ) | b") == Tree.joined(:pipe, [:subshell(a()), b()])
+  claim parse("if a; then b; elif b; then c; fi")
+    == Tree.conditional(a(), b(), Tree.conditional(b(), c(), none))
+  claim parse("if a; then b; else c; fi") == Tree.conditional(a(), b(), c())
+}
+
+test "the model gives a redirection to the nearest command" {
+  claim parse("a | a >log") == Tree.joined(:pipe, [a(), :redirected(a(), [log(1)])])
+  claim parse("a >log 2>&1") == Tree.redirected(a(), [log(1), errors()])
+  claim parse(`{ a >log; } 2>&1`) == Tree.redirected(:redirected(a(), [log(1)]), [errors()])
+  claim parse("a 2 >log")
+    == Tree.redirected(:simple([], [literally("a"), literally("2")]), [log(1)])
+  claim parse("a 2>log") == Tree.redirected(a(), [log(2)])
+}
+
+test "the model knows where a line break ends a command" {
+  claim parse("#!/bin/sh\na\n\nb\n") == parse("a; b")
+  claim parse("a &&\n  b") == parse("a && b")
+  claim parse("a \\\n  b") == parse("a b")
+  claim parse("a #b; c\n") == a()
+  claim parse("'a\n; b'") == named("a\n; b")
+}
+
+test "the model tells keywords and assignments from other words" {
+  claim parse("A=1 'B=2' C=3") == Tree.simple(
+    [Setting { name: "A", value: literally("1") }],
+    [literally("B=2"), literally("C=3")],
+  )
+  claim parse("'if' fi") == Tree.simple([], [literally("if"), literally("fi")])
+}
+
+test "the model rejects bad syntax, and what it doesn't know" {
+  text = each(
+    "",
+    "a |",
+    "a | | b",
+    "a;; b",
+    "a\n&& b",
+    "!\na",
+    "! ! a",
+    "a | ! b",
+    `{ a }`,
+    `{ a;`,
+    `{ }`,
+    `{a; }`,
+    `{ a; } b`,
+    "( )",
+    "((a))",
+    "( a; }",
+    "if a; fi",
+    "if a; then b",
+    "a; else b; fi",
+    "a >",
+    "a 'b",
+    "a \\",
+    "a &",
+    "a <<b",
+    "a &>b",
+    "a 10>b",
+    "a $b",
+    "a `b`",
+    `a "$(b)"`,
+    "a ~",
+    `a {b,c}`,
+    "a [b]",
+    "a \0",
+    "while a",
+    "time a",
+    "A=1 if",
+    "A+=1",
+    "-a",
+  )
+  claim parse(text) is none
+}
+
+test "the model only looks inside an eval of one literal" {
+  claim runs("eval 'a'", a())
+  claim not runs("eval 'a; b'", a())
+  claim not runs("eval a; b", a())
+  claim not runs("echo a", a())
+  claim not runs(`eval a"$b"`, a())
+}
