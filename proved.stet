@@ -1,0 +1,63 @@
+// The package's rules from end to end, in terms of just the calls that a user makes and the models
+// of a shell.
+
+import ./grammar_model { Tree, parse, runs }
+import ./sh { Runnable }
+import ./shell_model { literally }
+
+// A command whose words are exactly `texts`, with nothing in them that can expand.
+spec fn literal_command(texts: [Text]) -> Tree { :simple([], texts.map(text => literally(text))) }
+
+// Each literal arrives as exactly one unchanged word, and only a null byte is refused.
+pub proof fn literals_arrive_unchanged(program: Text, arguments: [Text]) {
+  spec texts = [program] + arguments
+  claim (sh.command(program, arguments) fails) == texts.any(text => text.has(0))
+  claim if sh.command(program, arguments) returns built and built.line() returns line {
+    runs(line, literal_command(texts))
+  }
+
+  claim if sh.command(program, arguments) returns built and built.script() returns script {
+    parse(script) == literal_command(texts)
+  }
+}
+
+pub type Layer = shell(List<Text>) | ssh(Text, List<Text>)
+
+// The command that passes `line` through this layer.
+spec fn Layer.passing(self, line: Text) -> Tree {
+  match self {
+    :shell(runner) => literal_command(runner + ["sh", "-c", line])
+    :ssh(host, options) => literal_command(["ssh"] + options + ["--", host, line])
+  }
+}
+
+// Whether each of `layers`, from the last to the first, passes on a line for the next to read, and
+// the innermost shell finds `tree`.
+spec fn reaches(line: [u8], layers: [Layer], tree: Tree) -> Bool {
+  outer = layers.last() else return runs(line, tree)
+  any inner: Text {
+    runs(line, outer.passing(inner)) and reaches(inner, layers[..layers.size - 1], tree)
+  }
+}
+
+// Whatever a shell finds in a script's line, the innermost one finds through any number of layers.
+pub fn line_through(script: sh.Script, layers: [Layer]) -> Text fails sh.Problem {
+  claim if succeeds and parse(script.script()) is some(tree) { reaches(result, layers, tree) }
+
+  var nested = script, line = script.line()
+  for at, layer in layers {
+    invariant line == nested.line()
+    invariant if parse(script.script()) is some(tree) { reaches(line, layers[..at], tree) }
+
+    nested = match layer {
+      :shell(runner) => nested.in_shell(runner)
+      :ssh(host, options) => nested.over_ssh(host, options)
+    }
+
+    spec inner = line
+    line = nested.line()
+    prove runs(line, layer.passing(inner))
+  }
+
+  line
+}
