@@ -15,6 +15,16 @@ spec fn Command.words(self) -> [List<Item>] {
 // The variables that a shell has to set for this command.
 spec fn Command.settings(self) -> [Setting] { @environment.map(each => each.setting()) }
 
+spec fn Command.is_harmless(self) -> Bool {
+  @environment.is_empty()
+    and @program.is_harmless(:program)
+    and every argument in @arguments { argument.is_harmless(:argument) }
+}
+
+spec fn Command.unquoted(self) -> [u8] {
+  @program.text() + @arguments.flat_map(argument => " " + argument.text())
+}
+
 spec fn Assignment.setting(self) -> Setting { Setting { name: @name.bytes, value: @value.items() } }
 
 // Runs `program`, which may be text or a Word, with some literal arguments.
@@ -23,6 +33,21 @@ pub fn command(program: any Argument, arguments: [Text] = []) -> Command fails P
   claim if succeeds {
     result.words() == [program.to_word().items()] + arguments.map(text => literally(text))
       and result.settings() == []
+  }
+
+  claim if succeeds
+      and program.to_word().is_harmless(:program)
+      and (every text in arguments { is_harmless(text, :argument) }) {
+    result.is_harmless()
+      and result.unquoted()
+        == program.to_word().text() + arguments.flat_map(text => " " + text.bytes)
+  } by {
+    prove result.arguments.size == arguments.size
+    prove every at, text in arguments {
+      result.arguments[at].text() == text and result.arguments[at].layers == 0
+    }
+
+    flat_map_same(result.arguments, word => " " + word.text(), arguments, text => " " + text.bytes)
   }
 
   Command { program: program.to_word() }.args(arguments)

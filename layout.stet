@@ -11,6 +11,11 @@ type Layout = line | script
 pub fn Runnable.line(self) -> Text {
   claim runs(result, @to_script().tree())
   claim is_printable(result) and not result.has('\n')
+  claim if @to_script().node is :simple(simple) and simple.is_harmless() {
+    result == simple.unquoted()
+  } by {
+    if @to_script().node is :simple(simple) { harmless_has_no_line_break(simple) }
+  }
 
   var writer = Writer { layout: :line }
   writer.write(@to_script().node)
@@ -82,6 +87,9 @@ fn Writer.write(edit self, node: Node) {
   proved require is_ready(@text)
 
   claim adds(old @text, node.tokens(), @text) and ends_command(@text)
+  claim if node is :simple(simple) and simple.is_harmless() and not old @is_spread {
+    @text == old @text + simple.unquoted()
+  }
 
   was_spread = @is_spread
 
@@ -295,6 +303,8 @@ fn Writer.write_command(edit self, simple: Command) {
   claim adds(old @text, setting_tokens(simple.settings()) + word_tokens(simple.words()), @text)
     and ends_command(@text)
 
+  claim if simple.is_harmless() and not @is_spread { @text == old @text + simple.unquoted() }
+
   for at, setting in simple.environment {
     invariant adds(old @text, setting_tokens(simple.settings()[..at]), @text)
     invariant is_between_tokens(@text) and awaits_program(tokens_in(@text))
@@ -311,6 +321,13 @@ fn Writer.write_command(edit self, simple: Command) {
       setting_tokens(simple.settings()) + word_tokens(simple.words()[..at + 1]),
       @text,
     )
+    invariant if simple.is_harmless() and not @is_spread {
+      @text
+        == old @text
+          + simple.program.text()
+          + simple.arguments[..at].flat_map(each => " " + each.text())
+    }
+
     invariant ends_command(@text) and not awaits_program(tokens_in(@text))
 
     if @is_spread and not @has_room_for(" {argument.spell(:argument, @layout)}") {

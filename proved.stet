@@ -2,6 +2,7 @@
 // of a shell.
 
 import ./grammar_model { Tree, parse, runs }
+import ./quoting { is_harmless }
 import ./sh { Runnable }
 import ./shell_model { literally }
 
@@ -60,4 +61,13 @@ pub fn line_through(script: sh.Script, layers: [Layer]) -> Text fails sh.Problem
   }
 
   line
+}
+
+// A command of harmless words is written as just those words.
+pub proof fn harmless_words_stay_unquoted(program: Text, arguments: [Text]) {
+  require is_harmless(program, :program), every text in arguments { is_harmless(text, :argument) }
+
+  claim if sh.command(program, arguments) returns built and built.line() returns line {
+    line == program + arguments.flat_map(text => " " + text.bytes)
+  }
 }

@@ -22,7 +22,7 @@ import ./grammar_model {
   Arm, Inside, Level, Redirect, Tree, follow, join, nest, operands, parse, read_all, reads_in_turn,
   runs, with_redirects,
 }
-import ./quoting { Position }
+import ./quoting { Position, is_harmless }
 import ./shell_model {
   Item, Setting, is_name, is_one_word, items_read, literally, mode_after, stands_for,
 }

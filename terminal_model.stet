@@ -57,3 +57,9 @@ pub proof fn has_no_null(text: [u8]) {
 
   if text.find(0) is some(at) { utf8_chars_cut(text, at) }
 }
+
+pub proof fn ascii_is_its_code_points(text: [u8]) {
+  require is_printable_ascii(text)
+
+  claim utf8_chars(text) == text.map(byte => Int(byte))
+}

@@ -44,6 +44,15 @@ spec fn Part.items(self) -> [Item] {
   }
 }
 
+// Its text, if it's a single literal.
+spec fn Word.text(self) -> [u8] {
+  if @parts is [:literal(text)] { text } else { [] }
+}
+
+spec fn Word.is_harmless(self, position: Position) -> Bool {
+  @layers <= max_quoted_layers and is_harmless(@text(), position)
+}
+
 // What can be given where a word is expected: a Word, or text, which is always literal.
 pub trait Argument { to_word(self) -> Word fails Problem }
 
@@ -175,6 +184,7 @@ fn is_variable_name(name: Str) -> Bool {
 fn Word.spell(self, position: Position, layout: Layout = :line) -> Text {
   claim stands_for(result, @items()) and is_printable(result)
   claim if position == :program { is_program_name(result) }
+  claim if @is_harmless(position) { result == @text() }
 
   // Even an empty literal has to leave a word behind.
   claim result.size > 0 and result.bytes.last() != '\n'
@@ -182,6 +192,7 @@ fn Word.spell(self, position: Position, layout: Layout = :line) -> Text {
   var out = ""
   for at, part in @parts {
     invariant if position == :program { is_program_name(out) }
+    invariant if @is_harmless(position) and at > 0 { out == @text() }
     invariant (at == 0) == out.is_empty()
     invariant if at > 0 and @parts[at - 1] is not :literal(_) { token_model.cannot_be_keyword(out) }
 
@@ -199,6 +210,9 @@ fn Part.spell(self, position: Position, layout: Layout, layers: Size) -> Text {
   claim stands_for(result, @items()) and result.size > 0 and is_printable(result)
   claim if position == :program { is_program_name(result) }
   claim self is :literal(_) or result[0] is '"' | '*' | '?'
+  claim if self is :literal(text) and layers <= max_quoted_layers and is_harmless(text, position) {
+    result == text
+  }
 
   match self {
     :literal(text) if layers > max_quoted_layers or needs_escapes(text, layout) =>
@@ -229,6 +243,10 @@ fn spell_parameter(name: Str) -> Text {
 // A terminal acts on a pasted control character whether or not it's in quotes.
 fn needs_escapes(text: Str, layout: Layout) -> Bool {
   claim result or is_printable(text) by { terminal_model.chars_are_code_points(text) }
+  claim if terminal_model.is_printable_ascii(text) { not result } by {
+    terminal_model.chars_are_code_points(text)
+    terminal_model.ascii_is_its_code_points(text)
+  }
 
   // printf can't supply a final line break, so `line` has to deal with such a word anyway.
   keeps_line_breaks = layout == :script or text.ends_with("\n")

@@ -228,3 +228,13 @@ proof fn scans_redirection(text: [u8], descriptor: Descriptor) {
   scans_operator(text, writer + ">")
   scans_operator(text, duplicator)
 }
+
+proof fn harmless_has_no_line_break(simple: Command) {
+  require simple.is_harmless()
+
+  claim not simple.unquoted().has('\n')
+
+  prove every count in 0..=simple.arguments.size {
+    not simple.arguments[..count].flat_map(argument => " " + argument.text()).has('\n')
+  }
+}
