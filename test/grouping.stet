@@ -1,19 +1,26 @@
 // Checks that random scripts do the same in real shells as a plain rendering, which puts braces
 // around everything and so doesn't depend on precedence.
 
+import io
 import random
 import sh { Runnable }
 import ./support/shells { Outcome, Shell }
 
 // A step passes on its input, and reports on both streams how many steps its shell has run. So the
 // output shows which steps ran, in what order, in which subshell and with what connected to them.
+// It also shows the variable v, and its third argument.
+//
+// An assignment, or a step whose input is redirected, doesn't read its pipe. Whether the stage
+// before it can still write is then a race, so a step ignores a write that fails.
 const define_step = `
+  trap '' PIPE
   count=0
+  ssh() { shift 2; sh -c "$*"; }
   step() {
     count=$((count + 1))
-    while read -r line; do echo "$1 read $line"; done
-    echo "$1 output $count"
-    echo "$1 error $count" >&2
+    while read -r line; do echo "$1 read $line" 2>/dev/null; done
+    echo "$1 output $count $v $3" 2>/dev/null
+    echo "$1 error $count" >&2 2>/dev/null
     return "$2"
   }
   `
@@ -23,21 +30,29 @@ data Sample { script: sh.Script, plain: Text }
 fn main() {
   var rng = random.new(1)
   installed = shells.installed()
-  for round in 0..300 {
-    sample = random_sample(edit rng, "s", 2 + round % 3)
-    for shell in installed {
-      expected = observe(shell, sample.plain)
-      if expected.status != 0 { panic("the plain rendering failed: {sample.plain}") }
-      for text in [sample.script.line(), sample.script.script()] {
-        shell.expect_outcome(text, observe(shell, text), expected)
-      }
+  io.with_temp_folder(folder => {
+    io.save("{folder}/my input", "from a file\n")
+    for round in 0..450 {
+      sample = random_sample(edit rng, "s", 2 + round % 3)
+      for shell in installed { compare(shell, sample, folder) }
     }
+  })
+}
+
+fn compare(shell: Shell, sample: Sample, folder: Path) {
+  expected = observe(shell, sample.plain, folder)
+  if expected.status != 0 { panic("the plain rendering failed: {sample.plain}") }
+  for text in [sample.script.line(), sample.script.script()] {
+    shell.expect_outcome(text, observe(shell, text, folder), expected)
   }
 }
 
 // The stages of a pipeline run at the same time, so the lines are sorted.
-fn observe(shell: Shell, text: Str) -> Outcome {
-  outcome = shell.run(["-c", "{define_step}\n{text}\necho status $? count $count"], ".")
+fn observe(shell: Shell, text: Str, folder: Path) -> Outcome {
+  // A nested shell finds the definitions in its environment.
+  start = `export definitions="$1"; eval "$1"; unset v; : >log`
+  report = `echo status $? count $count v $v; while read -r line; do echo "log $line"; done <log`
+  outcome = shell.run(["-c", "{start}\n{text}\n{report}", "sh", define_step], folder)
   Outcome {
     ..outcome,
     output: outcome.output.lines().sorted().join("\n"),
@@ -46,18 +61,12 @@ fn observe(shell: Shell, text: Str) -> Outcome {
 }
 
 fn random_sample(edit rng: random.Rng, name: Str, depth: Int) -> Sample {
-  if depth == 0 or rng.chance(0.1) {
-    status = rng.below(3) / 2 * rng.between(1, 9)
-    return Sample {
-      script: sh.command("step", [name, "{status}"]).to_script(),
-      plain: "step {name} {status}",
-    }
-  }
+  if depth == 0 or rng.chance(0.1) { return random_command(edit rng, name) }
 
   // allow(may-not-terminate): `depth` counts down to 0.
   a = random_sample(edit rng, "{name}a", depth - 1)
   b = random_sample(edit rng, "{name}b", depth - 1)
-  (script, plain) = match rng.below(11) {
+  (script, plain) = match rng.below(14) {
     0 => (a.script.pipe(b.script), "{a.plain} | {b.plain}")
     1 | 2 => (a.script.and_then(b.script), "{a.plain} && {b.plain}")
     3 => (a.script.or_else(b.script), "{a.plain} || {b.plain}")
@@ -69,10 +78,22 @@ fn random_sample(edit rng: random.Rng, name: Str, depth: Int) -> Sample {
       c = random_sample(edit rng, "{name}c", depth - 1)
       (sh.if_else(a.script, b.script, c.script), "if {a.plain}; then {b.plain}; else {c.plain}; fi")
     }
+    9 => {
+      steps = [a, b, a].list()[..rng.between(0, 3)]
+      (
+        sh.sequence(steps.map(step => step.script)),
+        "true{steps.map(step => "; {step.plain}").join("")}",
+      )
+    }
+    10 => {
+      inner = sh.command("eval").arg(sh.variable("definitions")).then(a.script)
+      quoted = `eval "$definitions"; ` + a.plain.replace("'", `'\''`)
+      (if rng.chance(0.5) { inner.in_shell() } else { inner.over_ssh("web1") }, "sh -c '{quoted}'")
+    }
     else => {
       chosen = rng.sample(redirections(), rng.between(1, 2))
       (
-        a.script.redirect(chosen.map(pair => pair.0)),
+        a.script.redirect(chosen.flat_map(pair => pair.0)),
         "{a.plain} {chosen.map(pair => pair.1).join(" ")}",
       )
     }
@@ -81,11 +102,30 @@ fn random_sample(edit rng: random.Rng, name: Str, depth: Int) -> Sample {
   Sample { script, plain: "\{ {plain}; }" }
 }
 
-fn redirections() -> List<(sh.Redirection, Text)> {
+fn random_command(edit rng: random.Rng, name: Str) -> Sample {
+  status = rng.below(3) / 2 * rng.between(1, 9)
+  step = sh.command("step", [name, "{status}"])
+  value = sh.variable("v").plus("'{name}")
+  (script, plain) = match rng.below(20) {
+    0 | 1 | 2 => (sh.assign("v", value), "v=\"$v'{name}\"")
+    3 | 4 => (step.env("v", value).to_script(), "v=\"$v'{name}\" step {name} {status}")
+    // This has the whole line wrapped in eval.
+    5 => (step.arg("; a\n").to_script(), "step {name} {status} '; a\n'")
+    else => (step.to_script(), "step {name} {status}")
+  }
+
+  Sample { script, plain: "\{ {plain}; }" }
+}
+
+fn redirections() -> List<(List<sh.Redirection>, Text)> {
   [
-    (sh.errors_to_output(), "2>&1"),
-    (sh.output_to_errors(), "1>&2"),
-    (sh.output_to("/dev/null"), "1>/dev/null"),
-    (sh.errors_to("/dev/null"), "2>/dev/null"),
+    ([sh.errors_to_output()], "2>&1"),
+    ([sh.output_to_errors()], "1>&2"),
+    ([sh.output_to("/dev/null")], "1>/dev/null"),
+    ([sh.errors_to("/dev/null")], "2>/dev/null"),
+    ([sh.append_to("log")], "1>>log"),
+    ([sh.append_to("log").on(2)], "2>>log"),
+    ([sh.input_from("my input")], "0<'my input'"),
+    ([sh.input_from("my input").on(3), sh.duplicate(0, 3)], "3<'my input' 0<&3"),
   ]
 }
