@@ -125,6 +125,9 @@ pub spec fn Level.awaits_pipeline(self) -> Bool {
   @awaits_command() and @stages is none and not @is_negated
 }
 
+// Shells disagree about whether a bare assignment is made before its redirections or after them.
+pub spec fn Level.can_be_redirected(self) -> Bool { @current is not :nothing | :simple(_, []) }
+
 pub spec fn read_all(start: Level, tokens: [Token]) -> Level? {
   last = tokens.last() else return start
   read_token(try read_all(start, tokens[..tokens.size - 1]), last)
@@ -140,7 +143,7 @@ pub spec fn read_token(level: Level, token: Token) -> Level? {
   match token {
     :word(items) => read_word(level, [], [items])
     :assignment(setting) => read_word(level, [setting], [])
-    :redirection(descriptor, direction) => if level.current is :nothing {
+    :redirection(descriptor, direction) => if not level.can_be_redirected() {
       none
     } else {
       Level { ..level, operator: (descriptor, direction) }

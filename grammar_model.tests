@@ -89,6 +89,7 @@ test "the model rejects bad syntax, and what it doesn't know" {
     "time a",
     "A=1 if",
     "A+=1",
+    "A=1 >log",
     "-a",
   )
   claim parse(text) is none

@@ -61,8 +61,9 @@ type Precedence = command | redirected | pipeline | negation | chain | sequence
 
 fn Node.precedence(self) -> Precedence {
   match self {
-    :simple(_) | :assignment(_) | :conditional(_, _) | :subshell(_) => :command
-    :redirected(_, _) => :redirected
+    :simple(_) | :conditional(_, _) | :subshell(_) => :command
+    // Without braces, bash would make the assignment before a redirection, and even if that fails.
+    :redirected(_, _) | :assignment(_) => :redirected
     :pipeline(_) => :pipeline
     :negation(_) => :negation
     :chain(_, _) => :chain

@@ -109,6 +109,7 @@ test "a redirection covers all that it's applied to" {
   expect a.redirect([errors_to_output()]).pipe(b.redirect(log)).line() == "a 2>&1 | b >log"
   expect if_then(a, b).redirect(log).line() == "if a; then b; fi >log"
   expect a.redirect([output_to("dump")]).redirect(log).line() == `{ a >dump; } >log`
+  expect assign("n", "1").redirect(log).line() == `{ n=1; } >log`
 }
 
 test "variables are set for a command, or for the shell" {

@@ -21,7 +21,10 @@ spec fn reads_as(start: Level, tokens: [Token], precedence: Precedence, tree: Tr
   keeps_negation = keeps_operands and end.is_negated == start.is_negated
   keeps_stages = keeps_negation and end.stages == start.stages
   end.inside == start.inside and match precedence {
-    :command => keeps_stages and end.command() == tree and end.redirects.is_empty()
+    :command => keeps_stages
+      and end.command() == tree
+      and end.redirects.is_empty()
+      and end.can_be_redirected()
     :redirected => keeps_stages and end.command() == tree
     :pipeline => keeps_negation and end.pipeline() == tree
     :negation => keeps_operands and end.negation() == tree
@@ -126,7 +129,7 @@ proof fn reads_simple(start: Level, settings: [Setting], words: [List<Item>]) {
 }
 
 proof fn reads_redirections(start: Level, redirections: [Redirection]) {
-  require start.command() is not none, start.redirects.is_empty()
+  require start.command() is not none, start.redirects.is_empty(), start.can_be_redirected()
   decreases redirections.size
 
   claim read_all(start, redirections.flat_map(each => each.tokens()))

@@ -32,11 +32,24 @@ fn main() {
   installed = shells.installed()
   io.with_temp_folder(folder => {
     io.save("{folder}/my input", "from a file\n")
+    for shell in installed { a_redirection_surrounds_an_assignment(shell, folder) }
     for round in 0..450 {
       sample = random_sample(edit rng, "s", 2 + round % 3)
       for shell in installed { compare(shell, sample, folder) }
     }
   })
+}
+
+// The path is expanded before the variable is set, and it isn't set if the file can't be opened.
+fn a_redirection_surrounds_an_assignment(shell: Shell, folder: Path) {
+  script = sh.sequence([
+    sh.assign("f", "my input"),
+    sh.assign("f", "first").redirect([sh.errors_to("/dev/null"), sh.input_from(sh.variable("f"))]),
+    sh.assign("f", "second").redirect([sh.errors_to("/dev/null"), sh.input_from("missing")]),
+    sh.command("echo").arg(sh.variable("f")).to_script(),
+  ])
+
+  shell.expect_output(script.line(), folder, "first\n")
 }
 
 fn compare(shell: Shell, sample: Sample, folder: Path) {
