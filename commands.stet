@@ -42,11 +42,6 @@ pub fn command(program: any Argument, arguments: [Text] = []) -> Command fails P
       and result.unquoted()
         == program.to_word().text() + arguments.flat_map(text => " " + text.bytes)
   } by {
-    prove result.arguments.size == arguments.size
-    prove every at, text in arguments {
-      result.arguments[at].text() == text and result.arguments[at].layers == 0
-    }
-
     flat_map_same(result.arguments, word => " " + word.text(), arguments, text => " " + text.bytes)
   }
 
@@ -313,10 +308,7 @@ fn chain(take left: Node, operator: Operator, take right: Node) -> Node {
       links.push(Link { operator, node: head })
       links.append(rest)
     }
-    other => {
-      proof merges_links(first.tree(), earlier, Link { operator, node: other }, [], 0)
-      links.push(Link { operator, node: other })
-    }
+    other => links.push(Link { operator, node: other })
   }
 
   :chain(first, links)

@@ -20,7 +20,6 @@ pub fn spell(text: Str) -> Text {
   printed = substitution(body)
   quoted = quoting.spell(line_breaks, :argument)
   proof shell_model.reads_in_turn(:unquoted, printed, quoted)
-  proof terminal_model.joined_is_printable(printed, quoted)
   printed + quoted
 }
 

@@ -29,10 +29,7 @@ pub fn Runnable.script(self) -> Text {
   claim is_printable(result)
 
   var writer = Writer { layout: :script, is_spread: true, text: "#!/bin/sh\n" }
-  prove scan(writer.text) == Scan { tokens: [], partial: :nothing } by {
-    unfold scan(writer.text) 11
-  }
-
+  prove scan(writer.text) == Scan { tokens: [], partial: :nothing }
   writer.write(@to_script().node)
   proof scans_line_break(writer.text, "")
   proof parses(writer.text + "\n", @to_script().node)
@@ -45,10 +42,7 @@ fn without_line_breaks(take text: Text) -> Text {
   proved require is_printable(text), text.bytes.last() != '\n'
 
   claim if parse(old text) is some(tree) { runs(result, tree) } by {
-    if result != old text {
-      terminal_model.has_no_null(old text)
-      parses_eval(result.bytes["eval ".size..], old text)
-    }
+    if result != old text { parses_eval(result.bytes["eval ".size..], old text) }
   }
 
   claim is_printable(result) and not result.has('\n')
@@ -282,7 +276,6 @@ fn Writer.separate(edit self, separator: Str) {
       }
 
   proof scans_line_break(@text, "  ".repeat(@indent))
-  proof scans_blanks(@text, " ")
   proof scans_semicolon(@text)
   if @is_spread { @text.add("\n{"  ".repeat(@indent)}") } else { @text.add(separator) }
 }

@@ -48,6 +48,8 @@ pub fn line_through(script: sh.Script, layers: [Layer]) -> Text fails sh.Problem
   var nested = script, line = script.line()
   for at, layer in layers {
     invariant line == nested.line()
+
+    // This is the induction on the number of layers.
     invariant if parse(script.script()) is some(tree) { reaches(line, layers[..at], tree) }
 
     nested = match layer {

@@ -26,7 +26,7 @@ import ./quoting { Position, is_harmless }
 import ./shell_model {
   Item, Setting, is_name, is_one_word, items_read, literally, mode_after, stands_for,
 }
-import ./terminal_model { is_printable, joined_is_printable }
+import ./terminal_model { is_printable }
 import ./token_model {
   Direction, Joint, Scan, Token, awaits_command, awaits_program, is_complete, is_program_name,
   keyword_token, operator_token, scan, terminated, tokens_in, word_token,

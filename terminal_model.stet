@@ -32,9 +32,7 @@ pub proof fn ascii_is_printable(text: [u8]) {
 pub proof fn joined_is_printable(first: [u8], second: [u8]) {
   about is_printable(first + second)
 
-  claim if is_printable(first) and is_printable(second) { is_printable(first + second) } by {
-    utf8_chars_join(first, second)
-  }
+  claim if is_printable(first) and is_printable(second) { is_printable(first + second) }
 }
 
 pub proof fn slice_is_printable(text: [u8], start: Int, end: Int) {
@@ -48,18 +46,4 @@ pub proof fn slice_is_printable(text: [u8], start: Int, end: Int) {
 
 pub proof fn chars_are_code_points(text: Str) {
   claim text.chars.remaining().map(char => Int(char)) == utf8_chars(text)
-}
-
-pub proof fn has_no_null(text: [u8]) {
-  require is_printable(text)
-
-  claim not text.has(0)
-
-  if text.find(0) is some(at) { utf8_chars_cut(text, at) }
-}
-
-pub proof fn ascii_is_its_code_points(text: [u8]) {
-  require is_printable_ascii(text)
-
-  claim utf8_chars(text) == text.map(byte => Int(byte))
 }

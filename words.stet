@@ -191,15 +191,14 @@ fn Word.spell(self, position: Position, layout: Layout = :line) -> Text {
 
   var out = ""
   for at, part in @parts {
+    // Of any two neighbors, one isn't a literal, and it keeps the whole from being a keyword.
     invariant if position == :program { is_program_name(out) }
-    invariant if @is_harmless(position) and at > 0 { out == @text() }
     invariant (at == 0) == out.is_empty()
     invariant if at > 0 and @parts[at - 1] is not :literal(_) { token_model.cannot_be_keyword(out) }
 
     spelled = part.spell(position, layout, @layers)
     proof token_model.joins_program_name(out, spelled)
     proof shell_model.reads_in_turn(:unquoted, out, spelled)
-    proof joined_is_printable(out, spelled)
     out.add(spelled)
   }
 
@@ -243,10 +242,7 @@ fn spell_parameter(name: Str) -> Text {
 // A terminal acts on a pasted control character whether or not it's in quotes.
 fn needs_escapes(text: Str, layout: Layout) -> Bool {
   claim result or is_printable(text) by { terminal_model.chars_are_code_points(text) }
-  claim if terminal_model.is_printable_ascii(text) { not result } by {
-    terminal_model.chars_are_code_points(text)
-    terminal_model.ascii_is_its_code_points(text)
-  }
+  claim if terminal_model.is_printable_ascii(text) { not result }
 
   // printf can't supply a final line break, so `line` has to deal with such a word anyway.
   keeps_line_breaks = layout == :script or text.ends_with("\n")

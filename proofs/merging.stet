@@ -34,17 +34,7 @@ proof fn merges_links(first: Tree, earlier: [Link], head: Link, rest: [Link], co
   claim chain_tree(first, earlier + [head] + rest, earlier.size + 1 + count)
     == join(head.operator.joint(), left, right)
 
-  if count > 0 {
-    merges_links(first, earlier, head, rest, count - 1)
-  } else {
-    ignores_later_links(first, earlier, [head] + rest, earlier.size)
-  }
-}
-
-proof fn ignores_later_links(first: Tree, earlier: [Link], later: [Link], count: Int) {
-  require 0 <= count <= earlier.size
-
-  claim chain_tree(first, earlier + later, count) == chain_tree(first, earlier, count)
+  if count > 0 { merges_links(first, earlier, head, rest, count - 1) }
 }
 
 proof fn joins_arms(first: [Branch], later: [Branch], count: Int) {

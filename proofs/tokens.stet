@@ -136,9 +136,8 @@ proof fn scans_continued_line(text: [u8], indent: [u8]) {
 
   claim adds(text, [], text + " \\\n" + indent)
 
-  scans_blanks(text, " ")
   prove scan(text + " " + "\\") == Scan { tokens: tokens_in(text), partial: :word(['\\']) }
-  prove scan(text + " " + "\\" + "\n") == Scan { tokens: tokens_in(text), partial: :nothing }
+
   scans_blanks(text + " \\\n", indent)
 }
 
@@ -168,10 +167,7 @@ proof fn scans_keyword(text: [u8], keyword: [u8]) {
 
   claim adds(text, [keyword_token(keyword)], text + keyword)
 
-  if keyword.size > 1 {
-    shell_model.reads_plainly(:unquoted, keyword)
-    scans_word(text, keyword)
-  }
+  if keyword.size > 1 { scans_word(text, keyword) }
 }
 
 proof fn scans_assignment(text: [u8], name: [u8], value: [u8]) {
@@ -185,10 +181,6 @@ proof fn scans_assignment(text: [u8], name: [u8], value: [u8]) {
   shell_model.reads_plainly(:unquoted, name + "=")
   shell_model.reads_in_turn(:unquoted, name + "=", value)
   scans_word(text, source)
-  prove source[name.size] == '='
-  prove source.find_where(byte => byte == '=') == name.size
-  prove not is_program_name(source)
-  prove not shell_model.is_reserved(source)
 }
 
 proof fn scans_operator(text: [u8], source: [u8]) {
@@ -233,8 +225,4 @@ proof fn harmless_has_no_line_break(simple: Command) {
   require simple.is_harmless()
 
   claim not simple.unquoted().has('\n')
-
-  prove every count in 0..=simple.arguments.size {
-    not simple.arguments[..count].flat_map(argument => " " + argument.text()).has('\n')
-  }
 }
