@@ -24,6 +24,13 @@ pub proof fn literals_arrive_unchanged(program: Text, arguments: [Text]) {
 
 pub type Layer = shell(List<Text>) | ssh(Text, List<Text>)
 
+spec fn Layer.texts(self) -> [Text] {
+  match self {
+    :shell(runner) => runner
+    :ssh(host, options) => [host] + options
+  }
+}
+
 // The command that passes `line` through this layer.
 spec fn Layer.passing(self, line: Text) -> Tree {
   match self {
@@ -43,6 +50,7 @@ spec fn reaches(line: [u8], layers: [Layer], tree: Tree) -> Bool {
 
 // Whatever a shell finds in a script's line, the innermost one finds through any number of layers.
 pub fn line_through(script: sh.Script, layers: [Layer]) -> Text fails sh.Problem {
+  claim fails == layers.any(layer => layer.texts().any(text => text.has(0)))
   claim if succeeds and parse(script.script()) is some(tree) { reaches(result, layers, tree) }
 
   var nested = script, line = script.line()
