@@ -151,6 +151,31 @@ test "a destination can't be an option, or spill into the remote line" {
   expect a.in_shell(["\0"]) fails :null_byte
 }
 
+fn nested(layers: Size) -> Script {
+  var script = command("rm", ["my file"]).to_script()
+  for _ in 0..layers { script = script.in_shell() }
+  script
+}
+
+test "the three innermost layers are quoted, and any further ones are escaped" {
+  layers = each(0..=6)
+  expect nested(layers).line().count("printf") == max(layers - 3, 0)
+}
+
+test "layers that are side by side count as the deepest of them" {
+  (left, right) = (each(0..=3), each(0..=3))
+  needs_escapes = max(left, right) == 3
+  expect nested(left).then(nested(right)).in_shell().line().contains("printf") == needs_escapes
+
+  joined = nested(left).as_word().plus("; ").plus(nested(right).as_word())
+  expect command("eval").arg(joined).line().contains("printf") == needs_escapes
+}
+
+test "a nested command is on one line even in a script" {
+  (a, b, _) = abc()
+  expect if_then(a, b).in_shell().script() == "#!/bin/sh\nsh -c 'if a; then b; fi'\n"
+}
+
 test "twice the layers make a line at most four times as long" {
   (a, _, _) = abc()
   way = each(0..4)
