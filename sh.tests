@@ -257,6 +257,16 @@ test "a script breaks what's too long for one line" {
       + "\n"
 }
 
+test "a script's line is broken once it passes 80 bytes, but never inside a word" {
+  (a, b, _) = abc()
+  word = "x".repeat(76)
+  expect a.args([word, "y"]).script() == "#!/bin/sh\na {word} y\n"
+  expect a.args([word, "yz"]).script() == "#!/bin/sh\na {word} \\\n  yz\n"
+  expect command(word).pipe(b).script() == "#!/bin/sh\n{word} | b\n"
+  expect command(word).or_else(b).script() == "#!/bin/sh\n{word} ||\n  b\n"
+  expect command("{word} {word}").script() == "#!/bin/sh\n'{word} {word}'\n"
+}
+
 test "a script keeps a literal's line breaks, and doesn't indent after them" {
   script = if_then(command("true"), command("log", ["one\ntwo", "\r"])).script()
   expect script == "#!/bin/sh\nif true; then\n  log 'one\ntwo' \"$(printf %b '\\0015')\"\nfi\n"
