@@ -25,6 +25,12 @@ test "a variable's name can't carry code" {
   expect variable(name) fails :invalid_variable_name
 }
 
+test "a problem's message names its cause" {
+  expect "{Problem.null_byte}".contains("null byte")
+  expect "{Problem.invalid_variable_name}".contains("variable's name")
+  expect "{Problem.needs_one_word}".contains("one word")
+}
+
 test "a command's words are quoted one by one" {
   expect command("ls").line() == "ls"
   expect command("grep", ["-e", "a b", "", "if"]).line() == "grep -e 'a b' '' if"
@@ -124,8 +130,14 @@ test "a path or a value has to be one word, with no null byte" {
   expect input_from(several) fails :needs_one_word
   expect output_to(several) fails :needs_one_word
   expect append_to(several) fails :needs_one_word
+  expect errors_to(several) fails :needs_one_word
   expect assign("a", several) fails :needs_one_word
+  expect command("make").env("a", several) fails :needs_one_word
+  expect input_from("\0") fails :null_byte
   expect output_to("\0") fails :null_byte
+  expect append_to("\0") fails :null_byte
+  expect errors_to("\0") fails :null_byte
+  expect assign("a", "\0") fails :null_byte
   expect command("make").env("a", "\0") fails :null_byte
 }
 
@@ -148,6 +160,7 @@ test "a destination can't be an option, or spill into the remote line" {
   expect a.over_ssh("-oProxyCommand=id").line() == "ssh -- -oProxyCommand=id a"
   expect a.over_ssh(all_arguments()) fails :needs_one_word
   expect a.over_ssh("web\0") fails :null_byte
+  expect a.over_ssh("web1", ["\0"]) fails :null_byte
   expect a.in_shell(["\0"]) fails :null_byte
 }
 
