@@ -64,20 +64,46 @@ invalid variable name, or a wildcard or `"$@"` where only one word can go.
   do. `ssh` and `sudo -i` don't. For a program that gives its argument to a shell, use `as_word`.
 
 ## What's proved
-The proofs are against shell_model.stet, a model of how a POSIX shell reads one word.
-- The text that's written for a word is read as one word, with exactly its literal bytes, variables
-  and wildcards. No literal byte is changed or can expand, however it's quoted or escaped.
-- `literal` refuses exactly the texts that have a null byte, and `plus` loses and adds nothing.
-- A command that's nested with `as_word` is read by the outer shell as exactly its line. That holds
-  for any command, so it holds again at each layer.
-- The function that picks quotes adds none to an argument of ASCII letters, digits and `_-./`.
+- **The text holds just what you built.** A shell finds in `line()` and in `script()` the same
+  commands, with exactly the words, assignments and redirections that you gave. If a line is wrapped
+  in `eval`, that's true of the text that `eval` gets.
+- **Each literal arrives as one unchanged word,** however it's quoted or escaped. Only the parts that
+  you marked can expand, and a program's name is never taken for a keyword or an assignment.
+- **That holds through any number of layers.** `as_word`, `in_shell` and `over_ssh` each pass on
+  exactly the inner command's line, as one literal word.
+- **Pipes, conditions and redirections apply to just the commands that you applied them to.**
+- **A call is refused exactly when** it's given a null byte, an invalid variable name, or a wildcard or
+  `"$@"` where only one word can go.
+- **A line has no control character,** line break, Unicode line separator or direction mark. A script
+  has none but line breaks.
+- **A command of harmless words has no quotes.** If all the words that you give `command` are harmless,
+  as NOTES.md defines that, its line is just those words with spaces between them.
+
+Each call's claims are at the top of its body, and proved.stet joins them from end to end.
+
+## Where the proofs stop
+- "A shell" is a model, written by hand from POSIX, of how one reads a word (shell_model.stet), splits
+  text into tokens (token_model.stet) and groups them (grammar_model.stet). terminal_model.stet lists
+  the control characters, and meaning.stet says what each value stands for.
+- The model reads commands and doesn't run them. It leaves out aliases, locales and what a variable or
+  a wildcard expands to. It assumes the standard `printf` and `eval`, that braces only group, and that
+  a run of one operator means the same however it's grouped.
+- Layers are proved as far as the arguments of `ssh` or the runner. That those hand the line unchanged
+  to a POSIX shell is assumed.
+- The claims are about calls that return. Rendering is recursive, and isn't proved never to panic. Its
+  depth, its counters and a few other limits are checked at run time.
+- For an `Argument` or a `Runnable` of your own, nothing is proved about its `to_word` or `to_script`.
 
 ## What's only tested
 The scripts in test/ run the output in `sh`, and in dash and bash if they're installed. They use a
-stand-in for `ssh`. These are only tested:
-- That real shells agree with the model, through as many as 100 layers.
-- Putting words together into commands, assignments and redirections, and that a program's name isn't
-  taken for a keyword or an assignment.
-- Grouping, and that a script does the same as its line. Random scripts are compared with a rendering
-  that has braces around everything.
-- That a line has no control characters, and can be pasted into an interactive bash.
+stand-in for `ssh`, and don't try zsh or ksh. They test:
+- That real shells agree with the model on what this package writes, through as many as 100 layers.
+  Random scripts are compared with a rendering that has braces around everything.
+- What variables and wildcards expand to, and that a line can be pasted into an interactive bash.
+
+The .tests files have examples of:
+- The model telling right text from wrong.
+- Which `Problem` a refusal gives.
+- How the text looks: which quotes are used, that no needless braces are added, a script's layout, and
+  that harmless words stay unquoted in paths, values, combined commands and scripts.
+- Which layers are quoted and which are escaped, and how fast a line grows with its depth.
