@@ -32,7 +32,11 @@ fn main() {
   installed = shells.installed()
   io.with_temp_folder(folder => {
     io.save("{folder}/my input", "from a file\n")
-    for shell in installed { a_redirection_surrounds_an_assignment(shell, folder) }
+    for shell in installed {
+      a_redirection_surrounds_an_assignment(shell, folder)
+      a_subshell_keeps_its_own_redirections(shell, folder)
+    }
+
     for round in 0..450 {
       sample = random_sample(edit rng, "s", 2 + round % 3)
       for shell in installed { compare(shell, sample, folder) }
@@ -50,6 +54,13 @@ fn a_redirection_surrounds_an_assignment(shell: Shell, folder: Path) {
   ])
 
   shell.expect_output(script.line(), folder, "first\n")
+}
+
+fn a_subshell_keeps_its_own_redirections(shell: Shell, folder: Path) {
+  dump = sh.command("echo", ["rows"]).in_subshell().redirect([sh.output_to("dump")])
+  script = dump.redirect([sh.output_to("/dev/null")]).and_then(sh.command("cat", ["dump"]))
+  io.save("{folder}/dump", "stale\n")
+  shell.expect_output(script.line(), folder, "rows\n")
 }
 
 fn compare(shell: Shell, sample: Sample, folder: Path) {
