@@ -125,8 +125,15 @@ pub spec fn Level.awaits_pipeline(self) -> Bool {
   @awaits_command() and @stages is none and not @is_negated
 }
 
-// Shells disagree about whether a bare assignment is made before its redirections or after them.
-pub spec fn Level.can_be_redirected(self) -> Bool { @current is not :nothing | :simple(_, []) }
+pub spec fn Level.can_be_redirected(self) -> Bool {
+  match @current {
+    :nothing => false
+    // Shells disagree about whether a bare assignment is made before its redirections or after.
+    :simple(_, words) => not words.is_empty()
+    // In `{ ( a ) >x; } >y`, dash replaces the inner redirections with the outer ones.
+    :compound(tree) => tree is not :redirected(:subshell(_), _)
+  }
+}
 
 pub spec fn read_all(start: Level, tokens: [Token]) -> Level? {
   last = tokens.last() else return start

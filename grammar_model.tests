@@ -95,6 +95,12 @@ test "the model rejects bad syntax, and what it doesn't know" {
   claim parse(text) is none
 }
 
+test "the model rejects the forms that a common shell gets wrong" {
+  claim parse(`{ ( a ) >log; } 2>&1`) is none
+  claim parse(`{ { ( a ); } >log; } 2>&1`) is none
+  claim parse("( ( a ) >log ) 2>&1") is not none
+}
+
 test "the model only looks inside an eval of one literal" {
   claim runs("eval 'a'", a())
   claim not runs("eval 'a; b'", a())

@@ -1,5 +1,6 @@
-// Checks that random scripts do the same in real shells as a plain rendering, which puts braces
-// around everything and so doesn't depend on precedence.
+// Checks that scripts do the same in real shells as a plain rendering, which makes a function of
+// each part. That has no precedence, and no compound command directly inside another, so a shell
+// that mishandles some way of grouping can't make the same mistake in both.
 
 import io
 import random
@@ -25,7 +26,22 @@ const define_step = `
   }
   `
 
-data Sample { script: sh.Script, plain: Text }
+// `functions` defines the function `name`, which does what `script` should.
+data Sample { script: sh.Script, name: Text, functions: Text }
+
+// The ways to make a script part of a larger one.
+type Way =
+  | pipe
+  | and_then
+  | or_else
+  | then
+  | negated
+  | subshell
+  | if_then
+  | if_else
+  | sequence
+  | nested
+  | redirected
 
 fn main() {
   var rng = random.new(1)
@@ -37,8 +53,7 @@ fn main() {
       a_subshell_keeps_its_own_redirections(shell, folder)
     }
 
-    for round in 0..450 {
-      sample = random_sample(edit rng, "s", 2 + round % 3)
+    for sample in random_samples(edit rng) + stacked_samples(edit rng) {
       for shell in installed { compare(shell, sample, folder) }
     }
   })
@@ -64,19 +79,20 @@ fn a_subshell_keeps_its_own_redirections(shell: Shell, folder: Path) {
 }
 
 fn compare(shell: Shell, sample: Sample, folder: Path) {
-  expected = observe(shell, sample.plain, folder)
-  if expected.status != 0 { panic("the plain rendering failed: {sample.plain}") }
+  expected = observe(shell, sample.name, folder, sample.functions)
+  if expected.status != 0 { panic("the plain rendering failed: {sample.functions}") }
   for text in [sample.script.line(), sample.script.script()] {
     shell.expect_outcome(text, observe(shell, text, folder), expected)
   }
 }
 
 // The stages of a pipeline run at the same time, so the lines are sorted.
-fn observe(shell: Shell, text: Str, folder: Path) -> Outcome {
+fn observe(shell: Shell, text: Str, folder: Path, functions: Str = "") -> Outcome {
   // A nested shell finds the definitions in its environment.
+  definitions = "{define_step}\n{functions}"
   start = `export definitions="$1"; eval "$1"; unset v; : >log`
   report = `echo status $? count $count v $v; while read -r line; do echo "log $line"; done <log`
-  outcome = shell.run(["-c", "{start}\n{text}\n{report}", "sh", define_step], folder)
+  outcome = shell.run(["-c", "{start}\n{text}\n{report}", "sh", definitions], folder)
   Outcome {
     ..outcome,
     output: outcome.output.lines().sorted().join("\n"),
@@ -84,47 +100,73 @@ fn observe(shell: Shell, text: Str, folder: Path) -> Outcome {
   }
 }
 
+fn random_samples(edit rng: random.Rng) -> List<Sample> {
+  List.filled_by(450, round => random_sample(edit rng, "s", 2 + round % 3))
+}
+
+// Shells take shortcuts when a form holds just one other, so this tries every stack of three.
+fn stacked_samples(edit rng: random.Rng) -> List<Sample> {
+  ways: List<Way> = [:negated, :subshell, :if_then, :redirected]
+  var samples = [random_command(edit rng, "s")].list()
+  for name in ["t", "u", "w"] {
+    samples = samples.flat_map(inner => ways.map(way => enclose(edit rng, inner, way, name, 0)))
+  }
+
+  samples
+}
+
 fn random_sample(edit rng: random.Rng, name: Str, depth: Int) -> Sample {
   if depth == 0 or rng.chance(0.1) { return random_command(edit rng, name) }
 
   // allow(may-not-terminate): `depth` counts down to 0.
-  a = random_sample(edit rng, "{name}a", depth - 1)
-  b = random_sample(edit rng, "{name}b", depth - 1)
-  (script, plain) = match rng.below(14) {
-    0 => (a.script.pipe(b.script), "{a.plain} | {b.plain}")
-    1 | 2 => (a.script.and_then(b.script), "{a.plain} && {b.plain}")
-    3 => (a.script.or_else(b.script), "{a.plain} || {b.plain}")
-    4 => (a.script.then(b.script), "{a.plain}; {b.plain}")
-    5 => (a.script.negated(), "! {a.plain}")
-    6 => (a.script.in_subshell(), "( {a.plain} )")
-    7 => (sh.if_then(a.script, b.script), "if {a.plain}; then {b.plain}; fi")
-    8 => {
-      c = random_sample(edit rng, "{name}c", depth - 1)
-      (sh.if_else(a.script, b.script, c.script), "if {a.plain}; then {b.plain}; else {c.plain}; fi")
+  inner = random_sample(edit rng, "{name}a", depth - 1)
+  ways = Way.all.list() + [:and_then, :redirected, :redirected]
+  way = ways[rng.below(ways.size)]
+  enclose(edit rng, inner, way, name, depth - 1)
+}
+
+// Builds on `a`. Any other parts are random, and at most `depth` deep.
+fn enclose(edit rng: random.Rng, a: Sample, way: Way, name: Str, depth: Int) -> Sample {
+  b = random_sample(edit rng, "{name}b", depth)
+  var functions = a.functions + b.functions
+  (script, plain) = match way {
+    :pipe => (a.script.pipe(b.script), "{a.name} | {b.name}")
+    :and_then => (a.script.and_then(b.script), "{a.name} && {b.name}")
+    :or_else => (a.script.or_else(b.script), "{a.name} || {b.name}")
+    :then => (a.script.then(b.script), "{a.name}; {b.name}")
+    :negated => (a.script.negated(), "! {a.name}")
+    :subshell => (a.script.in_subshell(), "( {a.name} )")
+    :if_then => (sh.if_then(a.script, b.script), "if {a.name}; then {b.name}; fi")
+    :if_else => {
+      c = random_sample(edit rng, "{name}c", depth)
+      functions.add(c.functions)
+      (sh.if_else(a.script, b.script, c.script), "if {a.name}; then {b.name}; else {c.name}; fi")
     }
-    9 => {
+    :sequence => {
       steps = [a, b, a].list()[..rng.between(0, 3)]
       (
         sh.sequence(steps.map(step => step.script)),
-        "true{steps.map(step => "; {step.plain}").join("")}",
+        "true{steps.map(step => "; {step.name}").join("")}",
       )
     }
-    10 => {
+    :nested => {
       inner = sh.command("eval").arg(sh.variable("definitions")).then(a.script)
-      quoted = `eval "$definitions"; ` + a.plain.replace("'", `'\''`)
-      (if rng.chance(0.5) { inner.in_shell() } else { inner.over_ssh("web1") }, "sh -c '{quoted}'")
+      line = `eval "$definitions"; ` + a.name
+      (if rng.chance(0.5) { inner.in_shell() } else { inner.over_ssh("web1") }, "sh -c '{line}'")
     }
-    else => {
+    :redirected => {
       chosen = rng.sample(redirections(), rng.between(1, 2))
       (
         a.script.redirect(chosen.flat_map(pair => pair.0)),
-        "{a.plain} {chosen.map(pair => pair.1).join(" ")}",
+        "{a.name} {chosen.map(pair => pair.1).join(" ")}",
       )
     }
   }
 
-  Sample { script, plain: "\{ {plain}; }" }
+  Sample { script, name, functions: functions + define(name, plain) }
 }
+
+fn define(name: Str, body: Str) -> Text { "{name}() \{ {body}; }\n" }
 
 fn random_command(edit rng: random.Rng, name: Str) -> Sample {
   status = rng.below(3) / 2 * rng.between(1, 9)
@@ -138,7 +180,7 @@ fn random_command(edit rng: random.Rng, name: Str) -> Sample {
     else => (step.to_script(), "step {name} {status}")
   }
 
-  Sample { script, plain: "\{ {plain}; }" }
+  Sample { script, name, functions: define(name, plain) }
 }
 
 fn redirections() -> List<(List<sh.Redirection>, Text)> {
