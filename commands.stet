@@ -118,17 +118,22 @@ pub type Script { node: Node }
 type Node =
   | simple(Command)
   | assignment(Assignment)
-  | redirected(Node, List<Redirection>)
+  | redirected(Redirectable, Redirections)
   | pipeline(Nodes)
   | negation(Node)
-  | chain(Node, List<Link>)
+  | chain(Node, Links)
   | sequence(Nodes)
   | conditional(Branches, Node?)
   | subshell(Node)
 
-// A shell has no way to write an empty pipeline, sequence or `if`.
-type Nodes = List<Node> where it.size > 0
+// No node is empty or is just another in disguise, so its case says what form a shell will find.
+type Nodes = List<Node> where it.size > 1
+type Links = List<Link> where it.size > 0
 type Branches = List<Branch> where it.size > 0
+type Redirections = List<Redirection> where it.size > 0
+
+// dash would drop x from `{ ( a ) >x; } >y`.
+type Redirectable = Node where it is not :redirected(:subshell(_), _)
 
 type Link { operator: Operator, node: Node }
 type Branch { condition: Node, body: Node }
@@ -277,14 +282,14 @@ fn branch(take condition: any Runnable, take body: any Runnable) -> Branch {
   Branch { condition: condition.to_script().node, body: body.to_script().node }
 }
 
-fn stages_of(take node: Node) -> Nodes {
+fn stages_of(take node: Node) -> List<Node> {
   match take node {
     :pipeline(stages) => stages
     other => [other]
   }
 }
 
-fn steps_of(take node: Node) -> Nodes {
+fn steps_of(take node: Node) -> List<Node> {
   match take node {
     :sequence(steps) => steps
     other => [other]

@@ -17,6 +17,8 @@ pub spec type Tree =
 
 pub spec data Redirect { descriptor: Int, direction: Direction, target: List<Item> }
 
+pub spec fn Tree.is_redirected_subshell(self) -> Bool { self is :redirected(:subshell(_), _) }
+
 // What a shell finds in the whole of `text`.
 pub spec fn parse(text: [u8]) -> Tree? {
   if not is_complete(text) { return none }
@@ -131,7 +133,7 @@ pub spec fn Level.can_be_redirected(self) -> Bool {
     // Shells disagree about whether a bare assignment is made before its redirections or after.
     :simple(_, words) => not words.is_empty()
     // In `{ ( a ) >x; } >y`, dash replaces the inner redirections with the outer ones.
-    :compound(tree) => tree is not :redirected(:subshell(_), _)
+    :compound(tree) => not tree.is_redirected_subshell()
   }
 }
 

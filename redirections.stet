@@ -105,10 +105,18 @@ pub fn Redirection.on(take self, descriptor: Descriptor) -> Redirection {
 // Applies `redirections` from left to right, as a shell does. They surround any that this already
 // has, so output that it sends to one file isn't diverted to another.
 pub fn Runnable.redirect(take self, redirections: [Redirection]) -> Script {
+  // A redirected subshell can't be grouped by braces, and does the same in a second subshell.
+  spec given = (old self).to_script().tree()
+  spec group = if given.is_redirected_subshell() { Tree.subshell(given) } else { given }
   claim result.tree()
-    == with_redirects((old self).to_script().tree(), redirections.map(each => each.redirect()))
+    == if redirections.is_empty() {
+      given
+    } else {
+      Tree.redirected(group, redirections.map(each => each.redirect()))
+    }
 
   script = @to_script()
   if redirections.is_empty() { return script }
-  Script { node: :redirected(script.node, copy redirections) }
+  inner = if script.node is :redirected(:subshell(_), _) { script.in_subshell() } else { script }
+  Script { node: :redirected(inner.node, copy redirections) }
 }

@@ -116,6 +116,8 @@ test "a redirection covers all that it's applied to" {
   expect if_then(a, b).redirect(log).line() == "if a; then b; fi >log"
   expect a.redirect([output_to("dump")]).redirect(log).line() == `{ a >dump; } >log`
   expect assign("n", "1").redirect(log).line() == `{ n=1; } >log`
+  expect a.in_subshell().redirect([output_to("dump")]).redirect(log).line()
+    == "( ( a ) >dump ) >log"
 }
 
 test "variables are set for a command, or for the shell" {

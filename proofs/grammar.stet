@@ -24,7 +24,7 @@ spec fn reads_as(start: Level, tokens: [Token], precedence: Precedence, tree: Tr
     :command => keeps_stages
       and end.command() == tree
       and end.redirects.is_empty()
-      and end.can_be_redirected()
+      and (end.can_be_redirected() or tree.is_redirected_subshell())
     :redirected => keeps_stages and end.command() == tree
     :pipeline => keeps_negation and end.pipeline() == tree
     :negation => keeps_operands and end.negation() == tree
