@@ -51,6 +51,7 @@ fn main() {
     for shell in installed {
       a_redirection_surrounds_an_assignment(shell, folder)
       a_subshell_keeps_its_own_redirections(shell, folder)
+      a_failed_redirection_is_negated(shell, folder)
     }
 
     for sample in random_samples(edit rng) + stacked_samples(edit rng) {
@@ -76,6 +77,13 @@ fn a_subshell_keeps_its_own_redirections(shell: Shell, folder: Path) {
   script = dump.redirect([sh.output_to("/dev/null")]).and_then(sh.command("cat", ["dump"]))
   io.save("{folder}/dump", "stale\n")
   shell.expect_output(script.line(), folder, "rows\n")
+}
+
+fn a_failed_redirection_is_negated(shell: Shell, folder: Path) {
+  load = sh.command("sort").pipe(sh.command("uniq"))
+  failing = load.redirect([sh.errors_to("/dev/null"), sh.input_from("missing")])
+  script = sh.if_then(failing.negated(), sh.command("echo", ["it failed"]))
+  shell.expect_output(script.line(), folder, "it failed\n")
 }
 
 fn compare(shell: Shell, sample: Sample, folder: Path) {
