@@ -100,7 +100,8 @@ pub spec fn Level.pipeline(self) -> Tree? { follow(@stages, :pipe, try @command(
 
 pub spec fn Level.negation(self) -> Tree? {
   pipeline = try @pipeline()
-  if @is_negated { Tree.negated(pipeline) } else { pipeline }
+  if not @is_negated { return pipeline }
+  if @can_be_negated() { Tree.negated(pipeline) } else { none }
 }
 
 pub spec fn Level.chain(self) -> Tree? {
@@ -135,6 +136,11 @@ pub spec fn Level.can_be_redirected(self) -> Bool {
     // In `{ ( a ) >x; } >y`, dash replaces the inner redirections with the outer ones.
     :compound(tree) => not tree.is_redirected_subshell()
   }
+}
+
+// In `! { a; } <x`, bash ignores the ! if the redirection fails.
+pub spec fn Level.can_be_negated(self) -> Bool {
+  @stages is not none or @current is not :compound(_) or @redirects.is_empty()
 }
 
 pub spec fn read_all(start: Level, tokens: [Token]) -> Level? {

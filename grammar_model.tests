@@ -99,6 +99,11 @@ test "the model rejects the forms that a common shell gets wrong" {
   claim parse(`{ ( a ) >log; } 2>&1`) is none
   claim parse(`{ { ( a ); } >log; } 2>&1`) is none
   claim parse("( ( a ) >log ) 2>&1") is not none
+  claim parse(`! { a; } >log`) is none
+  claim parse("! ( a ) >log") is none
+  claim parse("! if a; then b; fi >log") is none
+  claim parse("! a >log") is not none
+  claim parse("! a | ( b ) >log") is not none
 }
 
 test "the model only looks inside an eval of one literal" {

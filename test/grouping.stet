@@ -42,6 +42,7 @@ type Way =
   | sequence
   | nested
   | redirected
+  | badly_redirected
 
 fn main() {
   var rng = random.new(1)
@@ -114,7 +115,7 @@ fn random_samples(edit rng: random.Rng) -> List<Sample> {
 
 // Shells take shortcuts when a form holds just one other, so this tries every stack of three.
 fn stacked_samples(edit rng: random.Rng) -> List<Sample> {
-  ways: List<Way> = [:negated, :subshell, :if_then, :redirected]
+  ways: List<Way> = [:negated, :subshell, :if_then, :redirected, :badly_redirected]
   var samples = [random_command(edit rng, "s")].list()
   for name in ["t", "u", "w"] {
     samples = samples.flat_map(inner => ways.map(way => enclose(edit rng, inner, way, name, 0)))
@@ -169,6 +170,11 @@ fn enclose(edit rng: random.Rng, a: Sample, way: Way, name: Str, depth: Int) -> 
         "{a.name} {chosen.map(pair => pair.1).join(" ")}",
       )
     }
+    // The shell's message is discarded, since it has a line number in it.
+    :badly_redirected => (
+      a.script.redirect([sh.errors_to("/dev/null"), sh.input_from("missing")]),
+      "{a.name} 2>/dev/null <missing",
+    )
   }
 
   Sample { script, name, functions: functions + define(name, plain) }
