@@ -32,6 +32,8 @@
 - Redirections in one `redirect` call apply from left to right. Those in a later call surround them.
 - A redirected `assign` is put in braces, so the variable isn't set unless its files can be opened.
 - A subshell that's redirected by two calls is `( ( a ) >x ) >y`, since dash would lose `x` in braces.
+- A group, a subshell or an `if` that's redirected and then negated is put in braces, since bash would
+  otherwise ignore the `!` when a file can't be opened.
 - A wildcard that matches nothing is passed as it is, and an unset variable gives an empty word.
 - An empty `sequence` is `true`.
 - A script doesn't set `-e`, and its lines are broken at about 80 bytes, but never inside a word.

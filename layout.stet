@@ -67,6 +67,16 @@ fn Node.precedence(self) -> Precedence {
 
 fn Node.needs_braces(self, loosest: Precedence) -> Bool { Int(@precedence()) > Int(loosest) }
 
+// The loosest form that this may take after a !. bash ignores the ! in `! { a; } <x` if the
+// redirection fails, so a redirected compound command needs braces around it.
+fn Node.loosest_negated(self) -> Precedence {
+  if self is :pipeline(_) | :assignment(_) | :redirected(:simple(_), _) {
+    :pipeline
+  } else {
+    :command
+  }
+}
+
 type Writer {
   layout: Layout,
   // Whether what's being written may be spread over several lines.
@@ -124,7 +134,7 @@ fn Writer.write(edit self, node: Node) {
       proof scans_keyword(@text, "!")
       proof scans_blanks(@text + "!", " ")
       @text.add("! ")
-      @write_operand(inner, :pipeline)
+      @write_operand(inner, inner.loosest_negated())
     }
     :chain(first, links) => {
       outer = @indent

@@ -120,6 +120,16 @@ test "a redirection covers all that it's applied to" {
     == "( ( a ) >dump ) >log"
 }
 
+test "a redirected compound command is grouped before it's negated" {
+  (a, b, _) = abc()
+  log = [output_to("log")]
+  expect a.pipe(b).redirect(log).negated().line() == `! { { a | b; } >log; }`
+  expect a.in_subshell().redirect(log).negated().line() == `! { ( a ) >log; }`
+  expect if_then(a, b).redirect(log).negated().line() == `! { if a; then b; fi >log; }`
+  expect a.redirect(log).negated().line() == "! a >log"
+  expect a.in_subshell().redirect(log).pipe(b).negated().line() == "! ( a ) >log | b"
+}
+
 test "variables are set for a command, or for the shell" {
   expect command("make").env("CC", "gcc -O2").env("A", "").line() == "CC='gcc -O2' A='' make"
   expect assign("p", variable("PATH").plus(":~/bin")).line() == `p="$PATH"':~/bin'`

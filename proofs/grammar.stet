@@ -51,6 +51,9 @@ proof fn reads_node(start: Level, node: Node) {
   require can_begin(start, node.precedence())
 
   claim reads_as(start, node.tokens(), node.precedence(), node.tree())
+  claim if node.loosest_negated() == :pipeline {
+    read_all(start, node.tokens()) is some(end) and end.can_be_negated()
+  }
 
   match node {
     :simple(simple) => reads_simple(start, simple.settings(), simple.words())
@@ -58,13 +61,17 @@ proof fn reads_node(start: Level, node: Node) {
     :redirected(inner, redirections) => {
       first = grouped(inner, :command, inner.tokens())
       reads_operand(start, inner, :command)
+      if inner is :simple(simple) { reads_simple(start, simple.settings(), simple.words()) }
       if read_all(start, first) is some(middle) { reads_redirections(middle, redirections) }
       reads_in_turn(start, first, redirections.flat_map(each => each.tokens()))
     }
     :pipeline(stages) => reads_pipeline(start, stages, stages.size)
     :negation(inner) => {
-      reads_operand(Level { ..start, is_negated: true }, inner, :pipeline)
-      reads_in_turn(start, [Token.bang], grouped(inner, :pipeline, inner.tokens()))
+      negated = Level { ..start, is_negated: true }
+      loosest = inner.loosest_negated()
+      reads_operand(negated, inner, loosest)
+      if loosest == :pipeline { reads_node(negated, inner) }
+      reads_in_turn(start, [Token.bang], grouped(inner, loosest, inner.tokens()))
     }
     :chain(first, links) => {
       reads_operand(start, first, :negation)

@@ -10,7 +10,7 @@ spec fn Node.tokens(self) -> [Token] {
     :redirected(inner, redirections) => grouped(inner, :command, inner.tokens())
       + redirections.flat_map(redirection => redirection.tokens())
     :pipeline(stages) => pipeline_tokens(stages, stages.size)
-    :negation(inner) => [Token.bang] + grouped(inner, :pipeline, inner.tokens())
+    :negation(inner) => [Token.bang] + grouped(inner, inner.loosest_negated(), inner.tokens())
     :chain(first, links) =>
       grouped(first, :negation, first.tokens()) + link_tokens(links, links.size)
     :sequence(steps) => sequence_tokens(steps, steps.size)
