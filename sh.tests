@@ -292,6 +292,15 @@ test "a script's line is broken once it passes 80 bytes, but never inside a word
   expect command("{word} {word}").script() == "#!/bin/sh\n'{word} {word}'\n"
 }
 
+test "a script's line is also broken among assignments and redirections" {
+  (a, b, _) = abc()
+  word = "x".repeat(77)
+  expect a.env("A", word).env("B", "1").script() == "#!/bin/sh\nA={word} \\\n  B=1 a\n"
+  expect a.env("A", word).script() == "#!/bin/sh\nA={word} \\\n  a\n"
+  expect b.redirect([output_to(word), errors_to_output()]).script()
+    == "#!/bin/sh\nb >{word} \\\n  2>&1\n"
+}
+
 test "a script keeps a literal's line breaks, and doesn't indent after them" {
   script = if_then(command("true"), command("log", ["one\ntwo", "\r"])).script()
   expect script == "#!/bin/sh\nif true; then\n  log 'one\ntwo' \"$(printf %b '\\0015')\"\nfi\n"
