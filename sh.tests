@@ -301,6 +301,31 @@ test "a script's line is also broken among assignments and redirections" {
     == "#!/bin/sh\nb >{word} \\\n  2>&1\n"
 }
 
+type WordSize = Int where 1 <= it <= 40
+
+test "a script of short words has no long line" (
+  values: List<WordSize>,
+  program: WordSize,
+  arguments: List<WordSize>,
+  paths: List<WordSize>,
+) {
+  var simple = command("p".repeat(program), arguments.map(size => "a".repeat(size)))
+  for size in values { simple = simple.env("V", "v".repeat(size)) }
+  redirections = paths.map(size => output_to("f".repeat(size)))
+  step = simple.redirect(redirections)
+  groups = [
+    step.pipe(step),
+    step.or_else(step.then(step)),
+    step.in_subshell(),
+    step.negated(),
+    if_else(step, step, if_then(step, step)),
+  ]
+  script = sequence(groups.map(group => group.redirect(redirections))).script()
+
+  // The keywords and operators around what fits aren't measured.
+  for line in script.lines() { expect line.size <= 80 + "elif ; then".size }
+}
+
 test "a script keeps a literal's line breaks, and doesn't indent after them" {
   script = if_then(command("true"), command("log", ["one\ntwo", "\r"])).script()
   expect script == "#!/bin/sh\nif true; then\n  log 'one\ntwo' \"$(printf %b '\\0015')\"\nfi\n"
