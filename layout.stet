@@ -114,6 +114,7 @@ fn Writer.write(edit self, node: Node) {
           @text,
         ) and ends_command(@text)
 
+        if @is_spread { @make_room_for(redirection.spell(@layout)) }
         proof scans_blanks(@text, " ")
         @text.add(" ")
         @write_redirection(redirection)
@@ -301,6 +302,17 @@ fn Writer.has_room_for(self, text: Str) -> Bool {
   @text.size - line_start + text.size <= script_width
 }
 
+// Continues the command on a new line, unless a space and `next` fit on this one.
+fn Writer.make_room_for(edit self, next: Str) {
+  proved require is_complete(@text)
+
+  claim adds(old @text, [], @text)
+
+  if @has_room_for(" {next}") { return }
+  proof scans_continued_line(@text, "  ".repeat(@indent) + " ")
+  @text.add(" \\\n{"  ".repeat(@indent)} ")
+}
+
 fn Writer.write_command(edit self, simple: Command) {
   proved require is_ready(@text)
 
@@ -314,6 +326,12 @@ fn Writer.write_command(edit self, simple: Command) {
     invariant is_between_tokens(@text) and awaits_program(tokens_in(@text))
 
     @write_assignment(setting)
+    if @is_spread {
+      next =
+        simple.environment.get(at + 1)?.spell(@layout) else simple.program.spell(:program, @layout)
+      @make_room_for(next)
+    }
+
     proof scans_blanks(@text, " ")
     @text.add(" ")
   }
@@ -334,14 +352,16 @@ fn Writer.write_command(edit self, simple: Command) {
 
     invariant ends_command(@text) and not awaits_program(tokens_in(@text))
 
-    if @is_spread and not @has_room_for(" {argument.spell(:argument, @layout)}") {
-      proof scans_continued_line(@text, "  ".repeat(@indent) + " ")
-      @text.add(" \\\n{"  ".repeat(@indent)} ")
-    }
-
+    if @is_spread { @make_room_for(argument.spell(:argument, @layout)) }
     proof scans_blanks(@text, " ")
     @write_word(" ", argument)
   }
+}
+
+fn Assignment.spell(self, layout: Layout) -> Text {
+  var trial = Writer { layout }
+  trial.write_assignment(self)
+  trial.text
 }
 
 fn Writer.write_assignment(edit self, setting: Assignment) {
@@ -355,6 +375,12 @@ fn Writer.write_assignment(edit self, setting: Assignment) {
     setting.name,
     @text.bytes[old @text.size + setting.name.size + 1..],
   )
+}
+
+fn Redirection.spell(self, layout: Layout) -> Text {
+  var trial = Writer { layout }
+  trial.write_redirection(self)
+  trial.text
 }
 
 fn Writer.write_redirection(edit self, redirection: Redirection) {

@@ -11,7 +11,8 @@ test "the demo prints a line and a script" {
       #!/bin/sh
       if
         ssh -- web1 \
-          'sudo -u app sh -c "cd -- '\''/srv/my app'\'' && tar -czf - ./*.log"' >"$HOME"'/web1 logs.tar.gz'
+          'sudo -u app sh -c "cd -- '\''/srv/my app'\'' && tar -czf - ./*.log"' \
+          >"$HOME"'/web1 logs.tar.gz'
       then
         tar -tzf "$HOME"'/web1 logs.tar.gz' | wc -l
       else
