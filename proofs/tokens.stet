@@ -179,7 +179,6 @@ proof fn scans_assignment(text: [u8], name: [u8], value: [u8]) {
 
   spec source = name + "=" + value
   shell_model.reads_plainly(:unquoted, name + "=")
-  shell_model.reads_in_turn(:unquoted, name + "=", value)
   scans_word(text, source)
 }
 
