@@ -6,6 +6,17 @@
   as with `ssh` and `sh -c`. There is no way to ask for `$(…)` or `~`.
 - Must "a single line" hold when an argument contains a line break? Taken as yes. POSIX quotes have
   no escape for one, so the line has the shell's `printf` produce it.
+- Should the package refuse words that arrive unchanged but that a shell then treats specially? It
+  accepts them, since no quoting helps and SPEC.md only refuses a null byte. They are a program whose
+  name begins with `%`, a redirection to `/dev/tcp/…`, and the wildcard `.*` (see README.md).
+- Should a special built-in such as `eval`, `.` or `:` behave as a program does? It's left to the
+  shell, so `env` can outlast it and a failed redirection can end the shell, despite rule 3. A subshell
+  would stop both, but would also lose the effect of an `export` or an `exit`.
+- Should a script be wrapped in braces, so that it's read all at once as a line is? It isn't, for
+  readability. So rule 7 has exceptions: an `alias` takes effect only in the script, and after an
+  assignment to a read-only variable, bash gives up the line but goes on with the script.
+- Must the text work in zsh and ksh? Neither has been tried. The likeliest trouble is `="$x"`, `**` and
+  `a >x >y` in zsh, and `3>&0` in a shell that checks which way a descriptor is open.
 
 ## Rules that must always hold
 1. Each literal that I pass arrives as exactly one unchanged word, through any number of layers.

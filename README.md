@@ -62,6 +62,15 @@ invalid variable name, or a wildcard or `"$@"` where only one word can go.
 - Quoting doesn't stop a program from taking `-rf` for an option. Put `--` before such data.
 - The runner of `in_shell` has to pass its arguments on unchanged, as `sudo`, `env` and `docker exec`
   do. `ssh` and `sudo -i` don't. For a program that gives its argument to a shell, use `as_word`.
+- Nor does quoting stop bash from taking a program named `%1` for a job, or from connecting to the
+  network for a redirection to `/dev/tcp/HOST/PORT`. In dash, the wildcard `.*` matches `..` too.
+- Built-ins keep their own rules. A variable given by `env` may stay set after `eval`, `.` or `:`, or
+  after a program of `"$@"` that turns out empty, and a failed redirection of those three may end the
+  shell. `in_subshell` contains both.
+- A shell with no line editor, such as dash, gets only the first 4,095 bytes of a line that's pasted
+  into a Linux terminal, and runs those. Use a script file for anything longer.
+- Build a long script from left to right. Adding to the front takes quadratic time: 1 to 3 seconds
+  for 20,000 commands.
 
 ## What's proved
 - **The text holds just what you built.** A shell finds in `line()` and in `script()` the same
@@ -87,18 +96,23 @@ Each call's claims are at the top of its body, and proved.stet joins them from e
   the control characters, and meaning.stet says what each value stands for.
 - The model reads commands and doesn't run them. It leaves out aliases, locales and what a variable or
   a wildcard expands to. It assumes the standard `printf` and `eval`, that braces only group, and that
-  a run of one operator means the same however it's grouped.
+  a run of one operator means the same however it's grouped. A second subshell around a redirected one
+  is assumed to change nothing.
+- Real shells have bugs of their own. The model rejects the forms that dash or bash is known to get
+  wrong, so those are never written, but it can't rule out others.
 - Layers are proved as far as the arguments of `ssh` or the runner. That those hand the line unchanged
   to a POSIX shell is assumed.
 - The claims are about calls that return. Rendering is recursive, and isn't proved never to panic. Its
-  depth, its counters and a few other limits are checked at run time.
+  depth, its counters and a few other limits are checked at run time. 100,000 nested groups were
+  rendered and 300,000 panicked, but bash already refuses 10,000.
 - For an `Argument` or a `Runnable` of your own, nothing is proved about its `to_word` or `to_script`.
 
 ## What's only tested
 The scripts in test/ run the output in `sh`, and in dash and bash if they're installed. They use a
 stand-in for `ssh`, and don't try zsh or ksh. They test:
 - That real shells agree with the model on what this package writes, through as many as 100 layers.
-  Random scripts are compared with a rendering that has braces around everything.
+  Generated scripts, some with redirections that fail, are compared with a rendering that makes a
+  function of each part.
 - What variables and wildcards expand to, and that a line can be pasted into an interactive bash.
 
 The .tests files have examples of:

@@ -1,6 +1,9 @@
 // Checks that scripts do the same in real shells as a plain rendering, which makes a function of
 // each part. That has no precedence, and no compound command directly inside another, so a shell
 // that mishandles some way of grouping can't make the same mistake in both.
+//
+// Careful: a generic call is proved for the types that it's given, and this is the only program
+// that gives a Script to some, such as `pipe`.
 
 import io
 import random
