@@ -21,10 +21,10 @@ pub fn is_installed(program: Str) -> Bool {
   Shell { program: "sh" }.run(["-c", `command -v "$1"`, "sh", program], ".").status == 0
 }
 
-pub fn Shell.run(self, arguments: [Text], folder: Path, input: Str = "") -> Outcome {
+pub fn Shell.run(self, arguments: [Text], folder: Path, input: [u8] = "") -> Outcome {
   command = exec.any_program(@program, @options + arguments)
   options = exec.Start { folder, overrides: exec.any_start(), group: :new_session }
-  result = exec.run(command, options, timeout: 60s, input: input.bytes)
+  result = exec.run(command, options, timeout: 60s, input: input)
   Outcome {
     status: result.code(),
     output: result.unchecked_output.utf8_lossy(),

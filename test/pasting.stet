@@ -1,0 +1,96 @@
+// Checks that a pasted line runs whole or not at all. A Linux terminal passes on only the first
+// 4,095 bytes of a line, unless a line editor is reading them as they come.
+
+import io
+import sh { Runnable }
+import ./support/shells { Outcome, Shell }
+
+const max_line_size = 4095
+
+fn main() {
+  for shell in shells.installed() {
+    io.with_temp_folder(folder => only_the_named_folders_are_removed(shell, folder))
+    io.with_temp_folder(folder => a_redirection_is_not_cut_short(shell, folder))
+    io.with_temp_folder(folder => all_steps_run_or_none_do(shell, folder))
+    io.with_temp_folder(folder => bytes_count_and_not_characters(shell, folder))
+    io.with_temp_folder(folder => a_long_line_runs_in_the_same_shell(shell, folder))
+    io.with_temp_folder(folder => a_long_line_passes_through_layers(shell, folder))
+  }
+}
+
+fn only_the_named_folders_are_removed(shell: Shell, folder: Path) {
+  releases: Path = "{folder}/srv/releases"
+  names = numbered("2026-", 4, 200)
+  for name in names + ["current"] { io.make_folders("{releases}/{name}", durable: false) }
+
+  paths = names.map(name => "srv/releases/{name}")
+  line = sh.command("rm", ["-rfv", "--"]).args(paths).line()
+  expect_nothing_runs(shell, line, folder)
+  expect_names(releases, names + ["current"])
+  shell.expect_output(line, folder, paths.map(path => "removed directory '{path}'\n").join(""))
+  expect_names(releases, ["current"])
+}
+
+fn a_redirection_is_not_cut_short(shell: Shell, folder: Path) {
+  text = "a".repeat(4086)
+  line = sh.command("echo", [text]).redirect([sh.output_to("out")]).line()
+  expect_nothing_runs(shell, line, folder)
+  shell.expect_output(line, folder, "")
+  shell.expect_output("cat out", folder, "{text}\n")
+}
+
+fn all_steps_run_or_none_do(shell: Shell, folder: Path) {
+  line = touch(400).line()
+  expect_nothing_runs(shell, line, folder)
+  shell.expect_output(line, folder, "")
+  expect_names(folder, numbered("f", 3, 400))
+}
+
+fn bytes_count_and_not_characters(shell: Shell, folder: Path) {
+  expect_nothing_runs(shell, sh.command("echo", ["é".repeat(2000)]).then(touch(20)).line(), folder)
+}
+
+fn a_long_line_runs_in_the_same_shell(shell: Shell, folder: Path) {
+  io.make_folders("{folder}/sub")
+  text = "a".repeat(5000)
+  line = sh.command("cd", ["sub"])
+    .then(sh.assign("n", "1"))
+    .then(sh.command("echo", [text]))
+    .then(sh.command("false"))
+    .line()
+
+  report = `echo "$? $n ${PWD##*/}"`
+  shell.expect_output("{line}\n{report}", folder, "{text}\n1 1 sub\n")
+}
+
+fn a_long_line_passes_through_layers(shell: Shell, folder: Path) {
+  // A folder stands in for the server.
+  define_ssh = `ssh() { shift; mkdir "$1" && cd "$1" && shift && sh -c "$*"; }` + "\n"
+  line = touch(400).in_shell().over_ssh("web1").line()
+  expect_nothing_runs(shell, line, folder, setup: define_ssh)
+  shell.expect_output(define_ssh + line, folder, "")
+  expect_names("{folder}/web1", numbered("f", 3, 400))
+}
+
+fn touch(count: Size) -> sh.Script {
+  sh.sequence(numbered("f", 3, count).map(name => sh.command("touch", [name])))
+}
+
+fn numbered(prefix: Str, digits: Size, count: Size) -> List<Text> {
+  List.filled_by(count, number => "{prefix}{number.zero_pad(digits)}")
+}
+
+// Gives `setup` and then the cut line to the shell, which mustn't print or make anything.
+fn expect_nothing_runs(shell: Shell, line: Str, folder: Path, setup: Str = "") {
+  before = io.list_names(folder)
+  actual = shell.run([], folder, input: concat([setup, line.bytes[..max_line_size], "\n"]))
+
+  // Both dash and bash end with 2 after a syntax error, which each words in its own way.
+  shell.expect_outcome(line, actual, Outcome { status: 2, output: "", errors: actual.errors })
+  expect_names(folder, before)
+}
+
+fn expect_names(folder: Path, expected: [Text]) {
+  actual = io.list_names(folder)
+  if actual != expected { panic("expected the files {expected}, but found {actual}") }
+}
