@@ -4,7 +4,9 @@
 // It only knows some of the language, and gives none for anything else.
 
 import ./shell_model { Item, Setting, literally }
-import ./token_model { Direction, Joint, Token, is_complete, terminated, tokens_in }
+import ./token_model {
+  Direction, Joint, Partial, Token, is_complete, is_known_word, scan, terminated, tokens_in,
+}
 
 // What a shell is to run. Braces only group, so they don't appear.
 pub spec type Tree =
@@ -32,6 +34,23 @@ pub spec fn runs(line: [u8], tree: Tree) -> Bool {
   some(:simple([], [program, argument])) = parse(line) else return false
   text = argument.map(item => if item is :byte(byte) { byte } else { u8(0) })
   program == literally("eval") and argument == literally(text) and parse(text) == tree
+}
+
+// Whether a shell that gets `line` and a line break is sure to run nothing. It reads all of a
+// line's commands before it runs any, so inside a compound command it can only wait for more or
+// report a syntax error.
+pub spec fn runs_nothing(line: [u8]) -> Bool {
+  end = scan(line)
+  level = read_all(Level.new(:top), end.tokens) else return false
+  not line.has('\n') and level.stays_open(end.partial)
+}
+
+// Whether a compound command is still open after one more token, which may be a syntax error.
+spec fn Level.stays_open(self, last: Partial) -> Bool {
+  outer = @outer() else return false
+  :word(source) = last else return true
+  closing = if @inside is :braces(_) { "}" } else { "fi" }
+  is_known_word(source) and (source != closing or outer.inside is not :top)
 }
 
 // Each joint is associative, so `a && { b && c; }` and `a && b && c` are given the same tree.
@@ -82,6 +101,15 @@ pub spec data Level {
 }
 
 pub spec fn Level.new(inside: Inside) -> Level { Level { inside } }
+
+// The level that this one was opened in.
+pub spec fn Level.outer(self) -> Level? {
+  match @inside {
+    :top => none
+    :braces(outer) | :parentheses(outer) => outer
+    :condition(outer, _) | :body(outer, _, _) | :otherwise(outer, _) => outer
+  }
+}
 
 // These five say what has been read, from the form that binds most tightly to the one that binds
 // least. They give none unless a command has just ended.

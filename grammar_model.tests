@@ -113,3 +113,38 @@ test "the model only looks inside an eval of one literal" {
   claim not runs("echo a", a())
   claim not runs(`eval a"$b"`, a())
 }
+
+test "the model knows that a shell runs nothing inside an open compound command" {
+  line = each(
+    `{ a`,
+    `{ a; b; `,
+    `{ a; { b; }`,
+    `{ a; fi`,
+    `{ a &`,
+    `{ a >`,
+    `{ a 'b; }`,
+    `{ a \`,
+    "a; ( b",
+    "if a; then b",
+  )
+  claim runs_nothing(line)
+}
+
+test "the model doesn't take a line that may run something for one that runs nothing" {
+  line = each(
+    "a",
+    "a; b",
+    "a &",
+    `a \`,
+    `{a`,
+    `{ a; }`,
+    `{ a; } `,
+    `{ a; }; b`,
+    `{ a&}`,
+    `{ a& } `,
+    "( a )",
+    "if a; then b; fi",
+    "a\n\{ b",
+  )
+  claim not runs_nothing(line)
+}

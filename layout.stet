@@ -10,6 +10,7 @@ type Layout = line | script
 // Returns a single line, which has no line breaks or other control characters.
 pub fn Runnable.line(self) -> Text {
   claim runs(result, @to_script().tree())
+  claim passed_on(result) == result or runs_nothing(passed_on(result))
   claim is_printable(result) and not result.has('\n')
   claim if @to_script().node is :simple(simple) and simple.is_harmless() {
     result == simple.unquoted()

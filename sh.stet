@@ -20,13 +20,13 @@ part proofs/merging
 import ./escapes
 import ./grammar_model {
   Arm, Inside, Level, Redirect, Tree, follow, join, nest, operands, parse, read_all, reads_in_turn,
-  runs, with_redirects,
+  runs, runs_nothing, with_redirects,
 }
 import ./quoting { Position, is_harmless }
 import ./shell_model {
   Item, Setting, is_name, is_one_word, items_read, literally, mode_after, stands_for,
 }
-import ./terminal_model { is_printable }
+import ./terminal_model { is_printable, passed_on }
 import ./token_model {
   Direction, Joint, Scan, Token, awaits_command, awaits_program, is_complete, is_program_name,
   keyword_token, operator_token, scan, terminated, tokens_in, word_token,

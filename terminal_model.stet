@@ -1,6 +1,9 @@
 // What's safe to send to a terminal, for the package's claims. It lists the characters itself, and
 // doesn't ask `is_unsafe_to_print` as the code does.
 
+// What a Linux terminal passes on of a line that's pasted while no line editor is reading.
+pub spec fn passed_on(line: [u8]) -> [u8] { line[..min(line.size, 4095)] }
+
 // Unicode's control characters, its line and paragraph separators, and its direction marks.
 pub spec fn is_control(point: Int) -> Bool {
   point is 0x00..=0x1f | 0x7f..=0x9f

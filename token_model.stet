@@ -152,6 +152,11 @@ pub spec fn word_token(tokens: [Token], source: [u8]) -> Token {
   :assignment(Setting { name: source[..at], value: items_read(:unquoted, source[at + 1..]) })
 }
 
+// Whether `source` is sure to be one word or the start of one. `a&}`, for example, is three tokens.
+pub spec fn is_known_word(source: [u8]) -> Bool {
+  mode_after(:unquoted, source) != :unknown or source is "!" | `{` | "}"
+}
+
 pub spec fn keyword_token(source: [u8]) -> Token {
   match source {
     "!" => :bang

@@ -119,7 +119,7 @@ fn random_samples(edit rng: random.Rng) -> List<Sample> {
 // Shells take shortcuts when a form holds just one other, so this tries every stack of three.
 fn stacked_samples(edit rng: random.Rng) -> List<Sample> {
   ways: List<Way> = [:negated, :subshell, :if_then, :redirected, :badly_redirected]
-  var samples = [random_command(edit rng, "s")].list()
+  var samples = [random_command(edit rng, "s"), long_command("s", 3)].list()
   for name in ["t", "u", "w"] {
     samples = samples.flat_map(inner => ways.map(way => enclose(edit rng, inner, way, name, 0)))
   }
@@ -194,10 +194,18 @@ fn random_command(edit rng: random.Rng, name: Str) -> Sample {
     3 | 4 => (step.env("v", value).to_script(), "v=\"$v'{name}\" step {name} {status}")
     // This has the whole line wrapped in eval.
     5 => (step.arg("; a\n").to_script(), "step {name} {status} '; a\n'")
+    6 => return long_command(name, status)
     else => (step.to_script(), "step {name} {status}")
   }
 
   Sample { script, name, functions: define(name, plain) }
+}
+
+// This makes any line that it's in too long for a terminal.
+fn long_command(name: Str, status: Int) -> Sample {
+  padding = "a".repeat(4096)
+  script = sh.command("step", [name, "{status}", "", padding]).to_script()
+  Sample { script, name, functions: define(name, "step {name} {status} '' {padding}") }
 }
 
 fn redirections() -> List<(List<sh.Redirection>, Text)> {

@@ -15,6 +15,7 @@ fn main() {
     io.with_temp_folder(folder => bytes_count_and_not_characters(shell, folder))
     io.with_temp_folder(folder => a_long_line_runs_in_the_same_shell(shell, folder))
     io.with_temp_folder(folder => a_long_line_passes_through_layers(shell, folder))
+    io.with_temp_folder(folder => no_cut_runs_anything(shell, folder))
   }
 }
 
@@ -70,6 +71,42 @@ fn a_long_line_passes_through_layers(shell: Shell, folder: Path) {
   expect_nothing_runs(shell, line, folder, setup: define_ssh)
   shell.expect_output(define_ssh + line, folder, "")
   expect_names("{folder}/web1", numbered("f", 3, 400))
+}
+
+// Lengthens the start of each line, so that the cut falls at each byte of its ending in turn.
+fn no_cut_runs_anything(shell: Shell, folder: Path) {
+  for ending in endings() {
+    for way in 0..4 {
+      shortest = after_padding(1, way, ending).line().size
+      for excess in 1..shortest - "echo a".size {
+        line = after_padding(1 + max_line_size + excess - shortest, way, ending).line()
+        expect_nothing_runs(shell, line, folder)
+      }
+    }
+  }
+}
+
+fn after_padding(size: Size, way: Int, ending: sh.Script) -> sh.Script {
+  first = sh.command("echo", ["a".repeat(size)])
+  match way {
+    0 => first.then(ending)
+    1 => first.and_then(ending)
+    2 => first.pipe(ending)
+    else => first.then(ending).redirect([sh.output_to("log")])
+  }
+}
+
+// Between them, these have every kind of token and of quote, and names that begin with a keyword.
+fn endings() -> List<sh.Script> {
+  (a, find, brace) = (sh.command("a"), sh.command("find"), sh.command("}"))
+  [
+    a.args(["b c", "it's", "'$", "é", "; }", "\t"]).arg(sh.positional(10)).to_script(),
+    sh.assign("n", "1").then(a.env("n", "2").arg(sh.any_text())),
+    a.redirect([sh.append_to("out"), sh.errors_to_output(), sh.input_from("in")]),
+    find.or_else(brace.then(find)).negated().in_subshell(),
+    sh.if_else(a, find, sh.if_else(a, sh.command("elsewhere"), brace)),
+    a.over_ssh("web1").then(a.arg("b\n")),
+  ]
 }
 
 fn touch(count: Size) -> sh.Script {
