@@ -26,6 +26,8 @@
 5. A null byte is refused, and is never dropped or passed on.
 6. A line is one line, and pasting it sends no control character to my terminal.
 7. The script does the same as the line.
+8. A line that the terminal cuts at 4,095 bytes runs nothing.
+9. A line that arrives whole does just what I built, however long it is.
 
 ## Other rules that a user would notice
 - A harmless word has only ASCII letters, digits and `_-./:,+=@%`. One that begins with `=` and goes
@@ -36,6 +38,9 @@
 - A literal with a control character, a Unicode line separator or a direction mark is written as
   `"$(printf %b '…')"`. A script keeps line breaks as they are.
 - If a literal ends with a line break, its whole line is written as `eval "$(printf %b '…')"`.
+- A line's 4,095 bytes include its quotes, its escapes and any `eval`. The braces around a longer one
+  go outside the `eval`.
+- A nested command gets those braces too if its own line is that long, even in a script.
 - The three innermost layers are quoted. Any further ones are written with `printf`, so that a line
   grows with the square of its depth, and not exponentially. Linux's limit of 128 KiB on an argument
   is reached at about 100 layers.

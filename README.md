@@ -62,13 +62,16 @@ invalid variable name, or a wildcard or `"$@"` where only one word can go.
 - Quoting doesn't stop a program from taking `-rf` for an option. Put `--` before such data.
 - The runner of `in_shell` has to pass its arguments on unchanged, as `sudo`, `env` and `docker exec`
   do. `ssh` and `sudo -i` don't. For a program that gives its argument to a shell, use `as_word`.
+  That gives a whole line, which may be in braces, so don't join `exec` or more arguments to it.
 - Nor does quoting stop bash from taking a program named `%1` for a job, or from connecting to the
   network for a redirection to `/dev/tcp/HOST/PORT`. In dash, the wildcard `.*` matches `..` too.
 - Built-ins keep their own rules. A variable given by `env` may stay set after `eval`, `.` or `:`, or
   after a program of `"$@"` that turns out empty, and a failed redirection of those three may end the
   shell. `in_subshell` contains both.
-- A shell with no line editor, such as dash, gets only the first 4,095 bytes of a line that's pasted
-  into a Linux terminal, and runs those. Use a script file for anything longer.
+- A Linux terminal passes on only the first 4,095 bytes of a line that's pasted into dash, or into a
+  bash that's still busy. So a longer line is written as `{ …; }`, and if it's cut, the shell runs
+  nothing: it waits for more or reports a syntax error. Press Ctrl-C before you type or paste anything
+  else, which could close the braces, and use a script file instead.
 - Build a long script from left to right. Adding to the front takes quadratic time: 1 to 3 seconds
   for 20,000 commands.
 
@@ -85,19 +88,22 @@ invalid variable name, or a wildcard or `"$@"` where only one word can go.
   `"$@"` where only one word can go.
 - **A line has no control character,** line break, Unicode line separator or direction mark. A script
   has none but line breaks.
+- **A line that's cut at 4,095 bytes runs nothing.** Those bytes leave a shell inside a compound command
+  that hasn't been closed.
 - **A command of harmless words has no quotes.** If all the words that you give `command` are harmless,
-  as NOTES.md defines that, its line is just those words with spaces between them.
+  as NOTES.md defines that, its line is just those words with spaces between them, in braces if they
+  come to more than 4,095 bytes.
 
 Each call's claims are at the top of its body, and proved.stet joins them from end to end.
 
 ## Where the proofs stop
 - "A shell" is a model, written by hand from POSIX, of how one reads a word (shell_model.stet), splits
   text into tokens (token_model.stet) and groups them (grammar_model.stet). terminal_model.stet lists
-  the control characters, and meaning.stet says what each value stands for.
+  the control characters and says where a line is cut, and meaning.stet says what each value stands for.
 - The model reads commands and doesn't run them. It leaves out aliases, locales and what a variable or
   a wildcard expands to. It assumes the standard `printf` and `eval`, that braces only group, and that
   a run of one operator means the same however it's grouped. A second subshell around a redirected one
-  is assumed to change nothing.
+  is assumed to change nothing, and a shell to run none of a line until its compound commands are closed.
 - Real shells have bugs of their own. The model rejects the forms that dash or bash is known to get
   wrong, so those are never written, but it can't rule out others.
 - Layers are proved as far as the arguments of `ssh` or the runner. That those hand the line unchanged
@@ -114,10 +120,13 @@ stand-in for `ssh`, and don't try zsh or ksh. They test:
   Generated scripts, some with redirections that fail, are compared with a rendering that makes a
   function of each part.
 - What variables and wildcards expand to, and that a line can be pasted into an interactive bash.
+- That real shells run nothing when a line is cut inside any kind of token, and that a long line keeps
+  its status, its `cd` and its assignments. The tests cut the line themselves, and use no terminal.
 
 The .tests files have examples of:
 - The model telling right text from wrong.
 - Which `Problem` a refusal gives.
 - How the text looks: which quotes are used, that no needless braces are added, a script's layout, and
   that harmless words stay unquoted in paths, values, combined commands and scripts.
+- A line of exactly 4,095 bytes staying as it is, with or without an `eval`.
 - Which layers are quoted and which are escaped, and how fast a line grows with its depth.

@@ -5,15 +5,20 @@ part of sh
 // A script's lines are broken at about this many bytes.
 const script_width = 80
 
+// A Linux terminal drops the rest of a pasted line, unless a line editor is reading it.
+const max_pasted_size = 4095
+
 type Layout = line | script
 
-// Returns a single line, which has no line breaks or other control characters.
+// Returns a single line, which has no line breaks or other control characters. If it's too long for
+// a terminal, it runs nothing unless it arrives whole.
 pub fn Runnable.line(self) -> Text {
   claim runs(result, @to_script().tree())
   claim passed_on(result) == result or runs_nothing(passed_on(result))
   claim is_printable(result) and not result.has('\n')
   claim if @to_script().node is :simple(simple) and simple.is_harmless() {
-    result == simple.unquoted()
+    words = simple.unquoted()
+    result == if passed_on(words) == words { words } else { `{ ` + words + "; }" }
   } by {
     if @to_script().node is :simple(simple) { harmless_has_no_line_break(simple) }
   }
@@ -21,7 +26,7 @@ pub fn Runnable.line(self) -> Text {
   var writer = Writer { layout: :line }
   writer.write(@to_script().node)
   proof parses(writer.text, @to_script().node)
-  without_line_breaks(writer.text)
+  whole_or_nothing(without_line_breaks(writer.text))
 }
 
 // Returns an indented script that does the same as `line`, and is ready to be saved as a file.
@@ -42,13 +47,34 @@ pub fn Runnable.script(self) -> Text {
 fn without_line_breaks(take text: Text) -> Text {
   proved require is_printable(text), text.bytes.last() != '\n'
 
-  claim if parse(old text) is some(tree) { runs(result, tree) } by {
+  claim if parse(old text) is some(tree) and ends_command(old text) {
+    runs(result, tree) and is_open_list(result)
+  } by {
     if result != old text { parses_eval(result.bytes["eval ".size..], old text) }
   }
 
   claim is_printable(result) and not result.has('\n')
 
   if text.has('\n') { "eval {escapes.spell(text)}" } else { text }
+}
+
+// A shell runs nothing in braces until it has read the closing one.
+fn whole_or_nothing(take line: Text) -> Text {
+  spec is_list = is_open_list(old line) and not (old line).has('\n')
+  claim if is_list { parse(result) == parse(old line) } by { parses_in_braces(old line) }
+  claim if is_list {
+    passed_on(result) == result or runs_nothing(passed_on(result))
+  } by {
+    if result != old line {
+      arrived = max_pasted_size - `{ `.size
+      cut_in_braces_runs_nothing(old line, arrived)
+      prove passed_on(result) == `{ ` + (old line).bytes[..arrived]
+    }
+  }
+
+  claim if is_printable(old line) { is_printable(result) }
+
+  if line.size > max_pasted_size { "\{ {line}; }" } else { line }
 }
 
 // From the form that binds most tightly to the one that binds least.

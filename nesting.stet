@@ -9,7 +9,8 @@ pub fn Runnable.as_word(take self) -> Word {
 
   var writer = Writer { layout: :line }
   writer.write(@to_script().node)
-  Word { parts: [:literal(without_line_breaks(writer.text))], layers: writer.layers + 1 }
+  line = whole_or_nothing(without_line_breaks(writer.text))
+  Word { parts: [:literal(line)], layers: writer.layers + 1 }
 }
 
 // Runs this in a new `sh`, which is started by `runner` if there is one, as in

@@ -73,11 +73,13 @@ pub fn line_through(script: sh.Script, layers: [Layer]) -> Text fails sh.Problem
   line
 }
 
-// A command of harmless words is written as just those words.
+// A command of harmless words is written as just those words, in braces if a terminal would cut
+// them.
 pub proof fn harmless_words_stay_unquoted(program: Text, arguments: [Text]) {
   require is_harmless(program, :program), every text in arguments { is_harmless(text, :argument) }
 
+  spec words = program.bytes + arguments.flat_map(text => " " + text.bytes)
   claim if sh.command(program, arguments) returns built and built.line() returns line {
-    line == program + arguments.flat_map(text => " " + text.bytes)
+    line == if words.size <= 4095 { words } else { `{ ` + words + "; }" }
   }
 }

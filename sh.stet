@@ -16,11 +16,12 @@ part meaning
 part proofs/tokens
 part proofs/grammar
 part proofs/merging
+part proofs/cutting
 
 import ./escapes
 import ./grammar_model {
-  Arm, Inside, Level, Redirect, Tree, follow, join, nest, operands, parse, read_all, reads_in_turn,
-  runs, runs_nothing, with_redirects,
+  Arm, Inside, Level, Redirect, Tree, follow, join, nest, operands, parse, read_all, read_token,
+  reads_in_turn, runs, runs_nothing, with_redirects,
 }
 import ./quoting { Position, is_harmless }
 import ./shell_model {
@@ -28,8 +29,9 @@ import ./shell_model {
 }
 import ./terminal_model { is_printable, passed_on }
 import ./token_model {
-  Direction, Joint, Scan, Token, awaits_command, awaits_program, is_complete, is_program_name,
-  keyword_token, operator_token, scan, terminated, tokens_in, word_token,
+  Direction, Joint, Scan, Token, awaits_command, awaits_program, is_complete, is_known_word,
+  is_program_name, keyword_token, next_scan, operator_token, scan, terminated, tokens_in,
+  word_token,
 }
 
 // Why a value couldn't be built. Rendering one never fails.

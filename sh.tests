@@ -64,6 +64,38 @@ test "characters next to the control characters are left as they are" {
   expect command("log", [visible]).line() == "log '{visible}'"
 }
 
+test "a line is put in braces once it passes 4,095 bytes" {
+  out = [output_to("out")]
+  (text, quote) = each(("a".repeat(4085), ""), ("é".repeat(2041) + "a", "'"))
+  fitting = command("echo", [text]).redirect(out).line()
+  expect fitting.size == 4095 and fitting == "echo {quote}{text}{quote} >out"
+  expect command("echo", ["{text}a"]).redirect(out).line()
+    == "\{ echo {quote}{text}a{quote} >out; }"
+}
+
+test "a line's size includes its eval" {
+  fits = "a".repeat(4057)
+  line = `eval "$(printf %b 'log \0047` + fits + `\n\0047')"`
+  expect line.size == 4095 and command("log", ["{fits}\n"]).line() == line
+  expect command("log", ["{fits}a\n"]).line() == "\{ {line.replace(fits, "{fits}a")}; }"
+}
+
+test "a long command's words stay unquoted, and its script has no braces" {
+  paths = List.filled_by(200, number => "srv/releases/2026-{number.zero_pad(4)}")
+  remove = command("rm", ["-rfv", "--"]).args(paths)
+  expect remove.line() == "\{ rm -rfv -- {paths.join(" ")}; }"
+
+  rows = paths.chunks(3).map(row => row.join(" "))
+  expect remove.script() == "#!/bin/sh\nrm -rfv -- {rows.join(" \\\n  ")}\n"
+}
+
+test "a long nested command is passed on as its own line" {
+  word = "a".repeat(4095)
+  long = command("echo", [word])
+  expect long.in_shell().line() == "\{ sh -c '\{ echo {word}; }'; }"
+  expect long.in_shell().script() == "#!/bin/sh\nsh -c \\\n  '\{ echo {word}; }'\n"
+}
+
 fn abc() -> (Command, Command, Command) { (command("a"), command("b"), command("c")) }
 
 test "there are no braces where precedence already gives the meaning" {
