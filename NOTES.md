@@ -1,22 +1,7 @@
 # Notes
 
 ## Open questions
-- Do "commands nested inside other commands" include command substitution, `$(…)`? SPEC.md lets only
-  variables and wildcards expand, so nesting here means passing a command as an argument to another,
-  as with `ssh` and `sh -c`. There is no way to ask for `$(…)` or `~`.
-- Must "a single line" hold when an argument contains a line break? Taken as yes. POSIX quotes have
-  no escape for one, so the line has the shell's `printf` produce it.
-- Should the package refuse words that arrive unchanged but that a shell then treats specially? It
-  accepts them, since no quoting helps and SPEC.md only refuses a null byte. They are a program whose
-  name begins with `%`, a redirection to `/dev/tcp/…`, and the wildcard `.*` (see README.md).
-- Should a special built-in such as `eval`, `.` or `:` behave as a program does? It's left to the
-  shell, so `env` can outlast it and a failed redirection can end the shell, despite rule 3. A subshell
-  would stop both, but would also lose the effect of an `export` or an `exit`.
-- Should a script be wrapped in braces, so that it's read all at once as a line is? It isn't, for
-  readability. So rule 7 has exceptions: an `alias` takes effect only in the script, and after an
-  assignment to a read-only variable, bash gives up the line but goes on with the script.
-- Must the text work in zsh and ksh? Neither has been tried. The likeliest trouble is `="$x"`, `**` and
-  `a >x >y` in zsh, and `3>&0` in a shell that checks which way a descriptor is open.
+None.
 
 ## Rules that must always hold
 1. Each literal that I pass arrives as exactly one unchanged word, through any number of layers.
@@ -24,12 +9,15 @@
 3. Pipes, conditions and redirections apply to just the commands that I applied them to.
 4. Harmless words are left unquoted.
 5. A null byte is refused, and is never dropped or passed on.
-6. A line is one line, and pasting it sends no control character to my terminal.
-7. The script does the same as the line.
+6. A line is one line, even if an argument has a line break, and pasting it sends no control character
+   to my terminal.
+7. The script does the same as the line, apart from the two differences that README.md gives.
 8. A line that the terminal cuts at 4,095 bytes runs nothing.
 9. A line that arrives whole does just what I built, however long it is.
 
 ## Other rules that a user would notice
+- Nesting means passing a command as an argument to another. There is no way to ask for a command's
+  output as a word, `$(…)`, or for `~`.
 - A harmless word has only ASCII letters, digits and `_-./:,+=@%`. One that begins with `=` and goes
   on is quoted, for zsh's sake.
 - A program's name is also quoted if it's a keyword, has `=`, begins with `-` or `+`, or ends with `:`

@@ -3,6 +3,9 @@
 A Stet package that renders commands, pipelines and redirections as safely quoted POSIX shell text,
 for a person to paste or to pass through `ssh` and further shells. It runs nothing.
 
+The text is for POSIX shells, and is tested in dash and bash. Nothing is promised for zsh or ksh,
+though some words are quoted for their sake.
+
 Add it to a program with `stet add DIR scope/sh`, where DIR is this folder.
 
 ```stet
@@ -65,13 +68,20 @@ invalid variable name, or a wildcard or `"$@"` where only one word can go.
   That gives a whole line, which may be in braces, so don't join `exec` or more arguments to it.
 - Nor does quoting stop bash from taking a program named `%1` for a job, or from connecting to the
   network for a redirection to `/dev/tcp/HOST/PORT`. In dash, the wildcard `.*` matches `..` too.
+  All three are accepted.
 - Built-ins keep their own rules. A variable given by `env` may stay set after `eval`, `.` or `:`, or
   after a program of `"$@"` that turns out empty, and a failed redirection of those three may end the
-  shell. `in_subshell` contains both.
+  shell. They get no subshell unless you call `in_subshell`, which contains both.
 - A Linux terminal passes on only the first 4,095 bytes of a line that's pasted into dash, or into a
   bash that's still busy. So a longer line is written as `{ …; }`, and if it's cut, the shell runs
   nothing: it waits for more or reports a syntax error. Press Ctrl-C before you type or paste anything
   else, which could close the braces, and use a script file instead.
+- Save a script and run it as a file. Don't paste it or feed it to a shell's input, where one of its
+  commands can read the rest: fed to bash, `cat` and then `echo second` prints `echo second`, and never
+  runs it.
+- A script isn't wrapped in braces, so it's read a command at a time, and differs from its line in two
+  ways. An `alias` takes effect only in the script, and after an assignment to a read-only variable,
+  bash gives up the line but goes on with the script.
 - Build a long script from left to right. Adding to the front takes quadratic time: 1 to 3 seconds
   for 20,000 commands.
 
@@ -115,7 +125,7 @@ Each call's claims are at the top of its body, and proved.stet joins them from e
 
 ## What's only tested
 The scripts in test/ run the output in `sh`, and in dash and bash if they're installed. They use a
-stand-in for `ssh`, and don't try zsh or ksh. They test:
+stand-in for `ssh`. They test:
 - That real shells agree with the model on what this package writes, through as many as 100 layers.
   Generated scripts, some with redirections that fail, are compared with a rendering that makes a
   function of each part.
