@@ -66,9 +66,7 @@ fn whole_or_nothing(take line: Text) -> Text {
     passed_on(result) == result or runs_nothing(passed_on(result))
   } by {
     if result != old line {
-      arrived = max_pasted_size - `{ `.size
-      cut_in_braces_runs_nothing(old line, arrived)
-      prove passed_on(result) == `{ ` + (old line).bytes[..arrived]
+      cut_in_braces_runs_nothing(old line, max_pasted_size - `{ `.size)
     }
   }
 
