@@ -1,7 +1,10 @@
 # Notes
 
 ## Open questions
-None.
+- Should a nested command's helper variables also avoid the names that only the commands around it use?
+  They can't while it's passed on as exactly its own line, a literal that rule 1 says arrives unchanged.
+  I kept that. It only matters if an outer command has a variable with a helper's very name, such as
+  `_output_1`, and then gives the nested line to `eval`, or exports the variable to it.
 
 ## Rules that must always hold
 1. Each literal that I pass arrives as exactly one unchanged word, through any number of layers.
@@ -14,10 +17,21 @@ None.
 7. The script does the same as the line, apart from the two differences that README.md gives.
 8. A line that the terminal cuts at 4,095 bytes runs nothing.
 9. A line that arrives whole does just what I built, however long it is.
+10. Output is only data. It's never split into words, matched against file names or read as shell text,
+    unless I give it to a program that does that.
+11. Nothing runs on the output of a command that failed.
+12. A helper variable never disturbs one that I've named in the same line or script, or in a command
+    that's nested in it.
 
 ## Other rules that a user would notice
-- Nesting means passing a command as an argument to another. There is no way to ask for a command's
-  output as a word, `$(…)`, or for `~`.
+- Nesting means passing a command as an argument to another. Using its output isn't nesting, and adds no
+  quotes. There is no way to ask for `~`.
+- A command's outputs are taken in the order that they're written: its `env` values, its program, its
+  arguments and then its paths, from the first `redirect` call to the last.
+- They're all taken before any `redirect` call on that command applies, however many there are. The same
+  goes for the paths of a group that's redirected more than once. They don't see the command's `env`.
+- In a loop's body, `exit` ends just the loop, with the status that it's given.
+- A line that has only blanks isn't empty, and a carriage return is part of its line.
 - A harmless word has only ASCII letters, digits and `_-./:,+=@%`. One that begins with `=` and goes
   on is quoted, for zsh's sake.
 - A program's name is also quoted if it's a keyword, has `=`, begins with `-` or `+`, or ends with `:`
