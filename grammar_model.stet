@@ -16,6 +16,8 @@ pub spec type Tree =
   | negated(Tree)
   | conditional(Tree, Tree, Tree?)
   | subshell(Tree)
+  // Runs the tree in a subshell, sets the variable to its output, and ends with its status.
+  | capture(Item, Tree)
 
 pub spec data Redirect { descriptor: Int, direction: Direction, target: List<Item> }
 
@@ -80,12 +82,17 @@ pub spec type Inside =
   | top
   | braces(Level)
   | parentheses(Level)
+  | capture(Level, Item)
   | condition(Level, List<Arm>)
   | body(Level, List<Arm>, Tree)
   | otherwise(Level, List<Arm>)
 
 // The command that's being read. Only a simple one can take more words.
-pub spec type Current = nothing | simple(List<Setting>, List<List<Item>>) | compound(Tree)
+pub spec type Current =
+  | nothing
+  | simple(List<Setting>, List<List<Item>>)
+  | capture(Tree)
+  | compound(Tree)
 
 // A list of commands that has been read as far as
 // `steps; operands && ! stages | current redirects operator`, where any part may be missing.
@@ -106,7 +113,7 @@ pub spec fn Level.new(inside: Inside) -> Level { Level { inside } }
 pub spec fn Level.outer(self) -> Level? {
   match @inside {
     :top => none
-    :braces(outer) | :parentheses(outer) => outer
+    :braces(outer) | :parentheses(outer) | :capture(outer, _) => outer
     :condition(outer, _) | :body(outer, _, _) | :otherwise(outer, _) => outer
   }
 }
@@ -120,7 +127,7 @@ pub spec fn Level.command(self) -> Tree? {
   match @current {
     :nothing => none
     :simple(settings, words) => with_redirects(:simple(settings, words), @redirects)
-    :compound(tree) => with_redirects(tree, @redirects)
+    :capture(tree) | :compound(tree) => with_redirects(tree, @redirects)
   }
 }
 
@@ -161,6 +168,7 @@ pub spec fn Level.can_be_redirected(self) -> Bool {
     :nothing => false
     // Shells disagree about whether a bare assignment is made before its redirections or after.
     :simple(_, words) => not words.is_empty()
+    :capture(_) => false
     // In `{ ( a ) >x; } >y`, dash replaces the inner redirections with the outer ones.
     :compound(tree) => not tree.is_redirected_subshell()
   }
@@ -195,6 +203,7 @@ pub spec fn read_token(level: Level, token: Token) -> Level? {
     :bang => if level.awaits_pipeline() { Level { ..level, is_negated: true } } else { none }
     :open_brace => open(level, :braces(level))
     :open_parenthesis => open(level, :parentheses(level))
+    :open_capture(variable) => open(level, :capture(level, variable))
     :if_keyword => open(level, :condition(level, []))
     :unknown => none
     else => close(level.inside, try level.finished(), token)
@@ -210,7 +219,7 @@ spec fn read_word(level: Level, settings: [Setting], words: [List<Item>]) -> Lev
       ..level,
       current: :simple(earlier_settings + settings, earlier_words + words),
     }
-    :compound(_) => none
+    :capture(_) | :compound(_) => none
   }
 }
 
@@ -236,6 +245,10 @@ spec fn close(inside: Inside, list: Tree, token: Token) -> Level? {
   match (inside, token) {
     (:braces(outer), :close_brace) => outer.with_compound(list)
     (:parentheses(outer), :close_parenthesis) => outer.with_compound(:subshell(list))
+    (:capture(outer, variable), :close_parenthesis) => Level {
+      ..outer,
+      current: :capture(:capture(variable, list)),
+    }
     (:condition(outer, arms), :then_keyword) => Level.new(:body(outer, arms, list))
     (:body(outer, earlier, condition), _) => {
       arms = earlier + [Arm { condition, body: list }]

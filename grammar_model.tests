@@ -5,6 +5,8 @@ spec fn a() -> Tree { named("a") }
 spec fn b() -> Tree { named("b") }
 spec fn c() -> Tree { named("c") }
 
+spec fn into_x(tree: Tree) -> Tree { :capture(:parameter("x"), tree) }
+
 spec fn log(descriptor: Int) -> Redirect {
   Redirect { descriptor, direction: :write, target: literally("log") }
 }
@@ -48,6 +50,35 @@ test "the model tells keywords and assignments from other words" {
     [literally("B=2"), literally("C=3")],
   )
   claim parse("'if' fi") == Tree.simple([], [literally("if"), literally("fi")])
+}
+
+test "the model reads a command's output into a variable" {
+  claim parse("x=$( a; b ) && c")
+    == Tree.joined(:and_then, [into_x(:joined(:semicolon, [a(), b()])), c()])
+  claim parse("x=$(\n  a\n)") == into_x(a())
+  claim parse("x=$( ( ')' ) )") == into_x(:subshell(named(")")))
+  claim parse("x=$( x=$(a) )") == into_x(into_x(a()))
+  claim parse("'x=$(a)'") == named("x=$(a)")
+}
+
+test "the model rejects output anywhere else, where it could be split or its status lost" {
+  text = each(
+    "$(a)",
+    "a $(b)",
+    "a x=$(b)",
+    "x=$(a) b",
+    "x=$(a)b",
+    "x=$(a)#b",
+    "x=a$(b)",
+    "x=$(a) y=$(b)",
+    "y=1 x=$(a)",
+    "x=$(a) >log",
+    "1=$(a)",
+    "x=$((a))",
+    "x=$( )",
+    "x=$( a",
+  )
+  claim parse(text) is none
 }
 
 test "the model rejects bad syntax, and what it doesn't know" {
@@ -125,6 +156,9 @@ test "the model knows that a shell runs nothing inside an open compound command"
     `{ a 'b; }`,
     `{ a \`,
     "a; ( b",
+    `{ x=$`,
+    `{ x=$( a )`,
+    "x=$( a",
     "if a; then b",
   )
   claim runs_nothing(line)
@@ -143,6 +177,8 @@ test "the model doesn't take a line that may run something for one that runs not
     `{ a&}`,
     `{ a& } `,
     "( a )",
+    "x=$",
+    "x=$( a )",
     "if a; then b; fi",
     "a\n\{ b",
   )

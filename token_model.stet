@@ -1,5 +1,5 @@
 // How a POSIX shell splits its input into tokens, for the package's claims. It's written from
-// sections 2.3, 2.4, 2.7 and 2.10.2 of the standard, and leaves what's inside a word to
+// sections 2.3, 2.4, 2.6.3, 2.7 and 2.10.2 of the standard, and leaves what's inside a word to
 // shell_model.stet.
 //
 // It only knows some of the language. Anything else gives `:unknown`, which no claim accepts.
@@ -21,6 +21,9 @@ pub spec type Token =
   | close_brace
   | open_parenthesis
   | close_parenthesis
+  // `name=$(`, which holds the variable. That's the only place where the model reads any command's
+  // output.
+  | open_capture(Item)
   | if_keyword
   | then_keyword
   | elif_keyword
@@ -58,6 +61,8 @@ pub spec fn next_scan(before: Scan, byte: u8) -> Scan {
       Scan { tokens, partial: :nothing }
     } else if source.size == 1 and source[0] is '0'..='9' and byte is '<' | '>' {
       Scan { tokens, partial: :operator(source + [byte]) }
+    } else if byte == '(' and awaits_capture(source) {
+      Scan { tokens, partial: :operator(source + [byte]) }
     } else if byte is ' ' | '\n' | ';' | ')'
         and mode_after(:unquoted, source) is :unquoted | :unknown {
       begin_token(tokens + [word_token(tokens, source)], byte)
@@ -75,7 +80,8 @@ pub spec fn begin_token(tokens: [Token], byte: u8) -> Scan {
     '\n' => Scan { tokens: after_line_break(tokens), partial: :nothing }
     ';' => Scan { tokens: tokens + [Token.joint(:semicolon)], partial: :nothing }
     ')' => Scan { tokens: terminated(tokens) + [Token.close_parenthesis], partial: :nothing }
-    '#' => Scan { tokens, partial: :comment }
+    // In `a=$(b)#c`, the word goes on.
+    '#' if tokens.last() is not some(:close_parenthesis) => Scan { tokens, partial: :comment }
     else => Scan { tokens, partial: :word([byte]) }
   }
 }
@@ -101,6 +107,7 @@ pub spec fn awaits_command(tokens: [Token]) -> Bool {
     | :bang
     | :open_brace
     | :open_parenthesis
+    | :open_capture(_)
     | :if_keyword
     | :then_keyword
     | :elif_keyword
@@ -115,7 +122,17 @@ pub spec fn awaits_program(tokens: [Token]) -> Bool {
 // A run of these is taken as one operator, so << or (( isn't mistaken for two.
 pub spec fn is_operator_byte(byte: u8) -> Bool { byte is '|' | '&' | '<' | '>' | '(' }
 
+// Whether `source` is `name=$`.
+pub spec fn awaits_capture(source: [u8]) -> Bool {
+  size = source.size
+  size > 2 and source[size - 2] == '=' and source[size - 1] == '$' and is_name(source[..size - 2])
+}
+
 pub spec fn operator_token(source: [u8]) -> Token {
+  if source.last() == '(' and awaits_capture(source[..source.size - 1]) {
+    return :open_capture(:parameter(source[..source.size - 3]))
+  }
+
   if source.first() is some(first) and first is '0'..='9' {
     return redirection_token(Int(first) - '0', source[1..])
   }
@@ -154,7 +171,7 @@ pub spec fn word_token(tokens: [Token], source: [u8]) -> Token {
 
 // Whether `source` is sure to be one word or the start of one. `a&}`, for example, is three tokens.
 pub spec fn is_known_word(source: [u8]) -> Bool {
-  mode_after(:unquoted, source) != :unknown or source is "!" | `{` | "}"
+  mode_after(:unquoted, source) != :unknown or source is "!" | `{` | "}" or awaits_capture(source)
 }
 
 pub spec fn keyword_token(source: [u8]) -> Token {

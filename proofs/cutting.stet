@@ -31,6 +31,7 @@ spec fn after_brace(level: Level) -> Level {
     :top => :braces(Level.new(:top))
     :braces(outer) => :braces(after_brace(outer))
     :parentheses(outer) => :parentheses(after_brace(outer))
+    :capture(outer, variable) => :capture(after_brace(outer), variable)
     :condition(outer, earlier) => :condition(after_brace(outer), earlier)
     :body(outer, earlier, condition) => :body(after_brace(outer), earlier, condition)
     :otherwise(outer, earlier) => :otherwise(after_brace(outer), earlier)
