@@ -100,10 +100,12 @@ pub fn Command.env(take self, name: Str, value: any Argument) -> Command fails P
 pub fn assign(name: Str, value: any Argument) -> Script fails Problem {
   claim succeeds == (is_name(name) and single_word(value) succeeds)
   claim if succeeds {
-    result.tree() == Tree.simple([Setting { name: name.bytes, value: value.to_word().items() }], [])
+    result.tree() == simple_tree([Setting { name: name.bytes, value: value.to_word().items() }], [])
   }
 
-  Script { node: :assignment(assignment(name, value)) }
+  var setting = assignment(name, value), sources = List<Node>()
+  setting.value.move_outputs(edit sources)
+  Script { sources, node: :assignment(setting) }
 }
 
 fn assignment(name: Str, value: any Argument) -> Assignment {
@@ -112,7 +114,12 @@ fn assignment(name: Str, value: any Argument) -> Assignment {
 }
 
 // One or more commands, combined in any way.
-pub type Script { node: Node }
+pub type Script {
+  // The commands whose output `node` uses. They're kept apart, so that its redirections don't cover
+  // them.
+  sources: List<Node> = [],
+  node: Node,
+}
 
 // Long pipelines and chains are kept as lists, so their length doesn't deepen any recursion.
 type Node =
@@ -125,6 +132,8 @@ type Node =
   | sequence(Nodes)
   | conditional(Branches, Node?)
   | subshell(Node)
+  // Sets a variable to a command's output.
+  | capture(Part, Node)
 
 // No node is empty or is just another in disguise, so its case says what form a shell will find.
 type Nodes = List<Node> where it.size > 1
@@ -164,9 +173,11 @@ pub Script is Runnable {
 
 pub Command is Runnable {
   fn to_script(take self) -> Script {
-    claim result.tree() == Tree.simple((old self).settings(), (old self).words())
+    claim result.tree() == simple_tree((old self).settings(), (old self).words())
 
-    Script { node: :simple(self) }
+    var simple = take self, sources = List<Node>()
+    simple.move_outputs(edit sources)
+    Script { sources, node: :simple(simple) }
   }
 }
 
@@ -174,9 +185,9 @@ pub Command is Runnable {
 pub fn Runnable.pipe(take self, take next: any Runnable) -> Script {
   claim result.tree() == join(:pipe, (old self).to_script().tree(), (old next).to_script().tree())
 
-  proof joins_lists(:pipe, stages_of(@to_script().node), stages_of(next.to_script().node))
-  var stages = stages_of(@to_script().node)
-  stages.append(stages_of(next.to_script().node))
+  proof joins_lists(:pipe, stages_of(@to_node()), stages_of(next.to_node()))
+  var stages = stages_of(@to_node())
+  stages.append(stages_of(next.to_node()))
   Script { node: :pipeline(stages) }
 }
 
@@ -185,7 +196,7 @@ pub fn Runnable.and_then(take self, take next: any Runnable) -> Script {
   claim result.tree()
     == join(:and_then, (old self).to_script().tree(), (old next).to_script().tree())
 
-  Script { node: chain(@to_script().node, :and_then, next.to_script().node) }
+  Script { node: chain(@to_node(), :and_then, next.to_node()) }
 }
 
 // Runs `next` if this fails.
@@ -193,7 +204,7 @@ pub fn Runnable.or_else(take self, take next: any Runnable) -> Script {
   claim result.tree()
     == join(:or_else, (old self).to_script().tree(), (old next).to_script().tree())
 
-  Script { node: chain(@to_script().node, :or_else, next.to_script().node) }
+  Script { node: chain(@to_node(), :or_else, next.to_node()) }
 }
 
 // Runs `next` after this, whether or not this succeeds.
@@ -201,9 +212,9 @@ pub fn Runnable.then(take self, take next: any Runnable) -> Script {
   claim result.tree()
     == join(:semicolon, (old self).to_script().tree(), (old next).to_script().tree())
 
-  proof joins_lists(:semicolon, steps_of(@to_script().node), steps_of(next.to_script().node))
-  var steps = steps_of(@to_script().node)
-  steps.append(steps_of(next.to_script().node))
+  proof joins_lists(:semicolon, steps_of(@to_node()), steps_of(next.to_node()))
+  var steps = steps_of(@to_node())
+  steps.append(steps_of(next.to_node()))
   Script { node: :sequence(steps) }
 }
 
@@ -236,14 +247,14 @@ pub fn sequence<T: Runnable>(steps: [T]) -> Script {
 pub fn Runnable.negated(take self) -> Script {
   claim result.tree() == Tree.negated((old self).to_script().tree())
 
-  Script { node: :negation(@to_script().node) }
+  Script { node: :negation(@to_node()) }
 }
 
 // Runs this in a copy of the shell, so that a `cd` or an `exit` in it goes no further.
 pub fn Runnable.in_subshell(take self) -> Script {
   claim result.tree() == Tree.subshell((old self).to_script().tree())
 
-  Script { node: :subshell(@to_script().node) }
+  Script { node: :subshell(@to_node()) }
 }
 
 // Runs `body` if `condition` succeeds. Unlike `and_then`, it succeeds if the condition fails.
@@ -267,7 +278,7 @@ pub fn if_else(
   )
 
   first = [branch(condition, body)].list()
-  node: Node = match take otherwise.to_script().node {
+  node: Node = match take otherwise.to_node() {
     :conditional(branches, last) => {
       proof joins_arms(first, branches, branches.size)
       :conditional(first + branches, last)
@@ -279,7 +290,7 @@ pub fn if_else(
 }
 
 fn branch(take condition: any Runnable, take body: any Runnable) -> Branch {
-  Branch { condition: condition.to_script().node, body: body.to_script().node }
+  Branch { condition: condition.to_node(), body: body.to_node() }
 }
 
 fn stages_of(take node: Node) -> List<Node> {

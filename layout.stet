@@ -13,32 +13,29 @@ type Layout = line | script
 // Returns a single line, which has no line breaks or other control characters. If it's too long for
 // a terminal, it runs nothing unless it arrives whole.
 pub fn Runnable.line(self) -> Text {
-  claim runs(result, @to_script().tree())
+  claim runs(result, with_names(@to_script().tree(), @to_script().helper_stem()))
   claim passed_on(result) == result or runs_nothing(passed_on(result))
   claim is_printable(result) and not result.has('\n')
-  claim if @to_script().node is :simple(simple) and simple.is_harmless() {
+  claim if @to_node() is :simple(simple) and simple.is_harmless() {
     words = simple.unquoted()
     result == if passed_on(words) == words { words } else { `{ ` + words + "; }" }
   } by {
-    if @to_script().node is :simple(simple) { harmless_has_no_line_break(simple) }
+    if @to_node() is :simple(simple) { harmless_has_no_line_break(simple) }
   }
 
   var writer = Writer { layout: :line }
-  writer.write(@to_script().node)
-  proof parses(writer.text, @to_script().node)
+  writer.write_script(@to_script())
   whole_or_nothing(without_line_breaks(writer.text))
 }
 
 // Returns an indented script that does the same as `line`, and is ready to be saved as a file.
 pub fn Runnable.script(self) -> Text {
-  claim parse(result) == @to_script().tree()
+  claim parse(result) == with_names(@to_script().tree(), @to_script().helper_stem())
   claim is_printable(result)
 
   var writer = Writer { layout: :script, is_spread: true, text: "#!/bin/sh\n" }
   prove scan(writer.text) == Scan { tokens: [], partial: :nothing }
-  writer.write(@to_script().node)
-  proof scans_line_break(writer.text, "")
-  proof parses(writer.text + "\n", @to_script().node)
+  writer.write_script(@to_script())
   writer.text + "\n"
 }
 
@@ -82,7 +79,7 @@ fn Node.precedence(self) -> Precedence {
   match self {
     :simple(_) | :conditional(_, _) | :subshell(_) => :command
     // Without braces, bash would make the assignment before a redirection, and even if that fails.
-    :redirected(_, _) | :assignment(_) => :redirected
+    :redirected(_, _) | :assignment(_) | :capture(_, _) => :redirected
     :pipeline(_) => :pipeline
     :negation(_) => :negation
     :chain(_, _) => :chain
@@ -112,6 +109,16 @@ type Writer {
   layers: Size = 0,
 }
   claim is_printable(@text)
+
+fn Writer.write_script(edit self, script: Script) {
+  proved require is_between_tokens(@text), tokens_in(@text).is_empty()
+
+  spec tree = with_names(script.tree(), script.helper_stem())
+  claim parse(@text) == tree and parse(@text + "\n") == tree and ends_command(@text)
+
+  stem = script.helper_stem() else return @write(script.node)
+  @write(script.to_node().named(stem))
+}
 
 fn Writer.write(edit self, node: Node) {
   proved require is_ready(@text)
@@ -192,6 +199,12 @@ fn Writer.write(edit self, node: Node) {
       proof scans_operator(@text, "(")
       @text.add("(")
       @write_body(inner, terminator: " ")
+      @text.add(")")
+    }
+    :capture(variable, source) => {
+      :variable(name) = variable else panic("helpers are named before they're written")
+      @text.add("{name}=$(")
+      @write_body(source, terminator: " ")
       @text.add(")")
     }
   }

@@ -2,7 +2,13 @@
 
 part of sh
 
-spec fn Script.tree(self) -> Tree { @node.tree() }
+spec fn Script.tree(self) -> Tree { after_outputs(@outputs(), @command()) }
+
+// A script has outputs of its own only while it's one command, with or without redirections.
+spec fn Script.outputs(self) -> [Tree] { trees_of(@sources) }
+spec fn Script.command(self) -> Tree { @node.tree() }
+
+spec fn trees_of(nodes: [Node]) -> [Tree] { nodes.map(node => node.tree()) }
 
 spec fn Node.tree(self) -> Tree {
   match self {
@@ -17,6 +23,15 @@ spec fn Node.tree(self) -> Tree {
     :conditional(branches, otherwise) =>
       nest(arms(branches, branches.size), optional_tree(otherwise)) else :simple([], [])
     :subshell(inner) => :subshell(inner.tree())
+    :capture(variable, source) => :capture(variable.as_variable(), source.tree())
+  }
+}
+
+spec fn Part.as_variable(self) -> Item {
+  match self {
+    :variable(name) => :parameter(name.bytes)
+    :helper(number) => :helper(number)
+    else => :parameter([])
   }
 }
 
@@ -46,4 +61,96 @@ spec fn arms(branches: [Branch], count: Int) -> [Arm] {
   if not (0 < count <= branches.size) { return [] }
   last = branches[count - 1]
   arms(branches, count - 1) + [Arm { condition: last.condition.tree(), body: last.body.tree() }]
+}
+
+// A simple command, after the outputs that it uses. If it has none, this is just the command.
+spec fn simple_tree(settings: [Setting], words: [List<Item>]) -> Tree {
+  in_values = outputs_in_all(values_of(settings))
+  after_outputs(
+    in_values + outputs_in_all(words),
+    :simple(settings_with_helpers(settings), words_with_helpers(words, in_values.size)),
+  )
+}
+
+// Helper n takes the nth output. They're joined by &&, so nothing runs after one that fails.
+spec fn after_outputs(outputs: [Tree], command: Tree) -> Tree {
+  follow(captures_of(outputs), :and_then, command)
+}
+
+spec fn captures_of(outputs: [Tree]) -> Tree? {
+  last = outputs.last() else return none
+  follow(captures_of(outputs[..outputs.size - 1]), :and_then, :capture(:helper(outputs.size), last))
+}
+
+spec fn values_of(settings: [Setting]) -> [List<Item>] { settings.map(each => each.value) }
+spec fn targets_of(redirects: [Redirect]) -> [List<Item>] { redirects.map(each => each.target) }
+
+// The commands whose output a word uses, from left to right.
+spec fn outputs_in(items: [Item]) -> [Tree] {
+  items.flat_map(item => if item is :output(source) { [source.value] } else { [] })
+}
+
+spec fn outputs_in_all(words: [List<Item>]) -> [Tree] { words.flat_map(items => outputs_in(items)) }
+
+// These four put the next helper in the place of each output, once `taken` of them are in use.
+
+spec fn with_helpers(items: [Item], taken: Int) -> [Item] {
+  last = items.last() else return []
+  with_helpers(items[..items.size - 1], taken)
+    + [if last is :output(_) { Item.helper(taken + outputs_in(items).size) } else { last }]
+}
+
+spec fn words_with_helpers(words: [List<Item>], taken: Int) -> [List<Item>] {
+  last = words.last() else return []
+  earlier = words[..words.size - 1]
+  words_with_helpers(earlier, taken) + [with_helpers(last, taken + outputs_in_all(earlier).size)]
+}
+
+spec fn settings_with_helpers(settings: [Setting]) -> [Setting] {
+  last = settings.last() else return []
+  earlier = settings[..settings.size - 1]
+  value = with_helpers(last.value, outputs_in_all(values_of(earlier)).size)
+  settings_with_helpers(earlier) + [Setting { ..last, value }]
+}
+
+spec fn redirects_with_helpers(redirects: [Redirect], taken: Int) -> [Redirect] {
+  last = redirects.last() else return []
+  earlier = redirects[..redirects.size - 1]
+  target = with_helpers(last.target, taken + outputs_in_all(targets_of(earlier)).size)
+  redirects_with_helpers(earlier, taken) + [Redirect { ..last, target }]
+}
+
+// `tree` with a name for each helper, and nothing else changed.
+spec fn with_names(tree: Tree, stem: Text?) -> Tree {
+  if stem is some(text) { named_tree(tree, text) } else { tree }
+}
+
+spec fn named_tree(tree: Tree, stem: [u8]) -> Tree {
+  match tree {
+    :simple(settings, words) => :simple(
+      settings.map(each => Setting { ..each, value: named_items(each.value, stem) }),
+      words.map(items => named_items(items, stem)),
+    )
+    :redirected(inner, redirects) => :redirected(
+      named_tree(inner, stem),
+      redirects.map(each => Redirect { ..each, target: named_items(each.target, stem) }),
+    )
+    :joined(joint, trees) => :joined(joint, trees.map(each => named_tree(each, stem)))
+    :negated(inner) => :negated(named_tree(inner, stem))
+    :conditional(condition, body, otherwise) => :conditional(
+      named_tree(condition, stem),
+      named_tree(body, stem),
+      if otherwise is some(last) { named_tree(last, stem) } else { none },
+    )
+    :subshell(inner) => :subshell(named_tree(inner, stem))
+    :capture(variable, source) => :capture(named_item(variable, stem), named_tree(source, stem))
+  }
+}
+
+spec fn named_items(items: [Item], stem: [u8]) -> [Item] {
+  items.map(item => named_item(item, stem))
+}
+
+spec fn named_item(item: Item, stem: [u8]) -> Item {
+  if item is :helper(number) { :parameter(stem + signed_decimal(number)) } else { item }
 }

@@ -8,7 +8,7 @@ pub fn Runnable.as_word(take self) -> Word {
   claim result.items() == literally((old self).line())
 
   var writer = Writer { layout: :line }
-  writer.write(@to_script().node)
+  writer.write_script(@to_script())
   line = whole_or_nothing(without_line_breaks(writer.text))
   Word { parts: [:literal(line)], layers: writer.layers + 1 }
 }
@@ -29,7 +29,7 @@ pub fn Runnable.in_shell(take self, runner: [Text] = [], arguments: [Word] = [])
   }
 
   claim fails == runner.any(text => text.has(0))
-  claim if succeeds { result.tree() == Tree.simple([], shell_words + parameters) }
+  claim if succeeds { result.tree() == simple_tree([], shell_words + parameters) }
 
   words = runner + ["sh", "-c"]
   var shell = command(words[0], words[1..]).arg(@as_word())
@@ -44,7 +44,7 @@ pub fn Runnable.over_ssh(take self, destination: any Argument, options: [Text] =
     fails Problem {
   claim succeeds == (single_word(destination) succeeds and not options.any(text => text.has(0)))
   claim if succeeds {
-    result.tree() == Tree.simple(
+    result.tree() == simple_tree(
       [],
       [literally("ssh")]
         + options.map(text => literally(text))

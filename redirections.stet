@@ -103,20 +103,27 @@ pub fn Redirection.on(take self, descriptor: Descriptor) -> Redirection {
 }
 
 // Applies `redirections` from left to right, as a shell does. They surround any that this already
-// has, so output that it sends to one file isn't diverted to another.
+// has, so output that it sends to one file isn't diverted to another. They don't apply to the
+// outputs that this one command uses, which are taken first.
 pub fn Runnable.redirect(take self, redirections: [Redirection]) -> Script {
   // A redirected subshell can't be grouped by braces, and does the same in a second subshell.
-  spec given = (old self).to_script().tree()
-  spec group = if given.is_redirected_subshell() { Tree.subshell(given) } else { given }
-  claim result.tree()
+  spec given = (old self).to_script()
+  spec alone = given.command()
+  spec group = if alone.is_redirected_subshell() { Tree.subshell(alone) } else { alone }
+  spec redirects = redirections.map(each => each.redirect())
+  claim result.outputs() == given.outputs() + outputs_in_all(targets_of(redirects))
+  claim result.command()
     == if redirections.is_empty() {
-      given
+      alone
     } else {
-      Tree.redirected(group, redirections.map(each => each.redirect()))
+      Tree.redirected(group, redirects_with_helpers(redirects, given.outputs().size))
     }
 
   script = @to_script()
   if redirections.is_empty() { return script }
-  inner = if script.node is :redirected(:subshell(_), _) { script.in_subshell() } else { script }
-  Script { node: :redirected(inner.node, copy redirections) }
+  var sources = take script.sources, applied = copy redirections
+  for edit redirection in applied { redirection.move_outputs(edit sources) }
+  node = take script.node
+  inner: Node = if node is :redirected(:subshell(_), _) { :subshell(node) } else { node }
+  Script { sources, node: :redirected(inner, applied) }
 }

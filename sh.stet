@@ -11,6 +11,8 @@ part words
 part commands
 part redirections
 part nesting
+part outputs
+part helpers
 part layout
 part meaning
 part proofs/tokens

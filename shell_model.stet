@@ -4,8 +4,17 @@
 // It only knows some of the language. Anything else, including whatever would end the word, leads
 // to `:unknown`, which no claim accepts.
 
+import ./grammar_model { Tree }
+
 // What the shell takes a word to be made of.
-pub spec type Item = byte(u8) | parameter(List<u8>) | wildcard(u8)
+pub spec type Item =
+  | byte(u8)
+  | parameter(List<u8>)
+  | wildcard(u8)
+  // No text is read as these. They stand for a command's output, and for a helper variable that has
+  // no name yet, until meaning.stet replaces them.
+  | output(Box<Tree>)
+  | helper(Int)
 
 // What `name=value` sets.
 pub spec data Setting { name: List<u8>, value: List<Item> }

@@ -1,4 +1,4 @@
-// Words, which are made of literal text, variables and wildcards.
+// Words, which are made of literal text, variables, wildcards and outputs.
 
 part of sh
 
@@ -17,8 +17,12 @@ type Part =
   | all_arguments
   | any_text
   | any_char
+  // This becomes a helper when its command becomes a Script.
+  | output(Box<Node>)
+  // This becomes a variable when its Script is rendered.
+  | helper(Size)
 
-// One word of a command. Only its variables and wildcards expand.
+// One word of a command. Only its variables, wildcards and outputs expand.
 pub type Word {
   parts: List<Part>,
   // How many levels of commands are nested in it.
@@ -41,6 +45,8 @@ spec fn Part.items(self) -> [Item] {
     :all_arguments => [:parameter(['@'])]
     :any_text => [:wildcard('*')]
     :any_char => [:wildcard('?')]
+    :output(source) => [:output(Box.of(source.tree()))]
+    :helper(number) => [:helper(number)]
   }
 }
 
@@ -223,6 +229,7 @@ fn Part.spell(self, position: Position, layout: Layout, layers: Size) -> Text {
     :all_arguments => spell_parameter("@")
     :any_text => "*"
     :any_char => "?"
+    :output(_) | :helper(_) => panic("outputs and helpers are replaced before they're written")
   }
 }
 

@@ -87,6 +87,10 @@ proof fn reads_node(start: Level, node: Node) {
       }
     }
     :subshell(inner) => reads_block(start, [Token.open_parenthesis], :parentheses(start), inner)
+    :capture(variable, source) => {
+      item = variable.as_variable()
+      reads_block(start, [Token.open_capture(item)], :capture(start, item), source)
+    }
   }
 }
 

@@ -18,6 +18,9 @@ spec fn Node.tokens(self) -> [Token] {
       branch_tokens(branches, branches.size) + ending_tokens(otherwise)
     :subshell(inner) =>
       [Token.open_parenthesis] + inner.tokens() + [semicolon(), Token.close_parenthesis]
+    :capture(variable, source) => [Token.open_capture(variable.as_variable())]
+      + source.tokens()
+      + [semicolon(), Token.close_parenthesis]
   }
 }
 

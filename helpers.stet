@@ -1,0 +1,83 @@
+// Gives the helper variables their names, just before a line or a script is written.
+
+part of sh
+
+// Returns what each helper's name begins with, or none if this has no helpers.
+fn Script.helper_stem(self) -> Text? {
+  if @sources.is_empty() and not @node.has_capture() { return none }
+  "_output_"
+}
+
+fn Node.has_capture(self) -> Bool {
+  // allow(may-not-terminate): each round of this recursion goes one level down a finite tree.
+  match self {
+    :simple(_) | :assignment(_) => false
+    :redirected(inner, _) => inner.has_capture()
+    :negation(inner) | :subshell(inner) => inner.has_capture()
+    :pipeline(nodes) | :sequence(nodes) => nodes.any(node => node.has_capture())
+    :chain(first, links) => first.has_capture() or links.any(link => link.node.has_capture())
+    :conditional(branches, otherwise) => branches.any(
+      each => each.condition.has_capture() or each.body.has_capture()
+    ) or (otherwise is some(last) and last.has_capture())
+    :capture(_, _) => true
+  }
+}
+
+// Each helper's name is `stem` and then its number.
+fn Node.named(self, stem: Str) -> Node {
+  claim result.tree() == named_tree(@tree(), stem)
+
+  // allow(may-not-terminate): each round of this recursion goes one level down a finite tree.
+  match self {
+    :simple(simple) => :simple(simple.named(stem))
+    :assignment(setting) => :assignment(setting.named(stem))
+    :redirected(inner, redirections) =>
+      :redirected(inner.named(stem), redirections.map(each => each.named(stem)))
+    :pipeline(stages) => :pipeline(stages.map(stage => stage.named(stem)))
+    :negation(inner) => :negation(inner.named(stem))
+    :chain(first, links) =>
+      :chain(first.named(stem), links.map(link => Link { ..link, node: link.node.named(stem) }))
+    :sequence(steps) => :sequence(steps.map(step => step.named(stem)))
+    :conditional(branches, otherwise) =>
+      :conditional(branches.map(each => each.named(stem)), otherwise?.named(stem))
+    :subshell(inner) => :subshell(inner.named(stem))
+    :capture(variable, source) => :capture(variable.named(stem), source.named(stem))
+  }
+}
+
+fn Branch.named(self, stem: Str) -> Branch {
+  Branch { condition: @condition.named(stem), body: @body.named(stem) }
+}
+
+fn Command.named(self, stem: Str) -> Command {
+  Command {
+    environment: @environment.map(setting => setting.named(stem)),
+    program: @program.named(stem),
+    arguments: @arguments.map(argument => argument.named(stem)),
+  }
+}
+
+fn Assignment.named(self, stem: Str) -> Assignment {
+  Assignment { name: @name, value: @value.named(stem) }
+}
+
+fn Redirection.named(self, stem: Str) -> Redirection {
+  target: Target = match @target {
+    :read_file(path) => :read_file(path.named(stem))
+    :write_file(path) => :write_file(path.named(stem))
+    :append_file(path) => :append_file(path.named(stem))
+    :duplicate(source) => :duplicate(source)
+  }
+
+  Redirection { descriptor: @descriptor, target }
+}
+
+fn Word.named(self, stem: Str) -> Word {
+  claim result.items() == named_items(@items(), stem)
+
+  Word { parts: @parts.map(part => part.named(stem)), layers: @layers }
+}
+
+fn Part.named(self, stem: Str) -> Part {
+  if self is :helper(number) { :variable("{stem}{number}") } else { self }
+}
