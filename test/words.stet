@@ -116,10 +116,15 @@ fn any_name_can_be_a_program(shell: Shell, folder: Path) {
 // An interactive bash also edits its input and expands its history.
 fn lines_can_be_pasted(folder: Path) {
   bash = Shell { program: "bash", options: ["--norc", "-i"] }
-  lines = batches().map(texts => show(texts).line()).join("\n")
+  lines = batches().map(texts => "{show(texts).line()}\n{inside_output(texts).line()}").join("\n")
   pasted = bash.run([], folder, input: "unset HISTFILE\n{lines}\n")
-  expected = batches().map(texts => shown(texts)).join("")
+  expected = batches().map(texts => shown(texts) + shown([texts.join("") + "."])).join("")
 
   // Its prompts go to standard error.
   bash.expect_outcome(lines, pasted, Outcome { status: 0, output: expected, errors: pasted.errors })
+}
+
+// Shows the texts as one word, after passing each as an argument inside a $(…).
+fn inside_output(texts: [Text]) -> sh.Command {
+  show([]).arg(sh.output_of(sh.command("printf", ["%s"]).args(texts).arg(".")))
 }

@@ -2,6 +2,7 @@
 
 import exec
 import io
+import sh { Runnable }
 import system
 
 pub data Shell { program: Text, options: List<Text> = [] }
@@ -39,6 +40,23 @@ pub fn Shell.expect_output(self, line: Str, folder: Path, expected: Str) {
     output: expected,
     errors: "",
   })
+}
+
+// Runs `script` as a line and then as a script, each in a new folder, between `setup` and `report`.
+// Ends the test unless it has `status`, and the three print exactly `expected` and no errors.
+pub fn Shell.expect_run(
+  self,
+  script: any Runnable,
+  expected: Str,
+  setup: Str = "",
+  report: Str = "",
+  status: Int = 0,
+) {
+  for text in [script.line(), script.script()] {
+    whole = "{setup}\n{text}\nstatus=$?\n{report}\nexit $status"
+    actual = io.with_temp_folder(folder => @run(["-c", whole], folder))
+    @expect_outcome(whole, actual, Outcome { status, output: expected, errors: "" })
+  }
 }
 
 pub fn Shell.expect_outcome(self, text: Str, actual: Outcome, expected: Outcome) {
