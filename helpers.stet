@@ -2,10 +2,34 @@
 
 part of sh
 
+const helper_prefix = "_output"
+
 // Returns what each helper's name begins with, or none if this has no helpers.
 fn Script.helper_stem(self) -> Text? {
   if @sources.is_empty() and not @node.has_capture() { return none }
-  "_output_"
+
+  // A literal can name a variable too, in a nested command or as an argument of `read` or `export`.
+  // No quote or escape changes the characters of a name, so a draft shows them all.
+  var draft = Writer { layout: :line }
+  draft.write(@to_node().named("_"))
+  unused_stem(draft.text)
+}
+
+// Returns the first of _output_, _output1_, _output2_ and so on that no digit follows in `text`.
+fn unused_stem(text: Str) -> Text {
+  var used = Set<Text>()
+  for after_prefix in text.split_text(helper_prefix)[1..] {
+    (tag, rest) = after_prefix.cut('_')
+    if rest?.get(0) is some('0'..='9') { used.add(tag) }
+  }
+
+  var number = 0, tag = ""
+  while used.has(tag) {
+    number += 1
+    tag = "{number}"
+  }
+
+  "{helper_prefix}{tag}_"
 }
 
 fn Node.has_capture(self) -> Bool {

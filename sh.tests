@@ -422,3 +422,51 @@ test "a script breaks an output that's too long for one line" {
       `
       + "\n"
 }
+
+test unused_stem {
+  "a _1 build_output_dir _output1" => "_output_"
+  `"$_output_12"`                  => "_output1_"
+  "_output1_1"                     => "_output_"
+  "_output_output_1 _output1_1"    => "_output2_"
+  "_output_1_output2_1_output1_3"  => "_output3_"
+}
+
+test "no helper's name is in the text that its stem was chosen for" (picks: List<u8>) {
+  pieces = ["_output", "_output_1", "_output1_", "_", "1", "2", "_out", "put", " "]
+  text = picks.map(pick => pieces[pick % pieces.size]).join("")
+  digit = each(1..=9)
+  expect not text.contains("{unused_stem(text)}{digit}")
+}
+
+test "helpers avoid a variable's name, wherever it's given" {
+  (a, b, _) = abc()
+  name = "_output_1"
+  deep = a.arg(variable(name)).in_shell().in_shell().in_shell().in_shell().in_shell()
+  other = each(
+    assign(name, "1"),
+    a.env(name, "1").to_script(),
+    a.arg(variable(name)).to_script(),
+    a.redirect([output_to(variable(name))]),
+    command("read", ["-r", name]).to_script(),
+    a.arg("\t{name}").to_script(),
+    deep,
+  )
+  expect other.then(a.arg(output_of(b))).line()
+    == other.line() + `; _output1_1=$( b ) && a "$_output1_1"`
+  expect a.arg(output_of(other)).line() == "_output1_1=$( {other.line()} ) && a \"$_output1_1\""
+}
+
+test "helpers are named wherever their command is" {
+  (a, b, _) = abc()
+  user = a.arg(output_of(b))
+  script = each(
+    user.pipe(a),
+    a.or_else(user),
+    user.in_subshell().and_then(a),
+    a.then(user).negated().redirect([output_to("log")]),
+    if_then(user, a),
+    if_then(a, user),
+    if_else(a, a, user),
+  )
+  expect script.line().contains(user.line())
+}

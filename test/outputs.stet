@@ -14,6 +14,7 @@ fn main() {
     output_is_taken_in_its_own_layer(shell)
     output_can_go_wherever_a_variable_can(shell)
     only_a_pipe_or_a_group_is_shared(shell)
+    helpers_leave_my_variables_alone(shell)
   }
 }
 
@@ -117,3 +118,20 @@ fn only_a_pipe_or_a_group_is_shared(shell: Shell) {
   logged = group.redirect(failing).redirect([sh.output_to("log")])
   shell.expect_run(logged, "", report: "ls", status: 4)
 }
+
+fn helpers_leave_my_variables_alone(shell: Shell) {
+  user = echo(output_of(echo("theirs")))
+  for name in ["_output_1", "_output1_1"] {
+    (set, get) = (sh.assign(name, "mine"), echo(sh.variable(name)))
+    both = sh.assign("_output_1", "mine").then(set)
+    shell.expect_run(both.then(user).then(get), "theirs\nmine\n")
+    shell.expect_run(set.then(user.arg(sh.variable(name))), "theirs mine\n")
+    shell.expect_run(eval(both).then(user).then(eval(get)), "theirs\nmine\n")
+    shell.expect_run(set.then(eval(user.then(get))), "theirs\nmine\n")
+
+    exported = command("export", ["{name}=mine"])
+    shell.expect_run(exported.then(user).then(command("printenv", [name])), "theirs\nmine\n")
+  }
+}
+
+fn eval(script: any Runnable) -> sh.Command { command("eval").arg(script.as_word()) }
