@@ -15,6 +15,7 @@ pub spec type Tree =
   | joined(Joint, List<Tree>)
   | negated(Tree)
   | conditional(Tree, Tree, Tree?)
+  | while_loop(Tree, Tree)
   | subshell(Tree)
   // Runs the tree in a subshell, sets the variable to its output, and ends with its status.
   | capture(Item, Tree)
@@ -51,7 +52,12 @@ pub spec fn runs_nothing(line: [u8]) -> Bool {
 spec fn Level.stays_open(self, last: Partial) -> Bool {
   outer = @outer() else return false
   :word(source) = last else return true
-  closing = if @inside is :braces(_) { "}" } else { "fi" }
+  closing = match @inside {
+    :braces(_) => "}"
+    :loop_body(_, _) => "done"
+    else => "fi"
+  }
+
   is_known_word(source) and (source != closing or outer.inside is not :top)
 }
 
@@ -86,6 +92,8 @@ pub spec type Inside =
   | condition(Level, List<Arm>)
   | body(Level, List<Arm>, Tree)
   | otherwise(Level, List<Arm>)
+  | loop_condition(Level)
+  | loop_body(Level, Tree)
 
 // The command that's being read. Only a simple one can take more words.
 pub spec type Current =
@@ -115,6 +123,7 @@ pub spec fn Level.outer(self) -> Level? {
     :top => none
     :braces(outer) | :parentheses(outer) | :capture(outer, _) => outer
     :condition(outer, _) | :body(outer, _, _) | :otherwise(outer, _) => outer
+    :loop_condition(outer) | :loop_body(outer, _) => outer
   }
 }
 
@@ -205,6 +214,7 @@ pub spec fn read_token(level: Level, token: Token) -> Level? {
     :open_parenthesis => open(level, :parentheses(level))
     :open_capture(variable) => open(level, :capture(level, variable))
     :if_keyword => open(level, :condition(level, []))
+    :while_keyword => open(level, :loop_condition(level))
     :unknown => none
     else => close(level.inside, try level.finished(), token)
   }
@@ -260,6 +270,9 @@ spec fn close(inside: Inside, list: Tree, token: Token) -> Level? {
       }
     }
     (:otherwise(outer, arms), :fi_keyword) => outer.with_compound(try nest(arms, list))
+    (:loop_condition(outer), :do_keyword) => Level.new(:loop_body(outer, list))
+    (:loop_body(outer, condition), :done_keyword) =>
+      outer.with_compound(:while_loop(condition, list))
     else => none
   }
 }

@@ -52,6 +52,12 @@ test "the model tells keywords and assignments from other words" {
   claim parse("'if' fi") == Tree.simple([], [literally("if"), literally("fi")])
 }
 
+test "the model reads a while loop" {
+  claim parse("a | while b; do c; done") == Tree.joined(:pipe, [a(), :while_loop(b(), c())])
+  claim parse("while a\ndo\n  b\ndone >log") == Tree.redirected(:while_loop(a(), b()), [log(1)])
+  claim parse(`a "$?"`) == Tree.simple([], [literally("a"), [Item.parameter("?")]])
+}
+
 test "the model reads a command's output into a variable" {
   claim parse("x=$( a; b ) && c")
     == Tree.joined(:and_then, [into_x(:joined(:semicolon, [a(), b()])), c()])
@@ -117,6 +123,11 @@ test "the model rejects bad syntax, and what it doesn't know" {
     "a [b]",
     "a \0",
     "while a",
+    "while a; do b",
+    "while a; do b done",
+    "while a; do done",
+    "while a; then b; fi",
+    "a; done",
     "time a",
     "A=1 if",
     "A+=1",
@@ -160,6 +171,8 @@ test "the model knows that a shell runs nothing inside an open compound command"
     `{ x=$( a )`,
     "x=$( a",
     "if a; then b",
+    "while a; do b",
+    `{ while a; do b; done`,
   )
   claim runs_nothing(line)
 }
@@ -180,6 +193,7 @@ test "the model doesn't take a line that may run something for one that runs not
     "x=$",
     "x=$( a )",
     "if a; then b; fi",
+    "while a; do b; done",
     "a\n\{ b",
   )
   claim not runs_nothing(line)

@@ -142,6 +142,7 @@ spec fn named_tree(tree: Tree, stem: [u8]) -> Tree {
       named_tree(body, stem),
       if otherwise is some(last) { named_tree(last, stem) } else { none },
     )
+    :while_loop(condition, body) => :while_loop(named_tree(condition, stem), named_tree(body, stem))
     :subshell(inner) => :subshell(named_tree(inner, stem))
     :capture(variable, source) => :capture(named_item(variable, stem), named_tree(source, stem))
   }

@@ -140,7 +140,7 @@ pub spec fn is_parameter(name: [u8]) -> Bool {
       and every byte in name[1..name.size - 1] { byte is '0'..='9' }
   }
 
-  if name[0] is '0'..='9' | '@' { return name.size == 1 }
+  if name[0] is '0'..='9' | '@' | '?' { return name.size == 1 }
   every byte in name { byte is 'a'..='z' | 'A'..='Z' | '0'..='9' | '_' }
 }
 

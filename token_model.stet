@@ -29,6 +29,9 @@ pub spec type Token =
   | elif_keyword
   | else_keyword
   | fi_keyword
+  | while_keyword
+  | do_keyword
+  | done_keyword
   | unknown
 
 // A token that has begun and may go on.
@@ -112,6 +115,8 @@ pub spec fn awaits_command(tokens: [Token]) -> Bool {
     | :then_keyword
     | :elif_keyword
     | :else_keyword
+    | :while_keyword
+    | :do_keyword
 }
 
 // Whether the next word may be an assignment or a program's name.
@@ -184,6 +189,9 @@ pub spec fn keyword_token(source: [u8]) -> Token {
     "elif" => :elif_keyword
     "else" => :else_keyword
     "fi" => :fi_keyword
+    "while" => :while_keyword
+    "do" => :do_keyword
+    "done" => :done_keyword
     else => :unknown
   }
 }

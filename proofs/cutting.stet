@@ -35,6 +35,8 @@ spec fn after_brace(level: Level) -> Level {
     :condition(outer, earlier) => :condition(after_brace(outer), earlier)
     :body(outer, earlier, condition) => :body(after_brace(outer), earlier, condition)
     :otherwise(outer, earlier) => :otherwise(after_brace(outer), earlier)
+    :loop_condition(outer) => :loop_condition(after_brace(outer))
+    :loop_body(outer, condition) => :loop_body(after_brace(outer), condition)
   }
 
   Level { ..level, inside }
@@ -92,7 +94,7 @@ proof fn was_valid_before_byte(before: Scan, byte: u8) {
   reads_in_turn(Level.new(:top), before.tokens, after[before.tokens.size..])
   if before.partial is :word(source) and after.size > before.tokens.size {
     token = word_token(before.tokens, source)
-    if source is "if" | "then" | "elif" | "else" | "fi" {
+    if source is "if" | "then" | "elif" | "else" | "fi" | "while" | "do" | "done" {
       shell_model.reads_plainly(:unquoted, source)
     }
 
