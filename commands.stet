@@ -131,6 +131,7 @@ type Node =
   | chain(Node, Links)
   | sequence(Nodes)
   | conditional(Branches, Node?)
+  | while_loop(Node, Node)
   | subshell(Node)
   // Sets a variable to a command's output.
   | capture(Part, Node)

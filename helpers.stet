@@ -43,6 +43,7 @@ fn Node.has_capture(self) -> Bool {
     :conditional(branches, otherwise) => branches.any(
       each => each.condition.has_capture() or each.body.has_capture()
     ) or (otherwise is some(last) and last.has_capture())
+    :while_loop(condition, body) => condition.has_capture() or body.has_capture()
     :capture(_, _) => true
   }
 }
@@ -64,6 +65,7 @@ fn Node.named(self, stem: Str) -> Node {
     :sequence(steps) => :sequence(steps.map(step => step.named(stem)))
     :conditional(branches, otherwise) =>
       :conditional(branches.map(each => each.named(stem)), otherwise?.named(stem))
+    :while_loop(condition, body) => :while_loop(condition.named(stem), body.named(stem))
     :subshell(inner) => :subshell(inner.named(stem))
     :capture(variable, source) => :capture(variable.named(stem), source.named(stem))
   }
@@ -99,9 +101,15 @@ fn Redirection.named(self, stem: Str) -> Redirection {
 fn Word.named(self, stem: Str) -> Word {
   claim result.items() == named_items(@items(), stem)
 
-  Word { parts: @parts.map(part => part.named(stem)), layers: @layers }
+  var word = Word { parts: [@parts[0].named(stem)], layers: @layers }
+  for part in @parts[1..] { word.add(part.named(stem)) }
+  word
 }
 
 fn Part.named(self, stem: Str) -> Part {
-  if self is :helper(number) { :variable("{stem}{number}") } else { self }
+  match self {
+    :helper(number) => :variable("{stem}{number}")
+    :helper_name(number) => :literal("{stem}{number}")
+    else => self
+  }
 }

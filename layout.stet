@@ -77,7 +77,7 @@ type Precedence = command | redirected | pipeline | negation | chain | sequence
 
 fn Node.precedence(self) -> Precedence {
   match self {
-    :simple(_) | :conditional(_, _) | :subshell(_) => :command
+    :simple(_) | :conditional(_, _) | :while_loop(_, _) | :subshell(_) => :command
     // Without braces, bash would make the assignment before a redirection, and even if that fails.
     :redirected(_, _) | :assignment(_) | :capture(_, _) => :redirected
     :pipeline(_) => :pipeline
@@ -103,6 +103,8 @@ type Writer {
   layout: Layout,
   // Whether what's being written may be spread over several lines.
   is_spread: Bool = false,
+  // From a loop's `do` to the `if` that holds its body, which is spread even if it would fit.
+  begins_round: Bool = false,
   indent: Size = 0,
   text: Text = "",
   // The most layers in any word that has been written.
@@ -131,7 +133,9 @@ fn Writer.write(edit self, node: Node) {
   was_spread = @is_spread
 
   // allow(may-not-terminate): each round of this recursion goes one level down a finite tree.
-  if was_spread and node is not :sequence(_) | :conditional(_, _) { @is_spread = not @fits(node) }
+  if was_spread and node is not :sequence(_) | :conditional(_, _) | :while_loop(_, _) {
+    @is_spread = @begins_round or not @fits(node)
+  }
 
   match node {
     :simple(simple) => @write_command(simple)
@@ -194,6 +198,13 @@ fn Writer.write(edit self, node: Node) {
       }
     }
     :conditional(branches, otherwise) => @write_conditional(branches, otherwise)
+    :while_loop(condition, body) => {
+      @write_block("while", condition, "do")
+      @begins_round = true
+      @write_body(body)
+      proof scans_keyword(@text, "done")
+      @text.add("done")
+    }
     :subshell(inner) => {
       // A space or a new line always follows, since (( begins arithmetic in many shells.
       proof scans_operator(@text, "(")
@@ -256,6 +267,7 @@ fn Writer.write_conditional(edit self, branches: [Branch], otherwise: Node?) {
   claim adds(old @text, branch_tokens(branches, branches.size) + ending_tokens(otherwise), @text)
     and ends_command(@text)
 
+  @begins_round = false
   for index, next in branches {
     invariant adds(old @text, branch_tokens(branches, index), @text) and is_ready(@text)
 
@@ -275,7 +287,9 @@ fn Writer.write_conditional(edit self, branches: [Branch], otherwise: Node?) {
 
 // Writes a block, which stays on one line if it fits, even in a script.
 fn Writer.write_block(edit self, opening: Str, body: Node, closing: Str) {
-  proved require is_ready(@text), opening is `{` | "if" | "elif", closing is "}" | "then"
+  proved require is_ready(@text),
+    opening is `{` | "if" | "elif" | "while",
+    closing is "}" | "then" | "do"
 
   claim adds(
     old @text,

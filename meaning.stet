@@ -22,6 +22,7 @@ spec fn Node.tree(self) -> Tree {
     :sequence(steps) => joined_tree(:semicolon, steps, steps.size)
     :conditional(branches, otherwise) =>
       nest(arms(branches, branches.size), optional_tree(otherwise)) else :simple([], [])
+    :while_loop(condition, body) => :while_loop(condition.tree(), body.tree())
     :subshell(inner) => :subshell(inner.tree())
     :capture(variable, source) => :capture(variable.as_variable(), source.tree())
   }
@@ -120,6 +121,24 @@ spec fn redirects_with_helpers(redirects: [Redirect], taken: Int) -> [Redirect] 
   redirects_with_helpers(earlier, taken) + [Redirect { ..last, target }]
 }
 
+// ( helper=$( source ) && printf '%s\n' "$helper" | while IFS='' LC_ALL=C read -r helper; do
+//   if test -n "$helper"; then name="$helper"; body; fi </dev/null || exit "$?"; done )
+spec fn loop_tree(name: [u8], source: Tree, body: Tree) -> Tree {
+  helper = [Item.helper(1)]
+  print = Tree.simple([], [literally("printf"), literally(`%s\n`), helper])
+  read = Tree.simple(
+    [Setting { name: "IFS", value: [] }, Setting { name: "LC_ALL", value: literally("C") }],
+    [literally("read"), literally("-r"), [Item.helper_name(1)]],
+  )
+
+  is_filled = Tree.simple([], [literally("test"), literally("-n"), helper])
+  steps = join(:semicolon, :simple([Setting { name, value: helper }], []), body)
+  no_input = Redirect { descriptor: 0, direction: :read, target: literally("/dev/null") }
+  stop = Tree.simple([], [literally("exit"), [Item.parameter("?")]])
+  round = join(:or_else, :redirected(:conditional(is_filled, steps, none), [no_input]), stop)
+  :subshell(after_outputs([source], join(:pipe, print, :while_loop(read, round))))
+}
+
 // `tree` with a name for each helper, and nothing else changed.
 spec fn with_names(tree: Tree, stem: Text?) -> Tree {
   if stem is some(text) { named_tree(tree, text) } else { tree }
@@ -149,7 +168,11 @@ spec fn named_tree(tree: Tree, stem: [u8]) -> Tree {
 }
 
 spec fn named_items(items: [Item], stem: [u8]) -> [Item] {
-  items.map(item => named_item(item, stem))
+  items.flat_map(item => if item is :helper_name(number) {
+    literally(stem + signed_decimal(number))
+  } else {
+    [named_item(item, stem)]
+  })
 }
 
 spec fn named_item(item: Item, stem: [u8]) -> Item {

@@ -470,3 +470,40 @@ test "helpers are named wherever their command is" {
   )
   expect script.line().contains(user.line())
 }
+
+test "a loop is one command" {
+  (a, b, c) = abc()
+  each_line = for_each_line("x", a, b.arg(variable("x")))
+  text = `( _output_1=$( a ) && printf '%s\n' "$_output_1" | `
+    + `while IFS='' LC_ALL=C read -r _output_1; do `
+    + `if test -n "$_output_1"; then x="$_output_1"; b "$x"; fi </dev/null || exit "$?"; done )`
+  expect each_line.line() == text
+  expect each_line.redirect([input_from("f")]).pipe(c).line() == "{text} <f | c"
+  expect for_each_line("_output_1", a, b).line().contains(` _output_1="$_output1_1"; `)
+}
+
+test "a loop's variable is checked as other names are" {
+  (a, b, _) = abc()
+  name = each("", "1a", "a b", "a;b", "é", "a\0")
+  expect for_each_line(name, a, b) fails :invalid_variable_name
+}
+
+test "a script indents a loop's body, however short it is" {
+  (a, b, _) = abc()
+  expect for_each_line("x", a, b).script()
+    == `
+      #!/bin/sh
+      (
+        _output_1=$( a ) &&
+          printf '%s\n' "$_output_1" |
+            while IFS='' LC_ALL=C read -r _output_1; do
+              if test -n "$_output_1"; then
+                x="$_output_1"
+                b
+              fi </dev/null ||
+                exit "$?"
+            done
+      )
+      `
+      + "\n"
+}

@@ -11,10 +11,11 @@ pub spec type Item =
   | byte(u8)
   | parameter(List<u8>)
   | wildcard(u8)
-  // No text is read as these. They stand for a command's output, and for a helper variable that has
-  // no name yet, until meaning.stet replaces them.
+  // No text is read as these. They stand for a command's output, and for the value and the name of
+  // a helper variable, until meaning.stet replaces them.
   | output(Box<Tree>)
   | helper(Int)
+  | helper_name(Int)
 
 // What `name=value` sets.
 pub spec data Setting { name: List<u8>, value: List<Item> }

@@ -17,10 +17,12 @@ type Part =
   | all_arguments
   | any_text
   | any_char
+  | last_status
   // This becomes a helper when its command becomes a Script.
   | output(Box<Node>)
-  // This becomes a variable when its Script is rendered.
+  // These become a variable and its name when their Script is rendered.
   | helper(Size)
+  | helper_name(Size)
 
 // One word of a command. Only its variables, wildcards and outputs expand.
 pub type Word {
@@ -45,8 +47,10 @@ spec fn Part.items(self) -> [Item] {
     :all_arguments => [:parameter(['@'])]
     :any_text => [:wildcard('*')]
     :any_char => [:wildcard('?')]
+    :last_status => [:parameter(['?'])]
     :output(source) => [:output(Box.of(source.tree()))]
     :helper(number) => [:helper(number)]
+    :helper_name(number) => [:helper_name(number)]
   }
 }
 
@@ -229,7 +233,9 @@ fn Part.spell(self, position: Position, layout: Layout, layers: Size) -> Text {
     :all_arguments => spell_parameter("@")
     :any_text => "*"
     :any_char => "?"
-    :output(_) | :helper(_) => panic("outputs and helpers are replaced before they're written")
+    :last_status => spell_parameter("?")
+    :output(_) | :helper(_) | :helper_name(_) =>
+      panic("outputs and helpers are replaced before they're written")
   }
 }
 

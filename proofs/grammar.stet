@@ -86,6 +86,11 @@ proof fn reads_node(start: Level, node: Node) {
         reads_block(start, tokens + [Token.else_keyword], inside, last)
       }
     }
+    :while_loop(condition, body) => {
+      reads_block(start, [Token.while_keyword], :loop_condition(start), condition)
+      opening = [Token.while_keyword] + condition.tokens() + [semicolon(), Token.do_keyword]
+      reads_block(start, opening, :loop_body(start, condition.tree()), body)
+    }
     :subshell(inner) => reads_block(start, [Token.open_parenthesis], :parentheses(start), inner)
     :capture(variable, source) => {
       item = variable.as_variable()

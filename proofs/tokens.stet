@@ -16,6 +16,11 @@ spec fn Node.tokens(self) -> [Token] {
     :sequence(steps) => sequence_tokens(steps, steps.size)
     :conditional(branches, otherwise) =>
       branch_tokens(branches, branches.size) + ending_tokens(otherwise)
+    :while_loop(condition, body) => [Token.while_keyword]
+      + condition.tokens()
+      + [semicolon(), Token.do_keyword]
+      + body.tokens()
+      + [semicolon(), Token.done_keyword]
     :subshell(inner) =>
       [Token.open_parenthesis] + inner.tokens() + [semicolon(), Token.close_parenthesis]
     :capture(variable, source) => [Token.open_capture(variable.as_variable())]

@@ -15,6 +15,7 @@ fn main() {
     io.with_temp_folder(folder => bytes_count_and_not_characters(shell, folder))
     io.with_temp_folder(folder => a_long_line_runs_in_the_same_shell(shell, folder))
     io.with_temp_folder(folder => a_long_line_passes_through_layers(shell, folder))
+    io.with_temp_folder(folder => a_cut_loop_does_not_begin(shell, folder))
     io.with_temp_folder(folder => no_cut_runs_anything(shell, folder))
   }
 }
@@ -73,6 +74,14 @@ fn a_long_line_passes_through_layers(shell: Shell, folder: Path) {
   expect_names("{folder}/web1", numbered("f", 3, 400))
 }
 
+fn a_cut_loop_does_not_begin(shell: Shell, folder: Path) {
+  text = "a".repeat(5000)
+  source = sh.command("touch", ["begun"]).then(sh.command("echo", ["1"]))
+  each_line = sh.for_each_line("x", source, sh.command("echo").arg(sh.variable("x")).arg(text))
+  expect_nothing_runs(shell, each_line.line(), folder)
+  shell.expect_run(each_line, "1 {text}\nbegun\n", report: "ls")
+}
+
 // Lengthens the start of each line, so that the cut falls at each byte of its ending in turn.
 fn no_cut_runs_anything(shell: Shell, folder: Path) {
   for ending in endings() {
@@ -105,6 +114,7 @@ fn endings() -> List<sh.Script> {
     a.redirect([sh.append_to("out"), sh.errors_to_output(), sh.input_from("in")]),
     find.or_else(brace.then(find)).negated().in_subshell(),
     sh.if_else(a, find, sh.if_else(a, sh.command("elsewhere"), brace)),
+    sh.for_each_line("x", a, find),
     a.over_ssh("web1").then(a.arg("b\n")),
   ]
 }
