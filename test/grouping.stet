@@ -12,7 +12,7 @@ import ./support/shells { Outcome, Shell }
 
 // A step passes on its input, and reports on both streams how many steps its shell has run. So the
 // output shows which steps ran, in what order, in which subshell and with what connected to them.
-// It also shows the variable v, and its third argument.
+// It also shows the variable v, and its third argument. `use` shows each line of an output first.
 //
 // An assignment, or a step whose input is redirected, doesn't read its pipe. Whether the stage
 // before it can still write is then a race, so a step ignores a write that fails.
@@ -27,10 +27,18 @@ const define_step = `
     echo "$1 error $count" >&2 2>/dev/null
     return "$2"
   }
+  use() { printf '%s\n' "$2" | sed "s/^/$1 got /" 2>/dev/null; step "$1" "$3"; }
   `
 
-// `functions` defines the function `name`, which does what `script` should.
-data Sample { script: sh.Script, name: Text, functions: Text }
+// `functions` defines the function `name`, which does what `script` should. If that's one command
+// with outputs, `before` takes them, and the function `alone` does the rest.
+data Sample {
+  script: sh.Script,
+  name: Text,
+  functions: Text,
+  before: Text = "",
+  alone: Text? = none,
+}
 
 // The ways to make a script part of a larger one.
 type Way =
@@ -46,6 +54,19 @@ type Way =
   | nested
   | redirected
   | badly_redirected
+  | output_as_argument
+  | output_as_value
+  | redirected_to_output
+  | loop_source
+  | loop_body
+
+const output_ways: List<Way> = [
+  :output_as_argument,
+  :output_as_value,
+  :redirected_to_output,
+  :loop_source,
+  :loop_body,
+]
 
 fn main() {
   var rng = random.new(1)
@@ -58,7 +79,21 @@ fn main() {
       a_failed_redirection_is_negated(shell, folder)
     }
 
-    for sample in random_samples(edit rng) + stacked_samples(edit rng) {
+    plain_ways = Way.all.filter(way => not output_ways.has(way))
+    stacking: List<Way> = [:negated, :subshell, :if_then, :redirected, :badly_redirected]
+    commands = [random_command(edit rng, "s"), long_command("s", 3)].list()
+    samples = random_samples(edit rng, plain_ways, 450)
+      + stacked_samples(edit rng, commands, stacking)
+      + random_samples(edit rng, Way.all, 200)
+      + stacked_samples(edit rng, commands[..1], [
+        :negated,
+        :subshell,
+        :redirected,
+        :output_as_argument,
+        :redirected_to_output,
+        :loop_body,
+      ])
+    for sample in samples {
       for shell in installed { compare(shell, sample, folder) }
     }
   })
@@ -112,35 +147,51 @@ fn observe(shell: Shell, text: Str, folder: Path, functions: Str = "") -> Outcom
   }
 }
 
-fn random_samples(edit rng: random.Rng) -> List<Sample> {
-  List.filled_by(450, round => random_sample(edit rng, "s", 2 + round % 3))
+fn random_samples(edit rng: random.Rng, ways: [Way], count: Size) -> List<Sample> {
+  List.filled_by(count, round => random_sample(edit rng, ways, "s", 2 + round % 3))
 }
 
 // Shells take shortcuts when a form holds just one other, so this tries every stack of three.
-fn stacked_samples(edit rng: random.Rng) -> List<Sample> {
-  ways: List<Way> = [:negated, :subshell, :if_then, :redirected, :badly_redirected]
-  var samples = [random_command(edit rng, "s"), long_command("s", 3)].list()
+fn stacked_samples(edit rng: random.Rng, commands: [Sample], ways: [Way]) -> List<Sample> {
+  var samples = copy commands
   for name in ["t", "u", "w"] {
-    samples = samples.flat_map(inner => ways.map(way => enclose(edit rng, inner, way, name, 0)))
+    samples =
+      samples.flat_map(inner => ways.map(way => enclose(edit rng, ways, inner, way, name, 0)))
   }
 
   samples
 }
 
-fn random_sample(edit rng: random.Rng, name: Str, depth: Int) -> Sample {
+fn random_sample(edit rng: random.Rng, ways: [Way], name: Str, depth: Int) -> Sample {
   if depth == 0 or rng.chance(0.1) { return random_command(edit rng, name) }
 
   // allow(may-not-terminate): `depth` counts down to 0.
-  inner = random_sample(edit rng, "{name}a", depth - 1)
-  ways = Way.all.list() + [:and_then, :redirected, :redirected]
-  way = ways[rng.below(ways.size)]
-  enclose(edit rng, inner, way, name, depth - 1)
+  inner = random_sample(edit rng, ways, "{name}a", depth - 1)
+  weighted = ways + [:and_then, :redirected, :redirected]
+  way = weighted[rng.below(weighted.size)]
+  enclose(edit rng, ways, inner, way, name, depth - 1)
 }
 
 // Builds on `a`. Any other parts are random, and at most `depth` deep.
-fn enclose(edit rng: random.Rng, a: Sample, way: Way, name: Str, depth: Int) -> Sample {
-  b = random_sample(edit rng, "{name}b", depth)
+fn enclose(
+  edit rng: random.Rng,
+  ways: [Way],
+  a: Sample,
+  way: Way,
+  name: Str,
+  depth: Int,
+) -> Sample {
+  b = random_sample(edit rng, ways, "{name}b", depth)
   var functions = a.functions + b.functions
+
+  // A redirection leaves the outputs of its own command outside.
+  var before: Text = if way is :redirected | :badly_redirected | :redirected_to_output {
+    a.before
+  } else {
+    ""
+  }
+
+  alone = a.alone else a.name
   (script, plain) = match way {
     :pipe => (a.script.pipe(b.script), "{a.name} | {b.name}")
     :and_then => (a.script.and_then(b.script), "{a.name} && {b.name}")
@@ -150,12 +201,13 @@ fn enclose(edit rng: random.Rng, a: Sample, way: Way, name: Str, depth: Int) -> 
     :subshell => (a.script.in_subshell(), "( {a.name} )")
     :if_then => (sh.if_then(a.script, b.script), "if {a.name}; then {b.name}; fi")
     :if_else => {
-      c = random_sample(edit rng, "{name}c", depth)
+      c = random_sample(edit rng, ways, "{name}c", depth)
       functions.add(c.functions)
       (sh.if_else(a.script, b.script, c.script), "if {a.name}; then {b.name}; else {c.name}; fi")
     }
     :sequence => {
       steps = [a, b, a].list()[..rng.between(0, 3)]
+      if steps.size == 1 { return a }
       (
         sh.sequence(steps.map(step => step.script)),
         "true{steps.map(step => "; {step.name}").join("")}",
@@ -170,17 +222,50 @@ fn enclose(edit rng: random.Rng, a: Sample, way: Way, name: Str, depth: Int) -> 
       chosen = rng.sample(redirections(), rng.between(1, 2))
       (
         a.script.redirect(chosen.flat_map(pair => pair.0)),
-        "{a.name} {chosen.map(pair => pair.1).join(" ")}",
+        "{alone} {chosen.map(pair => pair.1).join(" ")}",
       )
     }
     // The shell's message is discarded, since it has a line number in it.
     :badly_redirected => (
       a.script.redirect([sh.errors_to("/dev/null"), sh.input_from("missing")]),
-      "{a.name} 2>/dev/null <missing",
+      "{alone} 2>/dev/null <missing",
     )
+    :output_as_argument => {
+      before.add(take_output(name, a.name))
+      status = rng.below(2)
+      use = sh.command("use", [name]).arg(sh.output_of(a.script)).arg("{status}")
+      (use.to_script(), "use {name} \"$out_{name}\" {status}")
+    }
+    :output_as_value => {
+      before.add(take_output(name, "{a.name} >&2 && echo {name}"))
+      (sh.assign("v", sh.output_of(then_print(a, [name]))), "v=$out_{name}")
+    }
+    :redirected_to_output => {
+      before.add(take_output(name, "{b.name} >&2 && echo log"))
+      path = sh.output_of(then_print(b, ["log"]))
+      (a.script.redirect([sh.append_to(path)]), "{alone} >>\"$out_{name}\"")
+    }
+    :loop_source => plain_loop(a, b)
+    :loop_body => plain_loop(b, a)
   }
 
-  Sample { script, name, functions: functions + define(name, plain) }
+  functions.add(define("{name}_alone", plain) + define(name, "{before}{name}_alone"))
+  Sample { script, name, functions, before, alone: "{name}_alone" }
+}
+
+fn take_output(name: Str, source: Str) -> Text { "out_{name}=$({source}) || return; " }
+
+// Steps in a pipeline write in no fixed order, so where order matters, only `lines` are the output.
+fn then_print(sample: Sample, lines: [Text]) -> sh.Script {
+  sample.script.redirect([sh.output_to_errors()]).and_then(sh.command("printf", [`%s\n`] + lines))
+}
+
+fn plain_loop(source: Sample, body: Sample) -> (sh.Script, Text) {
+  rounds = ["1", "2"].map(line => " && v={line} && {body.name} </dev/null").join("")
+  (
+    sh.for_each_line("v", then_print(source, ["1", "", "2"]), body.script),
+    "( ( {source.name} >&2 ){rounds} )",
+  )
 }
 
 fn define(name: Str, body: Str) -> Text { "{name}() \{ {body}; }\n" }
