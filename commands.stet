@@ -121,6 +121,11 @@ pub type Script {
   node: Node,
 }
 
+spec fn Script.harmless_command(self) -> Command? {
+  :simple(simple) = @node else return none
+  if @sources.is_empty() and simple.is_harmless() { simple } else { none }
+}
+
 // Long pipelines and chains are kept as lists, so their length doesn't deepen any recursion.
 type Node =
   | simple(Command)
@@ -175,9 +180,12 @@ pub Script is Runnable {
 pub Command is Runnable {
   fn to_script(take self) -> Script {
     claim result.tree() == simple_tree((old self).settings(), (old self).words())
+    claim result.outputs()
+      == outputs_in_all(values_of((old self).settings())) + outputs_in_all((old self).words())
+    claim if (old self).is_harmless() { result.harmless_command() == old self }
 
-    var simple = take self, sources = List<Node>()
-    simple.move_outputs(edit sources)
+    var simple = take self
+    sources = simple.take_outputs()
     Script { sources, node: :simple(simple) }
   }
 }
@@ -186,9 +194,10 @@ pub Command is Runnable {
 pub fn Runnable.pipe(take self, take next: any Runnable) -> Script {
   claim result.tree() == join(:pipe, (old self).to_script().tree(), (old next).to_script().tree())
 
-  proof joins_lists(:pipe, stages_of(@to_node()), stages_of(next.to_node()))
   var stages = stages_of(@to_node())
-  stages.append(stages_of(next.to_node()))
+  later = stages_of(next.to_node())
+  proof joins_lists(:pipe, stages, later)
+  stages.append(later)
   Script { node: :pipeline(stages) }
 }
 
@@ -213,9 +222,10 @@ pub fn Runnable.then(take self, take next: any Runnable) -> Script {
   claim result.tree()
     == join(:semicolon, (old self).to_script().tree(), (old next).to_script().tree())
 
-  proof joins_lists(:semicolon, steps_of(@to_node()), steps_of(next.to_node()))
   var steps = steps_of(@to_node())
-  steps.append(steps_of(next.to_node()))
+  later = steps_of(next.to_node())
+  proof joins_lists(:semicolon, steps, later)
+  steps.append(later)
   Script { node: :sequence(steps) }
 }
 
@@ -230,7 +240,7 @@ pub fn sequence<T: Runnable>(steps: [T]) -> Script {
 
   // A shell rejects an empty block.
   if steps.is_empty() {
-    return Command { program: Word { parts: [:literal("true")] } }.to_script()
+    return Script { node: :simple(Command { program: Word { parts: [:literal("true")] } }) }
   }
 
   var script = steps[0].to_script()

@@ -6,6 +6,9 @@ const helper_prefix = "_output"
 
 // Returns what each helper's name begins with, or none if this has no helpers.
 fn Script.helper_stem(self) -> Text? {
+  claim if @harmless_command() is not none { result is none }
+  claim if not @sources.is_empty() { result is not none }
+
   if @sources.is_empty() and not @node.has_capture() { return none }
 
   // A literal can name a variable too, in a nested command or as an argument of `read` or `export`.
@@ -33,6 +36,8 @@ fn unused_stem(text: Str) -> Text {
 }
 
 fn Node.has_capture(self) -> Bool {
+  claim if self is :simple(_) { not result }
+
   // allow(may-not-terminate): each round of this recursion goes one level down a finite tree.
   match self {
     :simple(_) | :assignment(_) => false
@@ -58,24 +63,52 @@ fn Node.named(self, stem: Str) -> Node {
     :assignment(setting) => :assignment(setting.named(stem))
     :redirected(inner, redirections) =>
       :redirected(inner.named(stem), redirections.map(each => each.named(stem)))
-    :pipeline(stages) => :pipeline(stages.map(stage => stage.named(stem)))
+    :pipeline(stages) => {
+      named = stages.map(stage => stage.named(stem))
+      proof names_list(:pipe, stages, named, stages.size, stem)
+      :pipeline(named)
+    }
     :negation(inner) => :negation(inner.named(stem))
-    :chain(first, links) =>
-      :chain(first.named(stem), links.map(link => Link { ..link, node: link.node.named(stem) }))
-    :sequence(steps) => :sequence(steps.map(step => step.named(stem)))
-    :conditional(branches, otherwise) =>
-      :conditional(branches.map(each => each.named(stem)), otherwise?.named(stem))
+    :chain(first, links) => {
+      named = links.map(link => Link { operator: link.operator, node: link.node.named(stem) })
+      proof names_links(first.tree(), links, named, links.size, stem)
+      :chain(first.named(stem), named)
+    }
+    :sequence(steps) => {
+      named = steps.map(step => step.named(stem))
+      proof names_list(:semicolon, steps, named, steps.size, stem)
+      :sequence(named)
+    }
+    :conditional(branches, otherwise) => {
+      named = named_branches(branches, stem)
+      proof names_nest(arms(branches, branches.size), optional_tree(otherwise), stem)
+      :conditional(named, otherwise?.named(stem))
+    }
     :while_loop(condition, body) => :while_loop(condition.named(stem), body.named(stem))
     :subshell(inner) => :subshell(inner.named(stem))
     :capture(variable, source) => :capture(variable.named(stem), source.named(stem))
   }
 }
 
-fn Branch.named(self, stem: Str) -> Branch {
-  Branch { condition: @condition.named(stem), body: @body.named(stem) }
+fn named_branches(branches: [Branch], stem: Str) -> List<Branch> {
+  claim result.size == branches.size
+  claim arms(result, result.size) == arms(branches, branches.size).map(arm => named_arm(arm, stem))
+
+  var named = List<Branch>()
+  for at, each in branches {
+    invariant named.size == at and are_named(branches[..at], named, stem)
+
+    named.push(Branch { condition: each.condition.named(stem), body: each.body.named(stem) })
+  }
+
+  proof names_arms(branches, named, branches.size, stem)
+  named
 }
 
 fn Command.named(self, stem: Str) -> Command {
+  claim Tree.simple(result.settings(), result.words())
+    == named_tree(:simple(@settings(), @words()), stem)
+
   Command {
     environment: @environment.map(setting => setting.named(stem)),
     program: @program.named(stem),
@@ -84,10 +117,14 @@ fn Command.named(self, stem: Str) -> Command {
 }
 
 fn Assignment.named(self, stem: Str) -> Assignment {
+  claim result.setting() == Setting { ..@setting(), value: named_items(@value.items(), stem) }
+
   Assignment { name: @name, value: @value.named(stem) }
 }
 
 fn Redirection.named(self, stem: Str) -> Redirection {
+  claim result.redirect() == Redirect { ..@redirect(), target: named_items(@target.items(), stem) }
+
   target: Target = match @target {
     :read_file(path) => :read_file(path.named(stem))
     :write_file(path) => :write_file(path.named(stem))
@@ -102,11 +139,18 @@ fn Word.named(self, stem: Str) -> Word {
   claim result.items() == named_items(@items(), stem)
 
   var word = Word { parts: [@parts[0].named(stem)], layers: @layers }
-  for part in @parts[1..] { word.add(part.named(stem)) }
+  for at, part in @parts[1..] {
+    invariant word.items() == named_items(items_of(@parts[..at + 1]), stem)
+
+    word.add(part.named(stem))
+  }
+
   word
 }
 
 fn Part.named(self, stem: Str) -> Part {
+  claim result.items() == named_items(@items(), stem)
+
   match self {
     :helper(number) => :variable("{stem}{number}")
     :helper_name(number) => :literal("{stem}{number}")

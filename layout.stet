@@ -16,11 +16,11 @@ pub fn Runnable.line(self) -> Text {
   claim runs(result, with_names(@to_script().tree(), @to_script().helper_stem()))
   claim passed_on(result) == result or runs_nothing(passed_on(result))
   claim is_printable(result) and not result.has('\n')
-  claim if @to_node() is :simple(simple) and simple.is_harmless() {
+  claim if @to_script().harmless_command() is some(simple) {
     words = simple.unquoted()
     result == if passed_on(words) == words { words } else { `{ ` + words + "; }" }
   } by {
-    if @to_node() is :simple(simple) { harmless_has_no_line_break(simple) }
+    if @to_script().harmless_command() is some(simple) { harmless_has_no_line_break(simple) }
   }
 
   var writer = Writer { layout: :line }
@@ -117,9 +117,29 @@ fn Writer.write_script(edit self, script: Script) {
 
   spec tree = with_names(script.tree(), script.helper_stem())
   claim parse(@text) == tree and parse(@text + "\n") == tree and ends_command(@text)
+  claim if script.harmless_command() is some(simple) and not old @is_spread {
+    @text == old @text + simple.unquoted()
+  }
 
-  stem = script.helper_stem() else return @write(script.node)
-  @write(script.to_node().named(stem))
+  if script.helper_stem() is some(stem) {
+    @write_whole(script.to_node().named(stem))
+  } else {
+    @write_whole(script.node)
+  }
+}
+
+fn Writer.write_whole(edit self, node: Node) {
+  proved require is_between_tokens(@text), tokens_in(@text).is_empty()
+
+  claim parse(@text) == node.tree() and parse(@text + "\n") == node.tree() and ends_command(@text)
+  claim if node is :simple(simple) and simple.is_harmless() and not old @is_spread {
+    @text == old @text + simple.unquoted()
+  }
+
+  @write(node)
+  proof parses(@text, node)
+  proof scans_line_break(@text, "")
+  proof parses(@text + "\n", node)
 }
 
 fn Writer.write(edit self, node: Node) {
@@ -214,6 +234,7 @@ fn Writer.write(edit self, node: Node) {
     }
     :capture(variable, source) => {
       :variable(name) = variable else panic("helpers are named before they're written")
+      proof scans_capture(@text, name)
       @text.add("{name}=$(")
       @write_body(source, terminator: " ")
       @text.add(")")

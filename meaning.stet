@@ -66,6 +66,14 @@ spec fn arms(branches: [Branch], count: Int) -> [Arm] {
 
 // A simple command, after the outputs that it uses. If it has none, this is just the command.
 spec fn simple_tree(settings: [Setting], words: [List<Item>]) -> Tree {
+  claim if (every setting in settings { has_no_output(setting.value) })
+      and (every items in words { has_no_output(items) }) {
+    result == Tree.simple(settings, words)
+  } by {
+    settings_need_no_helpers(settings)
+    words_need_no_helpers(words, 0)
+  }
+
   in_values = outputs_in_all(values_of(settings))
   after_outputs(
     in_values + outputs_in_all(words),
@@ -92,6 +100,10 @@ spec fn outputs_in(items: [Item]) -> [Tree] {
 }
 
 spec fn outputs_in_all(words: [List<Item>]) -> [Tree] { words.flat_map(items => outputs_in(items)) }
+
+spec fn has_no_output(items: [Item]) -> Bool {
+  every item in items { item is not :output(_) }
+}
 
 // These four put the next helper in the place of each output, once `taken` of them are in use.
 
@@ -121,26 +133,41 @@ spec fn redirects_with_helpers(redirects: [Redirect], taken: Int) -> [Redirect] 
   redirects_with_helpers(earlier, taken) + [Redirect { ..last, target }]
 }
 
-// ( helper=$( source ) && printf '%s\n' "$helper" | while IFS='' LC_ALL=C read -r helper; do
-//   if test -n "$helper"; then name="$helper"; body; fi </dev/null || exit "$?"; done )
+// ( helper=$( source ) && printf '%s\n' "$helper" | while reading; do round; done )
 spec fn loop_tree(name: [u8], source: Tree, body: Tree) -> Tree {
-  helper = [Item.helper(1)]
-  print = Tree.simple([], [literally("printf"), literally(`%s\n`), helper])
-  read = Tree.simple(
+  rounds = Tree.while_loop(reading_tree(), round_tree(name, body))
+  :subshell(after_outputs([source], join(:pipe, on_helper_tree("printf", `%s\n`), rounds)))
+}
+
+// IFS='' LC_ALL=C read -r helper
+spec fn reading_tree() -> Tree {
+  :simple(
     [Setting { name: "IFS", value: [] }, Setting { name: "LC_ALL", value: literally("C") }],
     [literally("read"), literally("-r"), [Item.helper_name(1)]],
   )
+}
 
-  is_filled = Tree.simple([], [literally("test"), literally("-n"), helper])
-  steps = join(:semicolon, :simple([Setting { name, value: helper }], []), body)
+// if test -n "$helper"; then name="$helper"; body; fi </dev/null || exit "$?"
+spec fn round_tree(name: [u8], body: Tree) -> Tree {
+  steps = join(:semicolon, :simple([Setting { name, value: [Item.helper(1)] }], []), body)
   no_input = Redirect { descriptor: 0, direction: :read, target: literally("/dev/null") }
-  stop = Tree.simple([], [literally("exit"), [Item.parameter("?")]])
-  round = join(:or_else, :redirected(:conditional(is_filled, steps, none), [no_input]), stop)
-  :subshell(after_outputs([source], join(:pipe, print, :while_loop(read, round))))
+  join(
+    :or_else,
+    :redirected(:conditional(on_helper_tree("test", "-n"), steps, none), [no_input]),
+    :simple([], [literally("exit"), [Item.parameter("?")]]),
+  )
+}
+
+spec fn on_helper_tree(program: [u8], option: [u8]) -> Tree {
+  :simple([], [literally(program), literally(option), [Item.helper(1)]])
 }
 
 // `tree` with a name for each helper, and nothing else changed.
 spec fn with_names(tree: Tree, stem: Text?) -> Tree {
+  claim if tree is :simple([], words) and (every items in words { has_no_helper(items) }) {
+    result == tree
+  }
+
   if stem is some(text) { named_tree(tree, text) } else { tree }
 }
 
@@ -167,7 +194,13 @@ spec fn named_tree(tree: Tree, stem: [u8]) -> Tree {
   }
 }
 
+spec fn has_no_helper(items: [Item]) -> Bool {
+  every item in items { item is not :helper(_) | :helper_name(_) }
+}
+
 spec fn named_items(items: [Item], stem: [u8]) -> [Item] {
+  claim if has_no_helper(items) { result == items }
+
   items.flat_map(item => if item is :helper_name(number) {
     literally(stem + signed_decimal(number))
   } else {

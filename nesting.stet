@@ -36,6 +36,9 @@ pub fn Runnable.in_shell(take self, runner: [Text] = [], arguments: [Word] = [])
 
   // The first word after the line is the new shell's own name, $0.
   if not arguments.is_empty() { shell = shell.arg("sh").args(arguments) }
+
+  // Without this step, the search is ten times as long.
+  prove shell.words() == shell_words + parameters and shell.settings() == []
   shell.to_script()
 }
 

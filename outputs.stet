@@ -14,6 +14,25 @@ pub fn output_of(take source: any Runnable) -> Word {
   Word { parts: [:output(Box.of(source.to_node()))] }
 }
 
+// Whatever `source` is, its output reaches `program` only as one variable, which the model reads
+// only between double quotes. And `program` is behind an &&, so it doesn't run if `source` fails.
+pub proof fn output_is_only_data(program: Text, source: Script) {
+  claim if command(program) returns alone
+      and alone.arg(output_of(source)) returns built
+      and built.script() returns text {
+    parse(text) is some(:joined(:and_then, [:capture(variable, _), user]))
+      and variable is :parameter(_)
+      and user == Tree.simple([], [literally(program), [variable]])
+  }
+
+  if command(program) returns alone
+      and alone.arg(output_of(source)) returns built
+      and built.to_script() returns script
+      and script.helper_stem() returns found {
+    takes_one_output(program, source.tree(), found else "")
+  }
+}
+
 // Runs `source` to its end, and then `body` once for each line of its output that isn't empty, with
 // the variable `name` set to that line. It stops at the first failure of either, with that status.
 // The body's input is empty, and the whole loop runs in a subshell.
@@ -24,49 +43,130 @@ pub fn for_each_line(name: Str, take source: any Runnable, take body: any Runnab
     result.tree() == loop_tree(name, (old source).to_script().tree(), (old body).to_script().tree())
   }
 
+  if not is_variable_name(name) { fail Problem.invalid_variable_name }
+
   // One helper holds the whole output, and then each line. `read` can't be given `name` itself,
   // which might be IFS or LC_ALL.
-  helper = Word { parts: [:helper(1)] }
-  print = command("printf", [`%s\n`]).arg(helper)
-
-  // In a UTF-8 locale, bash joins two lines if the first ends with part of a character.
-  read =
-    command("read", ["-r"]).arg(Word { parts: [:helper_name(1)] }).env("IFS", "").env("LC_ALL", "C")
-
-  // In a trap, dash would give a bare `exit` the status from before the trap.
-  stop = command("exit").arg(Word { parts: [:last_status] })
-  round = if_then(command("test", ["-n"]).arg(helper), assign(name, helper).then(body))
-    .redirect([input_from("/dev/null")])
-    .or_else(stop)
-
-  rounds = Script { node: :while_loop(read.to_node(), round.to_node()) }
-  Script { sources: [source.to_node()], node: print.pipe(rounds).to_node() }.in_subshell()
+  rounds = Script { node: :while_loop(read_line(), round(name, body.to_script())) }
+  feeding = on_helper("printf", `%s\n`).pipe(rounds)
+  Script { sources: [source.to_node()], node: feeding.to_node() }.in_subshell()
 }
 
-// These three move each output's command to the end of `sources`, and leave a helper in its place.
+fn read_line() -> Node {
+  claim result.tree() == reading_tree()
+
+  // In a UTF-8 locale, bash joins two lines if the first ends with part of a character.
+  :simple(Command {
+    environment: [
+      Assignment { name: "IFS", value: word_of(:literal("")) },
+      Assignment { name: "LC_ALL", value: word_of(:literal("C")) },
+    ],
+    program: word_of(:literal("read")),
+    arguments: [word_of(:literal("-r")), word_of(:helper_name(1))],
+  })
+}
+
+fn round(name: VariableName, take body: Script) -> Node {
+  claim result.tree() == round_tree(name, (old body).tree())
+
+  setting = Script { node: :assignment(Assignment { name, value: word_of(:helper(1)) }) }
+  unless_empty = Node.conditional([branch(on_helper("test", "-n"), setting.then(body))], none)
+  no_input = Redirection { descriptor: 0, target: :read_file(word_of(:literal("/dev/null"))) }
+
+  // In a trap, dash would give a bare `exit` the status from before the trap.
+  stop = Command { program: word_of(:literal("exit")), arguments: [word_of(:last_status)] }
+  chain(:redirected(unless_empty, [no_input]), :or_else, :simple(stop))
+}
+
+fn on_helper(program: LiteralText, option: LiteralText) -> Script {
+  claim result.tree() == on_helper_tree(program, option)
+
+  arguments = [word_of(:literal(option)), word_of(:helper(1))].list()
+  Script { node: :simple(Command { program: word_of(:literal(program)), arguments }) }
+}
+
+fn word_of(take part: Part) -> Word {
+  claim result.items() == (old part).items()
+
+  Word { parts: [part] }
+}
+
+// These four move each output's command to the end of `sources`, and leave a helper in its place.
 
 fn Word.move_outputs(edit self, edit sources: List<Node>) {
   claim trees_of(sources) == trees_of(old sources) + outputs_in((old self).items())
   claim @items() == with_helpers((old self).items(), old sources.size)
+  claim if (old @parts) is [:literal(_)] { self == old self and sources == old sources }
 
-  for edit part in @parts {
-    if part is :output(source) {
-      sources.push(source.value)
-      part = :helper(sources.size)
+  spec given = @parts
+  for at, edit part in @parts {
+    invariant trees_of(sources) == trees_of(old sources) + outputs_in(items_of(given[..at]))
+    invariant items_of(@parts[..at]) == with_helpers(items_of(given[..at]), old sources.size)
+    invariant @parts[at..] == given[at..]
+    invariant if given is [:literal(_)] { @parts == given and sources == old sources }
+    invariant every index in 0..at {
+      (@parts[index] is :literal(_)) == (given[index] is :literal(_))
     }
+
+    proof helpers_in_turn(items_of(given[..at]), part.items(), old sources.size)
+    part.move_output(edit sources)
   }
 }
 
-fn Command.move_outputs(edit self, edit sources: List<Node>) {
-  for edit setting in @environment { setting.value.move_outputs(edit sources) }
+fn Part.move_output(edit self, edit sources: List<Node>) {
+  claim trees_of(sources) == trees_of(old sources) + outputs_in((old self).items())
+  claim @items() == with_helpers((old self).items(), old sources.size)
+
+  if self is :output(source) {
+    sources.push(source.value)
+    self = :helper(sources.size)
+  } else {
+    proof needs_no_helpers(@items(), sources.size)
+  }
+}
+
+// Returns the commands whose output this used.
+fn Command.take_outputs(edit self) -> List<Node> {
+  spec settings = (old self).settings()
+  spec words = (old self).words()
+  spec in_values = outputs_in_all(values_of(settings))
+  claim trees_of(result) == in_values + outputs_in_all(words)
+  claim @settings() == settings_with_helpers(settings)
+  claim @words() == words_with_helpers(words, in_values.size)
+  claim if (old self).is_harmless() { self == old self and result.is_empty() }
+
+  var sources = List<Node>()
+  for at, edit setting in @environment {
+    invariant trees_of(sources) == outputs_in_all(values_of(settings[..at]))
+    invariant @settings()[..at] == settings_with_helpers(settings[..at])
+    invariant @environment[at..] == (old @environment)[at..]
+
+    setting.value.move_outputs(edit sources)
+  }
+
   @program.move_outputs(edit sources)
-  for edit argument in @arguments { argument.move_outputs(edit sources) }
+  for at, edit argument in @arguments {
+    invariant trees_of(sources) == in_values + outputs_in_all(words[..at + 1])
+    invariant @words()[..at + 1] == words_with_helpers(words[..at + 1], in_values.size)
+    invariant @arguments[at..] == (old @arguments)[at..]
+    invariant if (old self).is_harmless() { self == old self and sources.is_empty() }
+
+    argument.move_outputs(edit sources)
+  }
+
+  sources
 }
 
 fn Redirection.move_outputs(edit self, edit sources: List<Node>) {
+  spec given = (old self).redirect()
+  claim trees_of(sources) == trees_of(old sources) + outputs_in(given.target)
+  claim @redirect() == Redirect { ..given, target: with_helpers(given.target, old sources.size) }
+
   match edit @target {
     :read_file(path) | :write_file(path) | :append_file(path) => path.move_outputs(edit sources)
-    :duplicate(_) => {}
+    :duplicate(_) => {
+      proof needs_no_helpers(given.target, sources.size)
+    }
   }
 }
 
@@ -76,8 +176,11 @@ fn Runnable.to_node(take self) -> Node {
   claim result.tree() == (old self).to_script().tree()
 
   Script { sources, node } = @to_script()
+  spec outputs = trees_of(sources)
   var captures: Node? = none
   for at, source in take sources {
+    invariant optional_tree(captures) == captures_of(outputs[..at])
+
     capture = Node.capture(:helper(at + 1), source)
     captures = if take captures is some(earlier) {
       chain(earlier, :and_then, capture)

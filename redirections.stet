@@ -122,8 +122,17 @@ pub fn Runnable.redirect(take self, redirections: [Redirection]) -> Script {
   script = @to_script()
   if redirections.is_empty() { return script }
   var sources = take script.sources, applied = copy redirections
-  for edit redirection in applied { redirection.move_outputs(edit sources) }
+  for at, edit redirection in applied {
+    invariant trees_of(sources) == given.outputs() + outputs_in_all(targets_of(redirects[..at]))
+    invariant applied[..at].map(each => each.redirect())
+      == redirects_with_helpers(redirects[..at], given.outputs().size)
+    invariant applied[at..] == redirections[at..]
+
+    redirection.move_outputs(edit sources)
+  }
+
   node = take script.node
+  proof is_redirected_subshell_as_tree(node)
   inner: Node = if node is :redirected(:subshell(_), _) { :subshell(node) } else { node }
   Script { sources, node: :redirected(inner, applied) }
 }

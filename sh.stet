@@ -19,6 +19,7 @@ part proofs/tokens
 part proofs/grammar
 part proofs/merging
 part proofs/cutting
+part proofs/helpers
 
 import ./escapes
 import ./grammar_model {

@@ -36,7 +36,9 @@ pub type Word {
   }
 
 // The bytes, parameters and wildcards that a shell has to find in this word.
-spec fn Word.items(self) -> [Item] { @parts.flat_map(part => part.items()) }
+spec fn Word.items(self) -> [Item] { items_of(@parts) }
+
+spec fn items_of(parts: [Part]) -> [Item] { parts.flat_map(part => part.items()) }
 
 spec fn Part.items(self) -> [Item] {
   match self {
@@ -155,7 +157,11 @@ pub fn Word.plus(take self, more: any Argument) -> Word fails Problem {
 fn Word.append(edit self, ending: Word) {
   claim @items() == (old self).items() + ending.items()
 
-  for part in ending.parts { @add(part) }
+  for at, part in ending.parts {
+    invariant @items() == (old self).items() + items_of(ending.parts[..at])
+
+    @add(part)
+  }
 
   @layers = max(@layers, ending.layers)
 }
@@ -201,6 +207,8 @@ fn Word.spell(self, position: Position, layout: Layout = :line) -> Text {
 
   var out = ""
   for at, part in @parts {
+    invariant stands_for(out, items_of(@parts[..at])) and is_printable(out)
+
     // Of any two neighbors, one isn't a literal, and it keeps the whole from being a keyword.
     invariant if position == :program { is_program_name(out) }
     invariant (at == 0) == out.is_empty()

@@ -159,7 +159,11 @@ proof fn scans_part_of_word(text: [u8], source: [u8]) {
 
   claim scan(text + source) == Scan { tokens: tokens_in(text), partial: :word(source) }
 
-  if source.size > 1 { scans_part_of_word(text, source[..source.size - 1]) }
+  earlier = source[..source.size - 1]
+  if source.size > 1 { scans_part_of_word(text, earlier) }
+  if token_model.awaits_capture(earlier) {
+    shell_model.reads_plainly(:unquoted, earlier[..earlier.size - 1])
+  }
 }
 
 proof fn scans_word(text: [u8], source: [u8]) {
@@ -188,6 +192,20 @@ proof fn scans_assignment(text: [u8], name: [u8], value: [u8]) {
   spec source = name + "=" + value
   shell_model.reads_plainly(:unquoted, name + "=")
   scans_word(text, source)
+}
+
+proof fn scans_capture(text: [u8], name: [u8]) {
+  require is_between_tokens(text), is_name(name)
+
+  claim adds(text, [Token.open_capture(:parameter(name))], text + name + "=$(")
+
+  shell_model.reads_plainly(:unquoted, name + "=")
+  scans_part_of_word(text, name + "=")
+  prove scan(text + name + "=$") == Scan { tokens: tokens_in(text), partial: :word(name + "=$") }
+  prove token_model.awaits_capture(name + "=$")
+  prove scan(text + name + "=$(")
+    == Scan { tokens: tokens_in(text), partial: :operator(name + "=$(") }
+  prove operator_token(name + "=$(") == Token.open_capture(:parameter(name))
 }
 
 proof fn scans_operator(text: [u8], source: [u8]) {

@@ -57,7 +57,13 @@ fn the_first_failure_ends_the_loop(shell: Shell) {
     (failing, "", 3),
     (command("true").to_script(), "", 0),
   ] {
-    shell.expect_run(for_each_line("x", source, body), "{printed}old\n", "x=old", "echo $x", status)
+    shell.expect_run(
+      for_each_line("x", source, copy body),
+      "{printed}old\n",
+      "x=old",
+      "echo $x",
+      status,
+    )
   }
 
   stop = echo("x").then(command("exit").arg(variable("x")).in_subshell())

@@ -124,13 +124,13 @@ fn helpers_leave_my_variables_alone(shell: Shell) {
   for name in ["_output_1", "_output1_1"] {
     (set, get) = (sh.assign(name, "mine"), echo(sh.variable(name)))
     both = sh.assign("_output_1", "mine").then(set)
-    shell.expect_run(both.then(user).then(get), "theirs\nmine\n")
-    shell.expect_run(set.then(user.arg(sh.variable(name))), "theirs mine\n")
-    shell.expect_run(eval(both).then(user).then(eval(get)), "theirs\nmine\n")
-    shell.expect_run(set.then(eval(user.then(get))), "theirs\nmine\n")
+    shell.expect_run(both.then(copy user).then(get), "theirs\nmine\n")
+    shell.expect_run(set.then((copy user).arg(sh.variable(name))), "theirs mine\n")
+    shell.expect_run(eval(both).then(copy user).then(eval(get)), "theirs\nmine\n")
+    shell.expect_run(set.then(eval((copy user).then(get))), "theirs\nmine\n")
 
     exported = command("export", ["{name}=mine"])
-    shell.expect_run(exported.then(user).then(command("printenv", [name])), "theirs\nmine\n")
+    shell.expect_run(exported.then(copy user).then(command("printenv", [name])), "theirs\nmine\n")
   }
 }
 
