@@ -95,9 +95,7 @@ fn named_branches(branches: [Branch], stem: Str) -> List<Branch> {
   claim arms(result, result.size) == arms(branches, branches.size).map(arm => named_arm(arm, stem))
 
   var named = List<Branch>()
-  for at, each in branches {
-    invariant named.size == at and are_named(branches[..at], named, stem)
-
+  for each in branches {
     named.push(Branch { condition: each.condition.named(stem), body: each.body.named(stem) })
   }
 

@@ -34,7 +34,6 @@ pub fn Runnable.script(self) -> Text {
   claim is_printable(result)
 
   var writer = Writer { layout: :script, is_spread: true, text: "#!/bin/sh\n" }
-  prove scan(writer.text) == Scan { tokens: [], partial: :nothing }
   writer.write_script(@to_script())
   writer.text + "\n"
 }
@@ -139,7 +138,6 @@ fn Writer.write_whole(edit self, node: Node) {
   @write(node)
   proof parses(@text, node)
   proof scans_line_break(@text, "")
-  proof parses(@text + "\n", node)
 }
 
 fn Writer.write(edit self, node: Node) {

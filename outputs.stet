@@ -120,8 +120,6 @@ fn Part.move_output(edit self, edit sources: List<Node>) {
   if self is :output(source) {
     sources.push(source.value)
     self = :helper(sources.size)
-  } else {
-    proof needs_no_helpers(@items(), sources.size)
   }
 }
 
@@ -164,9 +162,7 @@ fn Redirection.move_outputs(edit self, edit sources: List<Node>) {
 
   match edit @target {
     :read_file(path) | :write_file(path) | :append_file(path) => path.move_outputs(edit sources)
-    :duplicate(_) => {
-      proof needs_no_helpers(given.target, sources.size)
-    }
+    :duplicate(_) => {}
   }
 }
 

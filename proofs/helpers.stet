@@ -48,14 +48,6 @@ proof fn settings_need_no_helpers(settings: [Setting]) {
 proof fn names_join(joint: Joint, left: Tree, right: Tree, stem: [u8]) {
   claim named_tree(join(joint, left, right), stem)
     == join(joint, named_tree(left, stem), named_tree(right, stem))
-
-  names_operands(joint, left, stem)
-  names_operands(joint, right, stem)
-}
-
-proof fn names_operands(joint: Joint, tree: Tree, stem: [u8]) {
-  claim operands(joint, named_tree(tree, stem))
-    == operands(joint, tree).map(each => named_tree(each, stem))
 }
 
 proof fn names_list(joint: Joint, before: [Node], after: [Node], count: Int, stem: [u8]) {

@@ -45,8 +45,4 @@ proof fn joins_arms(first: [Branch], later: [Branch], count: Int) {
 
 proof fn is_redirected_subshell_as_tree(node: Node) {
   claim node.tree().is_redirected_subshell() == (node is :redirected(:subshell(_), _))
-
-  if node is :redirected(inner, _) {
-    prove (inner.tree() is :subshell(_)) == (inner is :subshell(_))
-  }
 }

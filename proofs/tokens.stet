@@ -202,10 +202,6 @@ proof fn scans_capture(text: [u8], name: [u8]) {
   shell_model.reads_plainly(:unquoted, name + "=")
   scans_part_of_word(text, name + "=")
   prove scan(text + name + "=$") == Scan { tokens: tokens_in(text), partial: :word(name + "=$") }
-  prove token_model.awaits_capture(name + "=$")
-  prove scan(text + name + "=$(")
-    == Scan { tokens: tokens_in(text), partial: :operator(name + "=$(") }
-  prove operator_token(name + "=$(") == Token.open_capture(:parameter(name))
 }
 
 proof fn scans_operator(text: [u8], source: [u8]) {
