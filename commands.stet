@@ -101,6 +101,7 @@ pub fn assign(name: Str, value: any Argument) -> Script fails Problem {
   claim succeeds == (is_name(name) and single_word(value) succeeds)
   claim if succeeds {
     result.tree() == simple_tree([Setting { name: name.bytes, value: value.to_word().items() }], [])
+      and result.outputs() == outputs_in(value.to_word().items())
   }
 
   var setting = assignment(name, value), sources = List<Node>()
@@ -205,6 +206,9 @@ pub fn Runnable.pipe(take self, take next: any Runnable) -> Script {
 pub fn Runnable.and_then(take self, take next: any Runnable) -> Script {
   claim result.tree()
     == join(:and_then, (old self).to_script().tree(), (old next).to_script().tree())
+
+  // This is a group, so a later redirection covers the outputs in it.
+  claim result.outputs().is_empty()
 
   Script { node: chain(@to_node(), :and_then, next.to_node()) }
 }

@@ -30,6 +30,7 @@ pub fn Runnable.in_shell(take self, runner: [Text] = [], arguments: [Word] = [])
 
   claim fails == runner.any(text => text.has(0))
   claim if succeeds { result.tree() == simple_tree([], shell_words + parameters) }
+  claim if succeeds { result.outputs() == outputs_in_all(shell_words + parameters) }
 
   words = runner + ["sh", "-c"]
   var shell = command(words[0], words[1..]).arg(@as_word())
@@ -47,12 +48,10 @@ pub fn Runnable.over_ssh(take self, destination: any Argument, options: [Text] =
     fails Problem {
   claim succeeds == (single_word(destination) succeeds and not options.any(text => text.has(0)))
   claim if succeeds {
-    result.tree() == simple_tree(
-      [],
-      [literally("ssh")]
-        + options.map(text => literally(text))
-        + [literally("--"), destination.to_word().items(), literally((old self).line())],
-    )
+    words = [literally("ssh")]
+      + options.map(text => literally(text))
+      + [literally("--"), destination.to_word().items(), literally((old self).line())]
+    result.tree() == simple_tree([], words) and result.outputs() == outputs_in_all(words)
   }
 
   // ssh joins all later words into the remote line without quoting them. So the destination can't
