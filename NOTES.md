@@ -32,6 +32,8 @@
   goes for the paths of a group that's redirected more than once. They don't see the command's `env`.
 - In a loop's body, `exit` ends just the loop, with the status that it's given.
 - A line that has only blanks isn't empty, and a carriage return is part of its line.
+- A loop reads its lines as bytes, with `LC_ALL=C`, and its body keeps your locale. If your own `LC_ALL`
+  names a locale that isn't installed, bash repeats its warning for each line.
 - A harmless word has only ASCII letters, digits and `_-./:,+=@%`. One that begins with `=` and goes
   on is quoted, for zsh's sake.
 - A program's name is also quoted if it's a keyword, has `=`, begins with `-` or `+`, or ends with `:`

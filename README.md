@@ -32,6 +32,7 @@ Wherever a word is expected, you can pass a `Word` or text. Text is always liter
 | `literal("a b")` | `'a b'` |
 | `variable("HOME")`, `positional(1)`, `all_arguments()` | `"$HOME"`, `"$1"`, `"$@"` |
 | `any_text()`, `any_char()` | `*`, `?` |
+| `output_of(a)` | What `a` prints, less its final line breaks. See below. |
 | `word.plus(more)` | The two, joined into one word |
 
 | Commands | Shell text |
@@ -41,6 +42,7 @@ Wherever a word is expected, you can pass a `Word` or text. Text is always liter
 | `a.pipe(b)`, `a.and_then(b)`, `a.or_else(b)`, `a.negated()` | `a \| b`, `a && b`, `a \|\| b`, `! a` |
 | `a.then(b)`, `sequence([a, b])` | `a; b` |
 | `if_then(a, b)`, `if_else(a, b, c)` | `if a; then b; fi`, `if a; then b; else c; fi` |
+| `for_each_line("x", a, b)` | `b`, once for each line that `a` prints. See below. |
 | `a.in_subshell()` | `( a )` |
 | `a.redirect([output_to("log"), errors_to_output()])` | `a >log 2>&1` |
 
@@ -59,9 +61,44 @@ redirections are `input_from`, `append_to`, `errors_to`, `output_to_errors` and 
 `#!/bin/sh`. Neither can fail. Building a value fails with a `Problem` if it has a null byte, an
 invalid variable name, or a wildcard or `"$@"` where only one word can go.
 
+## Using a command's output
+```stet
+link = sh.output_of(sh.command("readlink", ["current"]))
+sh.command("rm", ["-r", "--"]).arg(link.plus("/cache")).line()
+```
+
+    _output_1=$( readlink current ) && rm -r -- "$_output_1"/cache
+
+An output is exactly one word, even if it's empty, and can go wherever a variable can. Each use runs
+once, in a subshell, when its command is reached. If it fails, that command and its later outputs
+don't happen, and the command has that status. Outputs run before their own command's redirections,
+but share a pipe or a group that it's in.
+
+```stet
+stop = sh.command("docker", ["stop", "--"]).arg(sh.variable("id"))
+sh.for_each_line("id", sh.command("docker", ["ps", "-q"]), stop)
+```
+
+A loop runs its source to the end, and then its body once for each line that isn't empty, with the
+variable set to exactly that line. It stops at the first failure of either, with that status, and
+otherwise has status 0. The source gets the loop's input, and the body gets none. It all runs in a
+subshell, so its variable, and any `cd` or assignment in its body, last only until it ends.
+
+Both use helper variables, named `_output_1`, `_output_2` and so on. They may be left in the shell,
+holding the output. If such a name is anywhere in what you built, even in a literal or a nested
+command, they're `_output1_1`, `_output1_2` and so on instead, or else `_output2_1`, and so forth.
+
 ## What to watch for
-- A variable or a wildcard expands in the shell that runs its own command, so one inside `over_ssh`
-  is the server's.
+- A variable, a wildcard or an output expands in the shell that runs its own command, so one inside
+  `over_ssh` is the server's.
+- A shell can't hold a null byte, so nothing is promised for output that has one.
+- A source fails only if its status says so, and a pipeline's or a sequence's is that of its last
+  command. `set -e` doesn't stop the shell when an output fails, and can't be relied on inside a source
+  or a loop's body, so join steps with `and_then`.
+- A nested command's line is fixed when you nest it, so its helpers don't avoid names that only the
+  commands around it use. Don't give a helper's name to a variable that you export to it, or that you
+  keep across an `eval` of it.
+- bash evaluates what's assigned to a numeric variable such as `OPTIND`, so don't put output in one.
 - Quoting doesn't stop a program from taking `-rf` for an option. Put `--` before such data.
 - The runner of `in_shell` has to pass its arguments on unchanged, as `sudo`, `env` and `docker exec`
   do. `ssh` and `sudo -i` don't. For a program that gives its argument to a shell, use `as_word`.
@@ -87,8 +124,13 @@ invalid variable name, or a wildcard or `"$@"` where only one word can go.
 
 ## What's proved
 - **The text holds just what you built.** A shell finds in `line()` and in `script()` the same
-  commands, with exactly the words, assignments and redirections that you gave. If a line is wrapped
-  in `eval`, that's true of the text that `eval` gets.
+  commands, with exactly the words, assignments and redirections that you gave, apart from the helpers
+  that take an output and the commands that drive a loop. If a line is wrapped in `eval`, that's true
+  of the text that `eval` gets.
+- **Output is only taken into a variable, and a variable is only expanded between double quotes.** A
+  command's outputs are written once each and in order, before it and its redirections, and are joined
+  to it by `&&`. A loop is written as the fixed form in meaning.stet, around your source and your body.
+  What a shell then does with those is only tested, as is the choice of the helpers' names.
 - **Each literal arrives as one unchanged word,** however it's quoted or escaped. Only the parts that
   you marked can expand, and a program's name is never taken for a keyword or an assignment.
 - **That holds through any number of layers.** `as_word`, `in_shell` and `over_ssh` each pass on
@@ -119,8 +161,8 @@ Each call's claims are at the top of its body, and proved.stet joins them from e
 - Layers are proved as far as the arguments of `ssh` or the runner. That those hand the line unchanged
   to a POSIX shell is assumed.
 - The claims are about calls that return. Rendering is recursive, and isn't proved never to panic. Its
-  depth, its counters and a few other limits are checked at run time. 100,000 nested groups were
-  rendered and 300,000 panicked, but bash already refuses 10,000.
+  depth, its counters, that every helper has a name and a few other limits are checked at run time.
+  100,000 nested groups were rendered and 300,000 panicked, but bash already refuses 10,000.
 - For an `Argument` or a `Runnable` of your own, nothing is proved about its `to_word` or `to_script`.
 
 ## What's only tested
@@ -130,12 +172,15 @@ stand-in for `ssh`. They test:
   Generated scripts, some with redirections that fail, are compared with a rendering that makes a
   function of each part.
 - What variables and wildcards expand to, and that a line can be pasted into an interactive bash.
+- That output arrives unchanged, as a word or as lines, and that nothing runs after its source fails.
+  They also test the order and the input of outputs, a loop's status and scope, and that helpers leave
+  your variables alone. The generated scripts have outputs and loops too.
 - That real shells run nothing when a line is cut inside any kind of token, and that a long line keeps
   its status, its `cd` and its assignments. The tests cut the line themselves, and use no terminal.
 
 The .tests files have examples of:
 - The model telling right text from wrong.
-- Which `Problem` a refusal gives.
+- Which `Problem` a refusal gives, and which names the helpers get.
 - How the text looks: which quotes are used, that no needless braces are added, a script's layout, and
   that harmless words stay unquoted in paths, values, combined commands and scripts.
 - A line of exactly 4,095 bytes staying as it is, with or without an `eval`.
