@@ -22,6 +22,9 @@ pub fn is_installed(program: Str) -> Bool {
   Shell { program: "sh" }.run(["-c", `command -v "$1"`, "sh", program], ".").status == 0
 }
 
+// The same shell, started with -e.
+pub fn Shell.with_e(self) -> Shell { Shell { ..self, options: @options + ["-e"] } }
+
 pub fn Shell.run(self, arguments: [Text], folder: Path, input: [u8] = "") -> Outcome {
   command = exec.any_program(@program, @options + arguments)
   options = exec.Start { folder, overrides: exec.any_start(), group: :new_session }
