@@ -33,6 +33,15 @@ pub proof fn output_is_only_data(program: Text, source: Script) {
   }
 }
 
+// Under `set -e`, a command's outputs give it no new way to fail without stopping the shell, and
+// each step in it that would stop the shell still does.
+pub proof fn outputs_keep_set_e(script: Script) {
+  claim can_fail_unheeded(script.tree()) == can_fail_unheeded(script.command())
+  claim every step: Tree {
+    if heeds(script.command(), step) { heeds(script.tree(), step) }
+  }
+}
+
 // Runs `source` to its end, and then `body` once for each line of its output that isn't empty, with
 // the variable `name` set to that line. It stops at the first failure of either, with that status.
 // The body's input is empty, and the whole loop runs in a subshell.

@@ -27,6 +27,7 @@ import ./grammar_model {
   reads_in_turn, runs, runs_nothing, with_redirects,
 }
 import ./quoting { Position, is_harmless }
+import ./set_e_model { can_fail_unheeded, heeds }
 import ./shell_model {
   Item, Setting, is_name, is_one_word, items_read, literally, mode_after, stands_for,
 }
