@@ -22,6 +22,8 @@
 11. Nothing runs on the output of a command that failed.
 12. A helper variable never disturbs one that I've named in the same line or script, or in a command
     that's nested in it.
+13. Under `set -e`, a command whose output fails stops the shell wherever any other failed command would,
+    and nowhere else.
 
 ## Other rules that a user would notice
 - Nesting means passing a command as an argument to another. Using its output isn't nesting, and adds no

@@ -67,12 +67,13 @@ link = sh.output_of(sh.command("readlink", ["current"]))
 sh.command("rm", ["-r", "--"]).arg(link.plus("/cache")).line()
 ```
 
-    _output_1=$( readlink current ) && rm -r -- "$_output_1"/cache
+    if _output_1=$( readlink current ); then rm -r -- "$_output_1"/cache; else ( exit "$?" ); fi
 
 An output is exactly one word, even if it's empty, and can go wherever a variable can. Each use runs
 once, in a subshell, when its command is reached. If it fails, that command and its later outputs
-don't happen, and the command has that status. Outputs run before their own command's redirections,
-but share a pipe or a group that it's in.
+don't happen, and the command fails with that status. So under `set -e`, it stops the shell wherever
+any other failed command would. Outputs run before their own command's redirections, but share a pipe
+or a group that it's in.
 
 ```stet
 stop = sh.command("docker", ["stop", "--"]).arg(sh.variable("id"))
@@ -93,8 +94,7 @@ command, they're `_output1_1`, `_output1_2` and so on instead, or else `_output2
   `over_ssh` is the server's.
 - A shell can't hold a null byte, so nothing is promised for output that has one.
 - A source fails only if its status says so, and a pipeline's or a sequence's is that of its last
-  command. `set -e` doesn't stop the shell when an output fails, and can't be relied on inside a source
-  or a loop's body, so join steps with `and_then`.
+  command. `set -e` can't be relied on inside a source or a loop's body, so join steps with `and_then`.
 - A nested command's line is fixed when you nest it, so its helpers don't avoid names that only the
   commands around it use. Don't give a helper's name to a variable that you export to it, or that you
   keep across an `eval` of it.
@@ -128,9 +128,13 @@ command, they're `_output1_1`, `_output1_2` and so on instead, or else `_output2
   that take an output and the commands that drive a loop. If a line is wrapped in `eval`, that's true
   of the text that `eval` gets.
 - **Output is only taken into a variable, and a variable is only expanded between double quotes.** A
-  command's outputs are written once each and in order, before it and its redirections, and are joined
-  to it by `&&`. A loop is written as the fixed form in meaning.stet, around your source and your body.
-  What a shell then does with those is only tested, as is the choice of the helpers' names.
+  command's outputs are written once each and in order, as the condition of an `if` that holds it and
+  its redirections, and that otherwise fails with their status. A loop is written as the fixed form in
+  meaning.stet, around your source and your body. What a shell then does with those is only tested, as
+  is the choice of the helpers' names.
+- **Outputs don't hide a failure from `set -e`.** They give a command no new way to fail that POSIX says
+  to overlook, and put none of its steps where `-e` is ignored. That a shell then stops, and with what
+  status, is only tested.
 - **Each literal arrives as one unchanged word,** however it's quoted or escaped. Only the parts that
   you marked can expand, and a program's name is never taken for a keyword or an assignment.
 - **That holds through any number of layers.** `as_word`, `in_shell` and `over_ssh` each pass on
@@ -151,7 +155,8 @@ Each call's claims are at the top of its body, and proved.stet joins them from e
 ## Where the proofs stop
 - "A shell" is a model, written by hand from POSIX, of how one reads a word (shell_model.stet), splits
   text into tokens (token_model.stet) and groups them (grammar_model.stet). terminal_model.stet lists
-  the control characters and says where a line is cut, and meaning.stet says what each value stands for.
+  the control characters and says where a line is cut, set_e_model.stet says where `set -e` is ignored,
+  and meaning.stet says what each value stands for.
 - The model reads commands and doesn't run them. It leaves out aliases, locales and what a variable or
   a wildcard expands to. It assumes the standard `printf` and `eval`, that braces only group, and that
   a run of one operator means the same however it's grouped. A second subshell around a redirected one
@@ -175,6 +180,8 @@ stand-in for `ssh`. They test:
 - That output arrives unchanged, as a word or as lines, and that nothing runs after its source fails.
   They also test the order and the input of outputs, a loop's status and scope, and that helpers leave
   your variables alone. The generated scripts have outputs and loops too.
+- Where real shells stop under `set -e`. Generated scripts with outputs have to do the same as twins
+  that have ordinary commands in their place, with `-e` and without it.
 - That real shells run nothing when a line is cut inside any kind of token, and that a long line keeps
   its status, its `cd` and its assignments. The tests cut the line themselves, and use no terminal.
 

@@ -81,11 +81,18 @@ spec fn simple_tree(settings: [Setting], words: [List<Item>]) -> Tree {
   )
 }
 
-// Helper n takes the nth output. They're joined by &&, so nothing runs after one that fails.
+// if captures; then command; else ( exit "$?" ); fi
 spec fn after_outputs(outputs: [Tree], command: Tree) -> Tree {
-  follow(captures_of(outputs), :and_then, command)
+  captures = captures_of(outputs) else return command
+  :conditional(captures, command, failing_tree())
 }
 
+// A command that only fails, with the status of the one before it.
+spec fn failing_tree() -> Tree { :subshell(exit_tree([Item.parameter("?")])) }
+
+spec fn exit_tree(status: [Item]) -> Tree { :simple([], [literally("exit"), status]) }
+
+// Helper n takes the nth output. They're joined by &&, so none is taken after one that fails.
 spec fn captures_of(outputs: [Tree]) -> Tree? {
   last = outputs.last() else return none
   follow(captures_of(outputs[..outputs.size - 1]), :and_then, :capture(:helper(outputs.size), last))
@@ -136,7 +143,8 @@ spec fn redirects_with_helpers(redirects: [Redirect], taken: Int) -> [Redirect] 
 // ( helper=$( source ) && printf '%s\n' "$helper" | while reading; do round; done )
 spec fn loop_tree(name: [u8], source: Tree, body: Tree) -> Tree {
   rounds = Tree.while_loop(reading_tree(), round_tree(name, body))
-  :subshell(after_outputs([source], join(:pipe, on_helper_tree("printf", `%s\n`), rounds)))
+  feeding = join(:pipe, on_helper_tree("printf", `%s\n`), rounds)
+  :subshell(join(:and_then, :capture(:helper(1), source), feeding))
 }
 
 // IFS='' LC_ALL=C read -r helper
@@ -154,7 +162,7 @@ spec fn round_tree(name: [u8], body: Tree) -> Tree {
   join(
     :or_else,
     :redirected(:conditional(on_helper_tree("test", "-n"), steps, none), [no_input]),
-    :simple([], [literally("exit"), [Item.parameter("?")]]),
+    exit_tree([Item.parameter("?")]),
   )
 }
 

@@ -1,13 +1,13 @@
 // A command's output, used as a word or a line at a time.
 //
 // Inside another command, "$(a)" would lose a's status. So each output is first taken into a helper
-// variable, as in `_output_1=$( a ) && b "$_output_1"`. Each command numbers its helpers from 1,
-// since it expands them all before anything else can set one.
+// variable, as in `if _output_1=$( a ); then b "$_output_1"; else ( exit "$?" ); fi`. Each command
+// numbers its helpers from 1, since it expands them all before anything else can set one.
 
 part of sh
 
 // What `source` writes to standard output, less its final line breaks, as exactly one word. If it
-// fails, the command that has the word doesn't happen, and ends with its status.
+// fails, the command that has the word doesn't happen, and fails with its status.
 pub fn output_of(take source: any Runnable) -> Word {
   claim result.items() == [Item.output(Box.of((old source).to_script().tree()))]
 
@@ -15,14 +15,15 @@ pub fn output_of(take source: any Runnable) -> Word {
 }
 
 // Whatever `source` is, its output reaches `program` only as one variable, which the model reads
-// only between double quotes. And `program` is behind an &&, so it doesn't run if `source` fails.
+// only between double quotes. And `program` only runs if `source` succeeds.
 pub proof fn output_is_only_data(program: Text, source: Script) {
   claim if command(program) returns alone
       and alone.arg(output_of(source)) returns built
       and built.script() returns text {
-    parse(text) is some(:joined(:and_then, [:capture(variable, _), user]))
+    parse(text) is some(:conditional(:capture(variable, _), user, otherwise))
       and variable is :parameter(_)
       and user == Tree.simple([], [literally(program), [variable]])
+      and otherwise == failing_tree()
   }
 
   if command(program) returns alone
@@ -58,7 +59,9 @@ pub fn for_each_line(name: Str, take source: any Runnable, take body: any Runnab
   // which might be IFS or LC_ALL.
   rounds = Script { node: :while_loop(read_line(), round(name, body.to_script())) }
   feeding = on_helper("printf", `%s\n`).pipe(rounds)
-  Script { sources: [source.to_node()], node: feeding.to_node() }.in_subshell()
+
+  // An && will do here, since `set -e` sees the subshell fail.
+  Script { node: :capture(:helper(1), source.to_node()) }.and_then(feeding).in_subshell()
 }
 
 fn read_line() -> Node {
@@ -81,10 +84,14 @@ fn round(name: VariableName, take body: Script) -> Node {
   setting = Script { node: :assignment(Assignment { name, value: word_of(:helper(1)) }) }
   unless_empty = Node.conditional([branch(on_helper("test", "-n"), setting.then(body))], none)
   no_input = Redirection { descriptor: 0, target: :read_file(word_of(:literal("/dev/null"))) }
+  chain(:redirected(unless_empty, [no_input]), :or_else, exit_with(:last_status))
+}
 
-  // In a trap, dash would give a bare `exit` the status from before the trap.
-  stop = Command { program: word_of(:literal("exit")), arguments: [word_of(:last_status)] }
-  chain(:redirected(unless_empty, [no_input]), :or_else, :simple(stop))
+// In a trap, dash would give a bare `exit` the status from before the trap.
+fn exit_with(take status: Part) -> Node {
+  claim result.tree() == exit_tree((old status).items())
+
+  :simple(Command { program: word_of(:literal("exit")), arguments: [word_of(status)] })
 }
 
 fn on_helper(program: LiteralText, option: LiteralText) -> Script {
@@ -194,5 +201,8 @@ fn Runnable.to_node(take self) -> Node {
     }
   }
 
-  if take captures is some(all) { chain(all, :and_then, node) } else { node }
+  condition = take captures else return node
+
+  // `set -e` ignores a failure in a condition, as it does before an &&, so a subshell repeats it.
+  :conditional([Branch { condition, body: node }], :subshell(exit_with(:last_status)))
 }

@@ -363,36 +363,43 @@ test "a script keeps a literal's line breaks, and doesn't indent after them" {
   expect script == "#!/bin/sh\nif true; then\n  log 'one\ntwo' \"$(printf %b '\\0015')\"\nfi\n"
 }
 
+// The line of a command that uses outputs.
+fn guarded(captures: Str, user: Str) -> Text {
+  "if {captures}; then {user}; else ( exit \"$?\" ); fi"
+}
+
 test "an output is taken into a helper variable before its command" {
   (a, b, _) = abc()
   link = output_of(command("readlink", ["my link"]))
   expect a.arg(link.plus("/cache")).line()
-    == `_output_1=$( readlink 'my link' ) && a "$_output_1"/cache`
-  expect assign("n", output_of(b)).line() == `_output_1=$( b ) && n="$_output_1"`
-  expect a.over_ssh(output_of(b)).line() == `_output_1=$( b ) && ssh -- "$_output_1" a`
-  expect a.arg(output_of(b.in_subshell())).line() == `_output_1=$( ( b ) ) && a "$_output_1"`
+    == `if _output_1=$( readlink 'my link' ); then a "$_output_1"/cache; else ( exit "$?" ); fi`
+  expect assign("n", output_of(b)).line() == guarded("_output_1=$( b )", `n="$_output_1"`)
+  expect a.over_ssh(output_of(b)).line() == guarded("_output_1=$( b )", `ssh -- "$_output_1" a`)
+  expect a.arg(output_of(b.in_subshell())).line()
+    == guarded("_output_1=$( ( b ) )", `a "$_output_1"`)
 }
 
 test "outputs are taken in the order that they're written, before any of the redirections" {
   (a, b, c) = abc()
   (d, e) = (output_of(command("d")), output_of(command("e")))
   simple = command(output_of(b)).arg(output_of(c).plus(output_of(c))).env("V", output_of(a))
-  expect simple.redirect([output_to(d)]).redirect([input_from(e)]).line()
-    == `_output_1=$( a ) && _output_2=$( b ) && _output_3=$( c ) && _output_4=$( c ) && `
-      + `_output_5=$( d ) && _output_6=$( e ) && `
-      + `{ V="$_output_1" "$_output_2" "$_output_3""$_output_4" >"$_output_5"; } <"$_output_6"`
+  expect simple.redirect([output_to(d)]).redirect([input_from(e)]).line() == guarded(
+    `_output_1=$( a ) && _output_2=$( b ) && _output_3=$( c ) && _output_4=$( c ) && `
+      + `_output_5=$( d ) && _output_6=$( e )`,
+    `{ V="$_output_1" "$_output_2" "$_output_3""$_output_4" >"$_output_5"; } <"$_output_6"`,
+  )
   expect a.in_subshell().redirect([output_to(d)]).redirect([input_from(e)]).line()
-    == `_output_1=$( d ) && _output_2=$( e ) && ( ( a ) >"$_output_1" ) <"$_output_2"`
+    == guarded("_output_1=$( d ) && _output_2=$( e )", `( ( a ) >"$_output_1" ) <"$_output_2"`)
 }
 
 test "a command stays together with its outputs" {
   (a, b, c) = abc()
   user = a.arg(output_of(b))
-  text = `_output_1=$( b ) && a "$_output_1"`
+  text = guarded("_output_1=$( b )", `a "$_output_1"`)
   expect c.and_then(user).or_else(c).line() == "c && {text} || c"
-  expect c.or_else(user).line() == "c || \{ {text}; }"
-  expect c.pipe(user).line() == "c | \{ {text}; }"
-  expect user.negated().line() == "! \{ {text}; }"
+  expect c.or_else(user).line() == "c || {text}"
+  expect c.pipe(user).line() == "c | {text}"
+  expect user.negated().line() == "! {text}"
   expect user.and_then(c).redirect([output_to("log")]).line() == "\{ {text} && c; } >log"
 }
 
@@ -401,7 +408,9 @@ test "using output isn't a layer of nesting" {
   var script = command("rm", ["my file"]).to_script()
   for _ in 0..10 { script = a.arg(output_of(script).plus("/x")).to_script() }
   expect script.line()
-    == `_output_1=$( `.repeat(10) + "rm 'my file'" + ` ) && a "$_output_1"/x`.repeat(10)
+    == `if _output_1=$( `.repeat(10)
+      + "rm 'my file'"
+      + ` ); then a "$_output_1"/x; else ( exit "$?" ); fi`.repeat(10)
 
   layers = each(0..=5)
   expect a.arg(output_of(nested(layers))).in_shell().line().count("printf") == max(layers - 2, 0)
@@ -413,12 +422,17 @@ test "a script breaks an output that's too long for one line" {
   expect a.args([output_of(a), output_of(long.then(long))]).script()
     == `
       #!/bin/sh
-      _output_1=$( a ) &&
-        _output_2=$(
-          a_name_that_takes_up_about_half_of_a_line
-          a_name_that_takes_up_about_half_of_a_line
-        ) &&
+      if
+        _output_1=$( a ) &&
+          _output_2=$(
+            a_name_that_takes_up_about_half_of_a_line
+            a_name_that_takes_up_about_half_of_a_line
+          )
+      then
         a "$_output_1" "$_output_2"
+      else
+        ( exit "$?" )
+      fi
       `
       + "\n"
 }
@@ -452,8 +466,9 @@ test "helpers avoid a variable's name, wherever it's given" {
     deep,
   )
   expect other.then(a.arg(output_of(b))).line()
-    == other.line() + `; _output1_1=$( b ) && a "$_output1_1"`
-  expect a.arg(output_of(other)).line() == "_output1_1=$( {other.line()} ) && a \"$_output1_1\""
+    == other.line() + "; " + guarded("_output1_1=$( b )", `a "$_output1_1"`)
+  expect a.arg(output_of(other)).line()
+    == guarded("_output1_1=$( {other.line()} )", `a "$_output1_1"`)
 }
 
 test "helpers are named wherever their command is" {

@@ -117,10 +117,11 @@ proof fn takes_one_output(program: [u8], source: Tree, stem: [u8]) {
   spec variable = Item.parameter(stem + signed_decimal(1))
   spec words = [literally(program), [Item.output(Box.of(source))]]
   claim outputs_in_all(words) == [source]
-  claim named_tree(simple_tree([], words), stem) == Tree.joined(:and_then, [
+  claim named_tree(simple_tree([], words), stem) == Tree.conditional(
     :capture(variable, named_tree(source, stem)),
     :simple([], [literally(program), [variable]]),
-  ])
+    failing_tree(),
+  )
 
   needs_no_helpers(literally(program), 0)
   words_need_no_helpers(words[..1], 0)
@@ -128,7 +129,8 @@ proof fn takes_one_output(program: [u8], source: Tree, stem: [u8]) {
   prove words_with_helpers(words, 0) == [literally(program), [Item.helper(1)]]
   prove outputs_in_all(words) == [source]
   user = Tree.simple([], [literally(program), [Item.helper(1)]])
-  prove simple_tree([], words) == Tree.joined(:and_then, [:capture(:helper(1), source), user])
+  prove simple_tree([], words)
+    == Tree.conditional(:capture(:helper(1), source), user, failing_tree())
   prove named_items([Item.helper(1)], stem) == [variable]
   prove named_items(literally(program), stem) == literally(program)
   prove named_tree(user, stem) == Tree.simple([], [literally(program), [variable]])
