@@ -1,4 +1,4 @@
-// Checks where real shells stop under `set -e`, when a script uses a command's output.
+// Checks where real shells stop under `set -e`, when a script has an output or a loop.
 
 import sh { Runnable, command, output_of, sequence, variable }
 import ./support/shells { Shell }
@@ -13,6 +13,9 @@ fn main() {
     a_failure_that_is_tested_stops_nothing(shell)
     a_group_stops_when_its_path_is_an_output(shell)
     a_failed_output_keeps_its_status_in_a_trap(shell)
+    a_failed_step_ends_the_loop_and_the_shell(shell)
+    a_failed_output_ends_the_loop(shell)
+    a_loop_that_is_tested_ignores_set_e(shell)
   }
 }
 
@@ -68,4 +71,37 @@ fn a_group_stops_when_its_path_is_an_output(shell: Shell) {
 fn a_failed_output_keeps_its_status_in_a_trap(shell: Shell) {
   trapped = command("trap").arg(failed_output().then(echo("after")).as_word()).arg("EXIT")
   shell.with_e().expect_run(trapped, "", status: 3)
+}
+
+fn for_each_of(lines: [Text], body: any Runnable) -> sh.Script {
+  sh.for_each_line("d", command("printf", [`%s\n`] + lines), body)
+}
+
+fn is_folder() -> sh.Command { command("test", ["-d"]).arg(variable("d")) }
+fn echo_line() -> sh.Command { command("echo").arg(variable("d")) }
+
+fn a_failed_step_ends_the_loop_and_the_shell(shell: Shell) {
+  body = is_folder().then(command("echo", ["cleaning"]).arg(variable("d")))
+  steps = for_each_of(["a", "b", "c"], body).then(echo("done"))
+  script = set_e().then(steps)
+  shell.expect_run(script, "cleaning a\n", setup: "mkdir a c", status: 1)
+  shell.expect_run(script, "cleaning a\ncleaning b\ncleaning c\ndone\n", setup: "mkdir a b c")
+  shell.with_e().expect_run(steps, "cleaning a\n", setup: "mkdir a c", status: 1)
+}
+
+fn a_failed_output_ends_the_loop(shell: Shell) {
+  body = echo_line().then(failed_output()).then(echo("rest"))
+  steps = for_each_of(["a", "b"], body).then(echo("after"))
+  shell.expect_run(set_e().then(steps), "a\n", status: 3)
+  shell.expect_run(steps, "a\nrest\nb\nrest\nafter\n")
+}
+
+fn a_loop_that_is_tested_ignores_set_e(shell: Shell) {
+  for (body, printed) in [
+    (is_folder().to_script(), "failed\nafter\n"),
+    (is_folder().then(echo_line()), "a\nb\nc\nafter\n"),
+  ] {
+    tested = for_each_of(["a", "b", "c"], body).or_else(echo("failed"))
+    shell.expect_run(sequence([set_e(), tested, echo("after")]), printed, setup: "mkdir a c")
+  }
 }
