@@ -53,6 +53,15 @@ pub fn for_each_line(name: Str, take source: any Runnable, take body: any Runnab
     result.tree() == loop_tree(name, (old source).to_script().tree(), (old body).to_script().tree())
   }
 
+  // Each step that would stop a shell under `set -e` still does in the loop.
+  claim if succeeds {
+    every step: Tree {
+      if heeds((old body).to_script().tree(), step) { heeds(result.tree(), step) }
+    }
+  }
+
+  claim if succeeds { not can_fail_unheeded(result.tree()) }
+
   if not is_variable_name(name) { fail Problem.invalid_variable_name }
 
   // One helper holds the whole output, and then each line. `read` can't be given `name` itself,

@@ -1,5 +1,6 @@
-// Checks that outputs make no difference to where real shells stop, with `set -e` or without it.
-// Each script has to do the same as its twin, which has ordinary commands in their place.
+// Checks that outputs and loops make no difference to where real shells stop, with `set -e` or
+// without it. Each script has to do the same as its twin, which has ordinary commands in their
+// place.
 
 import random
 import sh { Runnable, command, output_of }
@@ -28,6 +29,7 @@ type Place =
   | after_set_e
   | redirected_to_output
   | redirected_to_failed_output
+  | loop_body
 
 fn main() {
   var rng = random.new(1)
@@ -57,12 +59,15 @@ fn failed_command() -> sh.Script { command("sh", ["-c", "exit 3"]).to_script() }
 
 fn commands() -> List<Twins> {
   (good, bad) = (output_of(echo("a")), failed_output())
+  steps = command("false").then(echo("rest"))
   [
     Twins { built: echo(bad).to_script(), plain: failed_command() },
     Twins { built: echo(bad).arg(good).to_script(), plain: failed_command() },
     Twins { built: sh.assign("v", good.plus(bad)), plain: failed_command() },
     Twins { built: echo(good).to_script(), plain: echo("a").to_script() },
     Twins { built: command("false").arg(good).to_script(), plain: command("false").to_script() },
+    Twins { built: sh.for_each_line("v", command("exit", ["3"]), steps), plain: failed_command() },
+    Twins { built: steps, plain: steps }.put_in(:loop_body),
   ]
 }
 
@@ -102,6 +107,7 @@ fn put(take a: sh.Script, place: Place) -> sh.Script {
     :after_set_e => command("set", ["-e"]).then(a)
     :redirected_to_output => a.redirect([sh.input_from(output_of(echo("/dev/null")))])
     :redirected_to_failed_output => a.redirect([sh.input_from(failed_output())])
+    :loop_body => sh.for_each_line("v", command("seq", ["2"]), a)
   }
 }
 
@@ -109,6 +115,8 @@ fn put_plainly(take a: sh.Script, place: Place) -> sh.Script {
   match place {
     :redirected_to_output => put(a, :redirected)
     :redirected_to_failed_output => failed_command()
+    :loop_body =>
+      a.then(command("eval", [`case $? in 0) ;; *) exit $? ;; esac`])).then(a).in_subshell()
     else => put(a, place)
   }
 }
