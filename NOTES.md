@@ -24,6 +24,8 @@
     that's nested in it.
 13. Under `set -e`, a command whose output fails stops the shell wherever any other failed command would,
     and nowhere else.
+14. Apart from inside a source, using an output or a loop never turns `set -e` off for a command that I
+    built.
 
 ## Other rules that a user would notice
 - Nesting means passing a command as an argument to another. Using its output isn't nesting, and adds no
@@ -32,7 +34,10 @@
   arguments and then its paths, from the first `redirect` call to the last.
 - They're all taken before any `redirect` call on that command applies, however many there are. The same
   goes for the paths of a group that's redirected more than once. They don't see the command's `env`.
-- In a loop's body, `exit` ends just the loop, with the status that it's given.
+- In a loop's body, `exit` ends just the loop, with the status that it's given. `break` and `continue`
+  work too, though bash takes a negated `continue` for a failure of the body.
+- A body that ends with a failure ends its loop, even if `set -e` overlooks that failure, as in `a && b`.
+  Under `set -e`, the failed loop then stops the shell.
 - A line that has only blanks isn't empty, and a carriage return is part of its line.
 - A loop reads its lines as bytes, with `LC_ALL=C`, and its body keeps your locale. If your own `LC_ALL`
   names a locale that isn't installed, bash repeats its warning for each line.

@@ -85,6 +85,10 @@ variable set to exactly that line. It stops at the first failure of either, with
 otherwise has status 0. The source gets the loop's input, and the body gets none. It all runs in a
 subshell, so its variable, and any `cd` or assignment in its body, last only until it ends.
 
+Under `set -e`, a step that fails in the body ends the loop with its status, and the loop is then a
+failed command like any other. Shells ignore `set -e` inside a loop that's a condition, is negated, or
+is on the left of `&&` or `||`, as they do inside any group.
+
 Both use helper variables, named `_output_1`, `_output_2` and so on. They may be left in the shell,
 holding the output. If such a name is anywhere in what you built, even in a literal or a nested
 command, they're `_output1_1`, `_output1_2` and so on instead, or else `_output2_1`, and so forth.
@@ -94,7 +98,8 @@ command, they're `_output1_1`, `_output1_2` and so on instead, or else `_output2
   `over_ssh` is the server's.
 - A shell can't hold a null byte, so nothing is promised for output that has one.
 - A source fails only if its status says so, and a pipeline's or a sequence's is that of its last
-  command. `set -e` can't be relied on inside a source or a loop's body, so join steps with `and_then`.
+  command. dash and bash disagree about `set -e` between the steps of a source, whether it's an output's
+  or a loop's. Nothing is promised there, so join those steps with `and_then`.
 - A nested command's line is fixed when you nest it, so its helpers don't avoid names that only the
   commands around it use. Don't give a helper's name to a variable that you export to it, or that you
   keep across an `eval` of it.
@@ -132,9 +137,9 @@ command, they're `_output1_1`, `_output1_2` and so on instead, or else `_output2
   its redirections, and that otherwise fails with their status. A loop is written as the fixed form in
   meaning.stet, around your source and your body. What a shell then does with those is only tested, as
   is the choice of the helpers' names.
-- **Outputs don't hide a failure from `set -e`.** They give a command no new way to fail that POSIX says
-  to overlook, and put none of its steps where `-e` is ignored. That a shell then stops, and with what
-  status, is only tested.
+- **Outputs and loops don't hide a failure from `set -e`,** apart from one inside a source. Neither adds
+  a way to fail that POSIX says to overlook, or moves a step of yours to where `-e` is ignored. That a
+  shell then stops, with the right status and nowhere else, is only tested.
 - **Each literal arrives as one unchanged word,** however it's quoted or escaped. Only the parts that
   you marked can expand, and a program's name is never taken for a keyword or an assignment.
 - **That holds through any number of layers.** `as_word`, `in_shell` and `over_ssh` each pass on
@@ -180,8 +185,8 @@ stand-in for `ssh`. They test:
 - That output arrives unchanged, as a word or as lines, and that nothing runs after its source fails.
   They also test the order and the input of outputs, a loop's status and scope, and that helpers leave
   your variables alone. The generated scripts have outputs and loops too.
-- Where real shells stop under `set -e`. Generated scripts with outputs have to do the same as twins
-  that have ordinary commands in their place, with `-e` and without it.
+- Where real shells stop under `set -e`. Generated scripts with outputs and loops have to do the same
+  as twins that have ordinary commands in their place, with `-e` and without it.
 - That real shells run nothing when a line is cut inside any kind of token, and that a long line keeps
   its status, its `cd` and its assignments. The tests cut the line themselves, and use no terminal.
 

@@ -88,9 +88,9 @@ spec fn after_outputs(outputs: [Tree], command: Tree) -> Tree {
 }
 
 // A command that only fails, with the status of the one before it.
-spec fn failing_tree() -> Tree { :subshell(exit_tree([Item.parameter("?")])) }
-
-spec fn exit_tree(status: [Item]) -> Tree { :simple([], [literally("exit"), status]) }
+spec fn failing_tree() -> Tree {
+  :subshell(:simple([], [literally("exit"), [Item.parameter("?")]]))
+}
 
 // Helper n takes the nth output. They're joined by &&, so none is taken after one that fails.
 spec fn captures_of(outputs: [Tree]) -> Tree? {
@@ -147,23 +147,23 @@ spec fn loop_tree(name: [u8], source: Tree, body: Tree) -> Tree {
   :subshell(join(:and_then, :capture(:helper(1), source), feeding))
 }
 
-// IFS='' LC_ALL=C read -r helper
+// test "$?" = 0 && IFS='' LC_ALL=C read -r helper
 spec fn reading_tree() -> Tree {
-  :simple(
+  has_succeeded =
+    Tree.simple([], [literally("test"), [Item.parameter("?")], literally("="), literally("0")])
+  read_line = Tree.simple(
     [Setting { name: "IFS", value: [] }, Setting { name: "LC_ALL", value: literally("C") }],
     [literally("read"), literally("-r"), [Item.helper_name(1)]],
   )
+
+  join(:and_then, has_succeeded, read_line)
 }
 
-// if test -n "$helper"; then name="$helper"; body; fi </dev/null || exit "$?"
+// if test -n "$helper"; then name="$helper"; body; fi </dev/null
 spec fn round_tree(name: [u8], body: Tree) -> Tree {
   steps = join(:semicolon, :simple([Setting { name, value: [Item.helper(1)] }], []), body)
   no_input = Redirect { descriptor: 0, direction: :read, target: literally("/dev/null") }
-  join(
-    :or_else,
-    :redirected(:conditional(on_helper_tree("test", "-n"), steps, none), [no_input]),
-    exit_tree([Item.parameter("?")]),
-  )
+  :redirected(:conditional(on_helper_tree("test", "-n"), steps, none), [no_input])
 }
 
 spec fn on_helper_tree(program: [u8], option: [u8]) -> Tree {

@@ -66,18 +66,25 @@ pub fn for_each_line(name: Str, take source: any Runnable, take body: any Runnab
 
   // One helper holds the whole output, and then each line. `read` can't be given `name` itself,
   // which might be IFS or LC_ALL.
-  rounds = Script { node: :while_loop(read_line(), round(name, body.to_script())) }
+  rounds = Script { node: :while_loop(read_unless_failed(), round(name, body.to_script())) }
   feeding = on_helper("printf", `%s\n`).pipe(rounds)
 
   // An && will do here, since `set -e` sees the subshell fail.
   Script { node: :capture(:helper(1), source.to_node()) }.and_then(feeding).in_subshell()
 }
 
-fn read_line() -> Node {
+// The body's status is tested here, since `set -e` would be ignored in a body that's before an ||.
+// A `while` ends with the status of its last round, and the first round sees that of the source.
+fn read_unless_failed() -> Node {
   claim result.tree() == reading_tree()
 
+  has_succeeded = Node.simple(Command {
+    program: word_of(:literal("test")),
+    arguments: [word_of(:last_status), word_of(:literal("=")), word_of(:literal("0"))],
+  })
+
   // In a UTF-8 locale, bash joins two lines if the first ends with part of a character.
-  :simple(Command {
+  read_line = Node.simple(Command {
     environment: [
       Assignment { name: "IFS", value: word_of(:literal("")) },
       Assignment { name: "LC_ALL", value: word_of(:literal("C")) },
@@ -85,6 +92,8 @@ fn read_line() -> Node {
     program: word_of(:literal("read")),
     arguments: [word_of(:literal("-r")), word_of(:helper_name(1))],
   })
+
+  chain(has_succeeded, :and_then, read_line)
 }
 
 fn round(name: VariableName, take body: Script) -> Node {
@@ -93,14 +102,7 @@ fn round(name: VariableName, take body: Script) -> Node {
   setting = Script { node: :assignment(Assignment { name, value: word_of(:helper(1)) }) }
   unless_empty = Node.conditional([branch(on_helper("test", "-n"), setting.then(body))], none)
   no_input = Redirection { descriptor: 0, target: :read_file(word_of(:literal("/dev/null"))) }
-  chain(:redirected(unless_empty, [no_input]), :or_else, exit_with(:last_status))
-}
-
-// In a trap, dash would give a bare `exit` the status from before the trap.
-fn exit_with(take status: Part) -> Node {
-  claim result.tree() == exit_tree((old status).items())
-
-  :simple(Command { program: word_of(:literal("exit")), arguments: [word_of(status)] })
+  :redirected(unless_empty, [no_input])
 }
 
 fn on_helper(program: LiteralText, option: LiteralText) -> Script {
@@ -213,5 +215,13 @@ fn Runnable.to_node(take self) -> Node {
   condition = take captures else return node
 
   // `set -e` ignores a failure in a condition, as it does before an &&, so a subshell repeats it.
-  :conditional([Branch { condition, body: node }], :subshell(exit_with(:last_status)))
+  :conditional([Branch { condition, body: node }], fail_again())
+}
+
+fn fail_again() -> Node {
+  claim result.tree() == failing_tree()
+
+  // In a trap, dash would give a bare `exit` the status from before the trap.
+  stop = Command { program: word_of(:literal("exit")), arguments: [word_of(:last_status)] }
+  :subshell(:simple(stop))
 }

@@ -490,8 +490,8 @@ test "a loop is one command" {
   (a, b, c) = abc()
   each_line = for_each_line("x", a, b.arg(variable("x")))
   text = `( _output_1=$( a ) && printf '%s\n' "$_output_1" | `
-    + `while IFS='' LC_ALL=C read -r _output_1; do `
-    + `if test -n "$_output_1"; then x="$_output_1"; b "$x"; fi </dev/null || exit "$?"; done )`
+    + `while test "$?" = 0 && IFS='' LC_ALL=C read -r _output_1; do `
+    + `if test -n "$_output_1"; then x="$_output_1"; b "$x"; fi </dev/null; done )`
   expect each_line.line() == text
   expect each_line.redirect([input_from("f")]).pipe(c).line() == "{text} <f | c"
   expect for_each_line("_output_1", a, b).line().contains(` _output_1="$_output1_1"; `)
@@ -511,12 +511,11 @@ test "a script indents a loop's body, however short it is" {
       (
         _output_1=$( a ) &&
           printf '%s\n' "$_output_1" |
-            while IFS='' LC_ALL=C read -r _output_1; do
+            while test "$?" = 0 && IFS='' LC_ALL=C read -r _output_1; do
               if test -n "$_output_1"; then
                 x="$_output_1"
                 b
-              fi </dev/null ||
-                exit "$?"
+              fi </dev/null
             done
       )
       `

@@ -9,6 +9,7 @@ fn main() {
     the_body_gets_each_line_and_no_input(shell)
     any_line_arrives_unchanged(shell)
     the_first_failure_ends_the_loop(shell)
+    only_the_body_decides_whether_to_go_on(shell)
     the_source_ends_before_the_body_begins(shell)
     changes_last_until_the_loop_ends(shell)
     any_name_can_be_the_variable(shell)
@@ -75,6 +76,18 @@ fn the_first_failure_ends_the_loop(shell: Shell) {
 
   leaving = for_each_line("x", print_lines(["5", "6"]), command("exit").arg(variable("x")))
   shell.expect_run(leaving, "on\n", report: "echo on", status: 5)
+}
+
+fn only_the_body_decides_whether_to_go_on(shell: Shell) {
+  lines = print_lines(["a", "b", "c"])
+  shell.expect_run(command("false").then(for_each_line("x", lines, echo("x"))), "a\nb\nc\n")
+
+  is_wanted = command("test").arg(variable("x")).args(["!=", "b"])
+  for (word, printed) in [("continue", "a\nc\n"), ("break", "a\n")] {
+    script = for_each_line("x", copy lines, (copy is_wanted).or_else(command(word)).then(echo("x")))
+    shell.expect_run(script, printed)
+    shell.with_e().expect_run(script, printed)
+  }
 }
 
 fn the_source_ends_before_the_body_begins(shell: Shell) {
