@@ -1,10 +1,7 @@
 # Notes
 
 ## Open questions
-- Should a nested command's helper variables also avoid the names that only the commands around it use?
-  They can't while it's passed on as exactly its own line, a literal that rule 1 says arrives unchanged.
-  I kept that. It only matters if an outer command has a variable with a helper's very name, such as
-  `_output_1`, and then gives the nested line to `eval`, or exports the variable to it.
+None.
 
 ## Rules that must always hold
 1. Each literal that I pass arrives as exactly one unchanged word, through any number of layers.
