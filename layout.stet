@@ -265,7 +265,6 @@ fn Writer.write_link(
   claim adds(old @text, [operator_token(operator)] + grouped(node, loosest, node.tokens()), @text)
     and ends_command(@text)
 
-  proof scans_blanks(@text, " ")
   proof scans_operator(@text + " ", operator)
   @text.add(" {operator}")
   prove adds(old @text, [operator_token(operator)], @text) and may_break(@text)

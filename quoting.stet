@@ -88,7 +88,6 @@ fn double_quoted(text: Str) -> Text {
   claim if not text.has(0) { stands_for(result, literally(text)) } by {
     shell_model.reads_plainly(:double_quoted, text)
     shell_model.reads_in_turn(:unquoted, "\"", text)
-    shell_model.reads_in_turn(:unquoted, "\"" + text, "\"")
   }
 
   claim result.size > text.size and result[0] == '"'
@@ -121,10 +120,7 @@ fn single_quoted(text: Str) -> Text {
     invariant out == before_run + text.bytes[start..at]
     invariant if is_printable(text) { is_printable(before_run) }
 
-    prove if is_printable(text) and text.is_boundary(at) { is_printable(out) } by {
-      terminal_model.slice_is_printable(text, start, at)
-      joined_is_printable(before_run, text.bytes[start..at])
-    }
+    prove if is_printable(text) and text.is_boundary(at) { is_printable(out) }
 
     spec before = out
     needs_quotes = byte != '\''
@@ -132,17 +128,9 @@ fn single_quoted(text: Str) -> Text {
     if not needs_quotes { out.push('\\') }
     out.push(byte)
     if not needs_quotes {
-      prove if is_printable(text) { is_printable(out) } by {
-        joined_is_printable(before, out[before.size..])
-      }
-
       spec before_run = out
       spec start = at + 1
     } else if not is_open {
-      prove if is_printable(text) { is_printable(before + "'") } by {
-        joined_is_printable(before, "'")
-      }
-
       spec before_run = before + "'"
     }
 
@@ -151,8 +139,6 @@ fn single_quoted(text: Str) -> Text {
 
   prove if is_printable(text) { is_printable(out) and is_printable(out + "'") } by {
     terminal_model.slice_is_printable(text, start, text.size)
-    joined_is_printable(before_run, text.bytes[start..])
-    joined_is_printable(out, "'")
   }
 
   if is_open { out.push('\'') }

@@ -121,8 +121,6 @@ proof fn cut_in_braces_runs_nothing(text: [u8], size: Int) {
 
   claim runs_nothing(`{ ` + text[..size])
 
-  prove is_valid_so_far(scan(text + " "))
-
   was_valid_before(text + " ", size)
   scans_after_brace(text[..size])
   reads_after_brace(scan(text[..size]).tokens)

@@ -107,10 +107,8 @@ proof fn reads_operand(start: Level, node: Node, loosest: Precedence) {
 
   if node.needs_braces(loosest) {
     reads_block(start, [Token.open_brace], :braces(start), node)
-    reads_looser(start, tokens, :command, loosest, node.tree())
   } else {
     reads_node(start, node)
-    reads_looser(start, tokens, node.precedence(), loosest, node.tree())
   }
 }
 
