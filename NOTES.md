@@ -1,7 +1,10 @@
 # Notes
 
 ## Open questions
-None.
+- Should a comment with a line break or another control character be refused? It can't be shown as it
+  was given without breaking rule 2 or 6, so for now those characters are shown as escapes.
+- May a line run if the terminal cuts only its comments? All of its commands would have arrived, but
+  rule 8 says that it runs nothing. So for now such a line gets braces and padding, as described below.
 
 ## Rules that must always hold
 1. Each literal that I pass arrives as exactly one unchanged word, through any number of layers.
@@ -23,6 +26,8 @@ None.
     and nowhere else.
 14. Apart from inside a source, using an output or a loop never turns `set -e` off for a command that I
     built.
+15. A comment stays with the step that I put it on, however I combine that step afterwards.
+16. Anything with no comment keeps its line and its script, byte for byte.
 
 ## Other rules that a user would notice
 - Nesting means passing a command as an argument to another. Using its output isn't nesting, and adds no
@@ -46,8 +51,10 @@ None.
 - A literal with a control character, a Unicode line separator or a direction mark is written as
   `"$(printf %b '…')"`. A script keeps line breaks as they are.
 - If a literal ends with a line break, its whole line is written as `eval "$(printf %b '…')"`.
-- A line's 4,095 bytes include its quotes, its escapes and any `eval`. The braces around a longer one
-  go outside the `eval`.
+- A line's 4,095 bytes include its quotes, its escapes, its comments and any `eval`. The braces around a
+  longer one go outside the `eval`, and its comments go after both.
+- If a line is only that long because of its comments, it gets the braces too, and is padded with blanks
+  so that the closing one comes after the cut.
 - A nested command gets those braces too if its own line is that long, even in a script.
 - The three innermost layers are quoted. Any further ones are written with `printf`, so that a line
   grows with the square of its depth, and not exponentially. Linux's limit of 128 KiB on an argument
@@ -60,4 +67,14 @@ None.
   otherwise ignore the `!` when a file can't be opened.
 - A wildcard that matches nothing is passed as it is, and an unset variable gives an empty word.
 - An empty `sequence` is `true`.
-- A script doesn't set `-e`, and its lines are broken at about 80 bytes, but never inside a word.
+- A script doesn't set `-e`, and its lines are broken at about 80 bytes, but never inside a word
+  or a comment.
+- In a comment, a control character, a Unicode line separator or a direction mark is shown as `\n`, `\t`
+  or octal bytes such as `\0033`, in a script as well as in a line. A null byte is refused.
+- A step is still the same step after `redirect`, so its comments go above any braces or outputs that
+  this adds, and a later comment follows them. Any other way of combining makes a group, even a
+  `sequence` of one step.
+- In a script, a step with a comment starts a new line, unless it follows a `!`, where the comment goes
+  above that line. A group's comment goes above its braces, and that of an `if` that's written as `elif`
+  goes above the `elif`.
+- A comment on an output's source comes after that of the step that uses it, and is repeated for each use.
