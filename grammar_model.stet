@@ -26,7 +26,7 @@ pub spec fn Tree.is_redirected_subshell(self) -> Bool { self is :redirected(:sub
 
 // What a shell finds in the whole of `text`.
 pub spec fn parse(text: [u8]) -> Tree? {
-  if not is_complete(text) { return none }
+  if not is_complete(text) and scan(text).partial is not :comment { return none }
   end = try read_all(Level.new(:top), terminated(tokens_in(text)))
   if end.inside is :top { end.finished() } else { none }
 }

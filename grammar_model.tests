@@ -44,6 +44,17 @@ test "the model knows where a line break ends a command" {
   claim parse("'a\n; b'") == named("a\n; b")
 }
 
+test "the model skips a comment, as far as the end of its line" {
+  claim parse("( a ) # b") == parse("( a )") and parse("( a )") is not none
+  claim parse("x=$( a ) # b") == into_x(a())
+  claim parse("a # it's; b") == a()
+  claim parse("a # c \\\nb") == parse("a; b")
+  claim parse("a |\n  # c\n  b") == parse("a | b")
+  claim parse("a \\\n  # c\n  b") == parse("a; b")
+  claim parse("!\n# c\na") is none
+  claim parse(`{ a # b; }`) is none
+}
+
 test "the model tells keywords and assignments from other words" {
   claim parse("A=1 'B=2' C=3") == Tree.simple(
     [Setting { name: "A", value: literally("1") }],

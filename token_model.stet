@@ -35,7 +35,7 @@ pub spec type Token =
   | unknown
 
 // A token that has begun and may go on.
-pub spec type Partial = nothing | word(List<u8>) | operator(List<u8>) | comment
+pub spec type Partial = nothing | word(List<u8>) | operator(List<u8>) | after_parenthesis | comment
 
 pub spec data Scan { tokens: List<Token>, partial: Partial }
 
@@ -54,6 +54,12 @@ pub spec fn next_scan(before: Scan, byte: u8) -> Scan {
   tokens = before.tokens
   match before.partial {
     :nothing => begin_token(tokens, byte)
+    // In `a=$(b)#c`, the word goes on.
+    :after_parenthesis => if byte == '#' {
+      Scan { tokens, partial: :word([byte]) }
+    } else {
+      begin_token(tokens, byte)
+    }
     :comment => if byte == '\n' { begin_token(tokens, byte) } else { before }
     :operator(source) => if is_operator_byte(byte) {
       Scan { tokens, partial: :operator(source + [byte]) }
@@ -82,9 +88,11 @@ pub spec fn begin_token(tokens: [Token], byte: u8) -> Scan {
     ' ' => Scan { tokens, partial: :nothing }
     '\n' => Scan { tokens: after_line_break(tokens), partial: :nothing }
     ';' => Scan { tokens: tokens + [Token.joint(:semicolon)], partial: :nothing }
-    ')' => Scan { tokens: terminated(tokens) + [Token.close_parenthesis], partial: :nothing }
-    // In `a=$(b)#c`, the word goes on.
-    '#' if tokens.last() is not some(:close_parenthesis) => Scan { tokens, partial: :comment }
+    ')' => Scan {
+      tokens: terminated(tokens) + [Token.close_parenthesis],
+      partial: :after_parenthesis,
+    }
+    '#' => Scan { tokens, partial: :comment }
     else => Scan { tokens, partial: :word([byte]) }
   }
 }
