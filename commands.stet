@@ -3,7 +3,13 @@
 part of sh
 
 // A program and its arguments.
-pub type Command { environment: List<Assignment> = [], program: Word, arguments: List<Word> = [] }
+pub type Command {
+  environment: List<Assignment> = [],
+  program: Word,
+  arguments: List<Word> = [],
+  // These move to its Node when it becomes a Script.
+  comments: List<Comment> = [],
+}
 
 type Assignment { name: VariableName, value: Word }
 
@@ -17,6 +23,7 @@ spec fn Command.settings(self) -> [Setting] { @environment.map(each => each.sett
 
 spec fn Command.is_harmless(self) -> Bool {
   @environment.is_empty()
+    and @comments.is_empty()
     and @program.is_harmless(:program)
     and every argument in @arguments { argument.is_harmless(:argument) }
 }
@@ -120,6 +127,9 @@ pub type Script {
   // them.
   sources: List<Node> = [],
   node: Node,
+  // A sequence of one step is just that step's node. This is how many of the node's comments are
+  // the step's, and so come after the sequence's.
+  inner_comments: Size = 0,
 }
 
 spec fn Script.harmless_command(self) -> Command? {
@@ -141,6 +151,7 @@ type Node =
   | subshell(Node)
   // Sets a variable to a command's output.
   | capture(Part, Node)
+  | commented(List<Comment>, Uncommented)
 
 // No node is empty or is just another in disguise, so its case says what form a shell will find.
 type Nodes = List<Node> where it.size > 1
@@ -148,11 +159,19 @@ type Links = List<Link> where it.size > 0
 type Branches = List<Branch> where it.size > 0
 type Redirections = List<Redirection> where it.size > 0
 
+type Uncommented = Node where it is not :commented(_, _)
+
 // dash would drop x from `{ ( a ) >x; } >y`.
-type Redirectable = Node where it is not :redirected(:subshell(_), _)
+type Redirectable = Node where it is not :redirected(:subshell(_), _) | :commented(_, _)
 
 type Link { operator: Operator, node: Node }
-type Branch { condition: Node, body: Node }
+
+type Branch {
+  // Those of the `if` that became this `elif`.
+  comments: List<Comment> = [],
+  condition: Node,
+  body: Node,
+}
 
 table Operator | symbol: Str {
   and_then     | "&&"
@@ -187,7 +206,8 @@ pub Command is Runnable {
 
     var simple = take self
     sources = simple.take_outputs()
-    Script { sources, node: :simple(simple) }
+    comments = replace(edit simple.comments, [])
+    Script { sources, node: Node.simple(simple).under(comments) }
   }
 }
 
@@ -248,6 +268,7 @@ pub fn sequence<T: Runnable>(steps: [T]) -> Script {
   }
 
   var script = steps[0].to_script()
+  script.inner_comments = script.node.comments().size
   for at, step in steps[1..] {
     invariant operands(:semicolon, script.tree())
       == steps[..at + 1].flat_map(each => operands(:semicolon, each.to_script().tree()))
@@ -293,12 +314,15 @@ pub fn if_else(
   )
 
   first = [branch(condition, body)].list()
-  node: Node = match take otherwise.to_node() {
+  (comments, other) = otherwise.to_node().cut_comments()
+  node: Node = match take other {
     :conditional(branches, last) => {
-      proof joins_arms(first, branches, branches.size)
-      :conditional(first + branches, last)
+      var later = take branches
+      later[0].comments = comments
+      proof joins_arms(first, later, later.size)
+      :conditional(first + later, last)
     }
-    last => :conditional(first, last)
+    last => :conditional(first, last.under(comments))
   }
 
   Script { node }
@@ -311,6 +335,7 @@ fn branch(take condition: any Runnable, take body: any Runnable) -> Branch {
 fn stages_of(take node: Node) -> List<Node> {
   match take node {
     :pipeline(stages) => stages
+    :commented(comments, :pipeline(stages)) => with_first_under(stages, comments)
     other => [other]
   }
 }
@@ -318,6 +343,7 @@ fn stages_of(take node: Node) -> List<Node> {
 fn steps_of(take node: Node) -> List<Node> {
   match take node {
     :sequence(steps) => steps
+    :commented(comments, :sequence(steps)) => with_first_under(steps, comments)
     other => [other]
   }
 }
@@ -329,17 +355,20 @@ fn chain(take left: Node, operator: Operator, take right: Node) -> Node {
 
   var (first, links) = match take left {
     :chain(head, rest) => (head, rest)
+    :commented(comments, :chain(head, rest)) => (head.under(comments), rest)
     other => (other, List<Link>())
   }
 
   spec earlier = links
-  match take right {
+  (comments, next) = right.cut_comments()
+  match take next {
     :chain(head, rest) if rest.all(link => link.operator == operator) => {
-      proof merges_links(first.tree(), earlier, Link { operator, node: head }, rest, rest.size)
-      links.push(Link { operator, node: head })
+      joining = Link { operator, node: head.under(comments) }
+      proof merges_links(first.tree(), earlier, joining, rest, rest.size)
+      links.push(joining)
       links.append(rest)
     }
-    other => links.push(Link { operator, node: other })
+    other => links.push(Link { operator, node: other.under(comments) })
   }
 
   :chain(first, links)

@@ -42,7 +42,8 @@ fn substitution(text: Str) -> Text {
   opening + operand + closing
 }
 
-fn encode(text: Str) -> Text {
+// Returns printable ASCII that `printf %b` turns into `text`.
+pub fn encode(text: Str) -> Text {
   claim if not text.has(0) { prints(result, [], text) }
   claim is_printable_ascii(result)
 

@@ -12,7 +12,8 @@ fn Script.helper_stem(self) -> Text? {
   if @sources.is_empty() and not @node.has_capture() { return none }
 
   // A literal can name a variable too, in a nested command or as an argument of `read` or `export`.
-  // No quote or escape changes the characters of a name, so a draft shows them all.
+  // No quote or escape changes the characters of a name, so a draft shows them all. It has none
+  // of this line's comments, which mustn't change the rest of it.
   var draft = Writer { layout: :line }
   draft.write(@to_node().named("_"))
   unused_stem(draft.text)
@@ -43,6 +44,7 @@ fn Node.has_capture(self) -> Bool {
     :simple(_) | :assignment(_) => false
     :redirected(inner, _) => inner.has_capture()
     :negation(inner) | :subshell(inner) => inner.has_capture()
+    :commented(_, inner) => inner.has_capture()
     :pipeline(nodes) | :sequence(nodes) => nodes.any(node => node.has_capture())
     :chain(first, links) => first.has_capture() or links.any(link => link.node.has_capture())
     :conditional(branches, otherwise) => branches.any(
@@ -87,6 +89,7 @@ fn Node.named(self, stem: Str) -> Node {
     :while_loop(condition, body) => :while_loop(condition.named(stem), body.named(stem))
     :subshell(inner) => :subshell(inner.named(stem))
     :capture(variable, source) => :capture(variable.named(stem), source.named(stem))
+    :commented(comments, inner) => inner.named(stem).under(comments)
   }
 }
 
@@ -96,7 +99,11 @@ fn named_branches(branches: [Branch], stem: Str) -> List<Branch> {
 
   var named = List<Branch>()
   for each in branches {
-    named.push(Branch { condition: each.condition.named(stem), body: each.body.named(stem) })
+    named.push(Branch {
+      ..each,
+      condition: each.condition.named(stem),
+      body: each.body.named(stem),
+    })
   }
 
   proof names_arms(branches, named, branches.size, stem)

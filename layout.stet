@@ -11,7 +11,7 @@ const max_pasted_size = 4095
 type Layout = line | script
 
 // Returns a single line, which has no line breaks or other control characters. If it's too long for
-// a terminal, it runs nothing unless it arrives whole.
+// a terminal, it runs nothing unless it arrives whole. Any comments are at its end.
 pub fn Runnable.line(self) -> Text {
   claim runs(result, with_names(@to_script().tree(), @to_script().helper_stem()))
   claim passed_on(result) == result or runs_nothing(passed_on(result))
@@ -25,7 +25,7 @@ pub fn Runnable.line(self) -> Text {
 
   var writer = Writer { layout: :line }
   writer.write_script(@to_script())
-  whole_or_nothing(without_line_breaks(writer.text))
+  whole_or_nothing(without_line_breaks(writer.text), line_ending(writer.comments))
 }
 
 // Returns an indented script that does the same as `line`, and is ready to be saved as a file.
@@ -55,7 +55,7 @@ fn without_line_breaks(take text: Text) -> Text {
 }
 
 // A shell runs nothing in braces until it has read the closing one.
-fn whole_or_nothing(take line: Text) -> Text {
+fn whole_or_nothing(take line: Text, ending: Str) -> Text {
   spec is_list = is_open_list(old line) and not (old line).has('\n')
   claim if is_list { parse(result) == parse(old line) } by { parses_in_braces(old line) }
   claim if is_list {
@@ -68,14 +68,18 @@ fn whole_or_nothing(take line: Text) -> Text {
 
   claim if is_printable(old line) { is_printable(result) }
 
-  if line.size > max_pasted_size { "\{ {line}; }" } else { line }
+  if line.size + ending.size <= max_pasted_size { return line + ending }
+
+  // Comments can only follow the closing brace, so blanks push that past the cut if need be.
+  padding = " ".repeat(max(max_pasted_size - `{ `.size - line.size, 0))
+  "\{ {line}{padding}; }{ending}"
 }
 
 // From the form that binds most tightly to the one that binds least.
 type Precedence = command | redirected | pipeline | negation | chain | sequence
 
 fn Node.precedence(self) -> Precedence {
-  match self {
+  match @uncommented() {
     :simple(_) | :conditional(_, _) | :while_loop(_, _) | :subshell(_) => :command
     // Without braces, bash would make the assignment before a redirection, and even if that fails.
     :redirected(_, _) | :assignment(_) | :capture(_, _) => :redirected
@@ -83,6 +87,7 @@ fn Node.precedence(self) -> Precedence {
     :negation(_) => :negation
     :chain(_, _) => :chain
     :sequence(_) => :sequence
+    :commented(_, _) => panic("a node's comments are all in one list")
   }
 }
 
@@ -91,7 +96,7 @@ fn Node.needs_braces(self, loosest: Precedence) -> Bool { Int(@precedence()) > I
 // The loosest form that this may take after a !. bash ignores the ! in `! { a; } <x` if the
 // redirection fails, so a redirected compound command needs braces around it.
 fn Node.loosest_negated(self) -> Precedence {
-  if self is :pipeline(_) | :assignment(_) | :redirected(:simple(_), _) {
+  if @uncommented() is :pipeline(_) | :assignment(_) | :redirected(:simple(_), _) {
     :pipeline
   } else {
     :command
@@ -108,6 +113,8 @@ type Writer {
   text: Text = "",
   // The most layers in any word that has been written.
   layers: Size = 0,
+  // The comments on the steps that have been written.
+  comments: List<Comment> = [],
 }
   claim is_printable(@text)
 
@@ -151,7 +158,8 @@ fn Writer.write(edit self, node: Node) {
   was_spread = @is_spread
 
   // allow(may-not-terminate): each round of this recursion goes one level down a finite tree.
-  if was_spread and node is not :sequence(_) | :conditional(_, _) | :while_loop(_, _) {
+  if was_spread
+      and node is not :sequence(_) | :conditional(_, _) | :while_loop(_, _) | :commented(_, _) {
     @is_spread = @begins_round or not @fits(node)
   }
 
@@ -237,6 +245,10 @@ fn Writer.write(edit self, node: Node) {
       @write_body(source, terminator: " ")
       @text.add(")")
     }
+    :commented(comments, inner) => {
+      @comments.extend(comments)
+      @write(inner)
+    }
   }
 
   @is_spread = was_spread
@@ -289,6 +301,7 @@ fn Writer.write_conditional(edit self, branches: [Branch], otherwise: Node?) {
   for index, next in branches {
     invariant adds(old @text, branch_tokens(branches, index), @text) and is_ready(@text)
 
+    @comments.extend(next.comments)
     @write_block(if index == 0 { "if" } else { "elif" }, next.condition, "then")
     @write_body(next.body)
   }

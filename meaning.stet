@@ -25,6 +25,7 @@ spec fn Node.tree(self) -> Tree {
     :while_loop(condition, body) => :while_loop(condition.tree(), body.tree())
     :subshell(inner) => :subshell(inner.tree())
     :capture(variable, source) => :capture(variable.as_variable(), source.tree())
+    :commented(_, inner) => inner.tree()
   }
 }
 

@@ -9,7 +9,7 @@ pub fn Runnable.as_word(take self) -> Word {
 
   var writer = Writer { layout: :line }
   writer.write_script(@to_script())
-  line = whole_or_nothing(without_line_breaks(writer.text))
+  line = whole_or_nothing(without_line_breaks(writer.text), line_ending(writer.comments))
   Word { parts: [:literal(line)], layers: writer.layers + 1 }
 }
 

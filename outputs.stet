@@ -198,7 +198,7 @@ fn Redirection.move_outputs(edit self, edit sources: List<Node>) {
 fn Runnable.to_node(take self) -> Node {
   claim result.tree() == (old self).to_script().tree()
 
-  Script { sources, node } = @to_script()
+  Script { sources, node, .. } = @to_script()
   spec outputs = trees_of(sources)
   var captures: Node? = none
   for at, source in take sources {
@@ -214,8 +214,11 @@ fn Runnable.to_node(take self) -> Node {
 
   condition = take captures else return node
 
+  // The step now begins with its outputs.
+  (comments, body) = node.cut_comments()
+
   // `set -e` ignores a failure in a condition, as it does before an &&, so a subshell repeats it.
-  :conditional([Branch { condition, body: node }], fail_again())
+  Node.conditional([Branch { condition, body }], fail_again()).under(comments)
 }
 
 fn fail_again() -> Node {

@@ -131,8 +131,9 @@ pub fn Runnable.redirect(take self, redirections: [Redirection]) -> Script {
     redirection.move_outputs(edit sources)
   }
 
-  node = take script.node
+  // It's still the same step, so its comments stay on the whole of it.
+  (comments, node) = script.node.cut_comments()
   proof is_redirected_subshell_as_tree(node)
   inner: Node = if node is :redirected(:subshell(_), _) { :subshell(node) } else { node }
-  Script { sources, node: :redirected(inner, applied) }
+  Script { ..script, sources, node: Node.redirected(inner, applied).under(comments) }
 }

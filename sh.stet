@@ -13,6 +13,7 @@ part redirections
 part nesting
 part outputs
 part helpers
+part comments
 part layout
 part meaning
 part proofs/tokens
@@ -44,7 +45,7 @@ pub type Problem = null_byte | invalid_variable_name | needs_one_word
 Problem is Shown {
   fn text(self) -> LogLine {
     match self {
-      :null_byte => "a shell word can't contain a null byte"
+      :null_byte => "a word or a comment can't contain a null byte"
       :invalid_variable_name => "a variable's name is letters, digits and _, with no digit first"
       :needs_one_word =>
         "a path, a value or a destination is one word, so it can't have a wildcard or $@"

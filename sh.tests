@@ -521,3 +521,105 @@ test "a script indents a loop's body, however short it is" {
       `
       + "\n"
 }
+
+test "a line ends with its comments, in the order of their steps" {
+  restart = command("systemctl", ["restart", "app"])
+  expect restart.comment("CHG-1042").line() == "systemctl restart app # CHG-1042"
+
+  stop = command("systemctl", ["stop", "app"]).comment("stop first")
+  start = command("systemctl", ["start", "app"]).comment("don't skip this")
+  expect sequence([stop, command("sync"), start]).line()
+    == "systemctl stop app; sync; systemctl start app # stop first; don't skip this"
+
+  remove = command("rm", ["-r", "cache"]).comment("rebuilt at start")
+  expect if_then(command("test", ["-d", "cache"]), remove).comment("clear the cache").line()
+    == "if test -d cache; then rm -r cache; fi # clear the cache; rebuilt at start"
+
+  expect command("echo", ["a", "b"]).pipe(command("wc", ["-w"]).comment("count")).line()
+    == "echo a b | wc -w # count"
+}
+
+test "an empty comment is the same as none" {
+  restart = command("systemctl", ["restart", "app"])
+  expect restart.comment("").line() == "systemctl restart app"
+  expect restart.comment("").script() == "#!/bin/sh\nsystemctl restart app\n"
+  expect restart.to_script().comment("").comment("a").comment("").line()
+    == "systemctl restart app # a"
+}
+
+test "a step is the same step after it's given more" {
+  (a, b, _) = abc()
+  log = [output_to("log")]
+  expect command("echo", ["hi"]).comment("one").comment("two").redirect(log).line()
+    == "echo hi >log # one; two"
+  expect a.comment("one").arg("x").env("V", "1").comment("two").line() == "V=1 a x # one; two"
+  expect a.then(b).comment("one").redirect(log).comment("two").line() == `{ a; b; } >log # one; two`
+}
+
+test "a group's comments come first, even if it has one step" {
+  (a, b, _) = abc()
+  step = a.comment("step")
+  expect step.then(b).comment("one").comment("two").line() == "a; b # one; two; step"
+  expect step.negated().comment("group").line() == "! a # group; step"
+  expect sequence([step]).comment("one").redirect([output_to("log")]).comment("two").line()
+    == "a >log # one; two; step"
+}
+
+test "a comment adds no braces, and doesn't keep an if from becoming an elif" {
+  (a, b, c) = abc()
+  expect a.pipe(b).comment("1").pipe(b.pipe(c).comment("2")).line() == "a | b | b | c # 1; 2"
+  expect a.or_else(b).comment("1").and_then(b.and_then(c).comment("2")).line()
+    == "a || b && b && c # 1; 2"
+  expect a.pipe(b).comment("1").negated().line() == "! a | b # 1"
+  expect if_else(a, b, if_then(b.comment("2"), c).comment("1")).line()
+    == "if a; then b; elif b; then c; fi # 1; 2"
+}
+
+test "a nested command takes its comments with it" {
+  check = command("uptime").comment("load").over_ssh("web1").comment("check web1")
+  expect check.line() == "ssh -- web1 'uptime # load' # check web1"
+  expect check.in_shell().line() == `sh -c "ssh -- web1 'uptime # load' # check web1"`
+}
+
+test "the comments of outputs and loops come in the order that they're written" {
+  (a, b, _) = abc()
+  link = output_of(command("readlink", ["current"]))
+  expect command("cd").arg(link).comment("the live release").line()
+    == `if _output_1=$( readlink current ); then cd "$_output_1"; else ( exit "$?" ); fi`
+      + " # the live release"
+
+  path = output_of(a.comment("path"))
+  group = a.comment("first").then(b).comment("group").redirect([output_to(path)])
+  expect group.line().ends_with("fi # group; path; first")
+  expect for_each_line("x", a.comment("source"), b.comment("body")).comment("loop").line()
+    == for_each_line("x", a, b).line() + " # loop; source; body"
+}
+
+test "a comment doesn't change the helpers' names, or go inside an eval" {
+  (a, b, _) = abc()
+  step = each(a.arg(output_of(b)), a.arg("one\n"))
+  expect step.comment("_output_1").line() == "{step.line()} # _output_1"
+}
+
+test "a comment is shown as it's given, apart from control characters" {
+  (a, _, _) = abc()
+  text = each(" ", `it's "$5" \`, "$(id) `id` !! # ; é 😀", "x".repeat(200))
+  expect a.comment(text).line() == "a # {text}"
+  expect a.comment("one\nid\t\r\u{202e}").line() == `a # one\nid\t\0015\0342\0200\0256`
+}
+
+test "a null byte is refused in a comment" {
+  (a, b, _) = abc()
+  expect a.comment("x\0") fails :null_byte
+  expect a.then(b).comment("\0") fails :null_byte
+}
+
+test "a line that its comments make too long is closed after the cut" {
+  (a, _, _) = abc()
+  fits = "é".repeat(2045) + "x"
+  expect a.comment(fits).line() == "a # {fits}" and a.comment(fits).line().size == 4095
+  expect a.comment("{fits}x").line() == "\{ a{" ".repeat(4092)}; } # {fits}x"
+
+  long = a.arg("x".repeat(4094))
+  expect long.comment("why").line() == "{long.line()} # why"
+}

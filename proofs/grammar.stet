@@ -96,6 +96,7 @@ proof fn reads_node(start: Level, node: Node) {
       item = variable.as_variable()
       reads_block(start, [Token.open_capture(item)], :capture(start, item), source)
     }
+    :commented(_, inner) => reads_node(start, inner)
   }
 }
 

@@ -26,6 +26,7 @@ spec fn Node.tokens(self) -> [Token] {
     :capture(variable, source) => [Token.open_capture(variable.as_variable())]
       + source.tokens()
       + [semicolon(), Token.close_parenthesis]
+    :commented(_, inner) => inner.tokens()
   }
 }
 
