@@ -100,3 +100,29 @@ fn line_ending(comments: [Comment]) -> Text {
 
   ending
 }
+
+// The comments that a script puts above the line where this begins. They're its own, and then those
+// of the steps in it that begin on that line whatever the layout.
+fn Node.opening_comments(self) -> List<Comment> {
+  // allow(may-not-terminate): each round of this recursion goes one level down a finite tree.
+  match self {
+    :commented(comments, inner) => comments + inner.opening_comments()
+    :redirected(inner, _) => inner.opening_comments_as(:command)
+    :pipeline(stages) => stages[0].opening_comments_as(:redirected)
+    // A line can't be broken after a !.
+    :negation(inner) => inner.opening_comments_as(inner.loosest_negated())
+    :chain(first, _) => first.opening_comments_as(:negation)
+    :sequence(steps) => steps[0].opening_comments()
+    :simple(_)
+      | :assignment(_)
+      | :conditional(_, _)
+      | :while_loop(_, _)
+      | :subshell(_)
+      | :capture(_, _) => []
+  }
+}
+
+// The same for an operand. If it's put in braces, the steps in it begin on later lines.
+fn Node.opening_comments_as(self, loosest: Precedence) -> List<Comment> {
+  if @needs_braces(loosest) { @comments() } else { @opening_comments() }
+}

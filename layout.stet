@@ -142,11 +142,13 @@ fn Writer.write_whole(edit self, node: Node) {
     @text == old @text + simple.unquoted()
   }
 
+  @write_comments(node.opening_comments())
   @write(node)
   proof parses(@text, node)
   proof scans_line_break(@text, "")
 }
 
+// Whatever began this line has already written the node's opening comments above it.
 fn Writer.write(edit self, node: Node) {
   proved require is_ready(@text)
 
@@ -160,7 +162,7 @@ fn Writer.write(edit self, node: Node) {
   // allow(may-not-terminate): each round of this recursion goes one level down a finite tree.
   if was_spread
       and node is not :sequence(_) | :conditional(_, _) | :while_loop(_, _) | :commented(_, _) {
-    @is_spread = @begins_round or not @fits(node)
+    @is_spread = @begins_round or not @fits(node, comments_above: node.opening_comments().size)
   }
 
   match node {
@@ -219,7 +221,11 @@ fn Writer.write(edit self, node: Node) {
         invariant adds(old @text, sequence_tokens(steps, index), @text)
         invariant if index == 0 { is_ready(@text) } else { ends_command(@text) }
 
-        if index > 0 { @separate("; ") }
+        if index > 0 {
+          @separate("; ")
+          @write_comments(step.opening_comments())
+        }
+
         @write(step)
       }
     }
@@ -261,7 +267,12 @@ fn Writer.write_operand(edit self, node: Node, loosest: Precedence) {
 
   claim adds(old @text, grouped(node, loosest, node.tokens()), @text) and ends_command(@text)
 
-  if node.needs_braces(loosest) { @write_block(`{`, node, "}") } else { @write(node) }
+  if node.needs_braces(loosest) {
+    @comments.extend(node.comments())
+    @write_block(`{`, node.uncommented(), "}")
+  } else {
+    @write(node)
+  }
 }
 
 // Writes an operator and what follows it. A line can only be broken after the operator.
@@ -280,12 +291,13 @@ fn Writer.write_link(
   proof scans_operator(@text + " ", operator)
   @text.add(" {operator}")
   prove adds(old @text, [operator_token(operator)], @text) and may_break(@text)
-  if @is_spread and node.needs_braces(loosest) {
+  if @is_spread and node.needs_braces(loosest) and node.comments().is_empty() {
     proof scans_blanks(@text, " ")
     @text.add(" ")
   } else {
     @indent = outer_indent + 1
     @separate(" ")
+    @write_comments(node.opening_comments_as(loosest))
   }
 
   @write_operand(node, loosest)
@@ -302,6 +314,7 @@ fn Writer.write_conditional(edit self, branches: [Branch], otherwise: Node?) {
     invariant adds(old @text, branch_tokens(branches, index), @text) and is_ready(@text)
 
     @comments.extend(next.comments)
+    @write_comments(next.comments)
     @write_block(if index == 0 { "if" } else { "elif" }, next.condition, "then")
     @write_body(next.body)
   }
@@ -349,6 +362,7 @@ fn Writer.write_body(edit self, body: Node, terminator: Str = "; ") {
 
   @indent += 1
   @separate(" ")
+  @write_comments(body.opening_comments())
   @write(body)
   @indent -= 1
   @separate(terminator)
@@ -374,10 +388,28 @@ fn Writer.separate(edit self, separator: Str) {
   if @is_spread { @text.add("\n{"  ".repeat(@indent)}") } else { @text.add(separator) }
 }
 
-fn Writer.fits(self, node: Node) -> Bool {
+// Gives each comment a line of its own. What's being kept on one line has no room for them, so its
+// comments are above that line in a script, and otherwise at its end.
+fn Writer.write_comments(edit self, comments: [Comment]) {
+  proved require is_between_tokens(@text), may_break(@text)
+
+  claim adds(old @text, [], @text) and is_between_tokens(@text)
+  claim if comments.is_empty() or not @is_spread { @text == old @text }
+
+  if not @is_spread { return }
+  for comment in comments {
+    invariant adds(old @text, [], @text) and is_between_tokens(@text)
+
+    @text.add("# {comment.text}\n{"  ".repeat(@indent)}")
+  }
+}
+
+// Whether `node` can be kept on this line. That takes room for it, and no comments in it but those
+// that are already above the line.
+fn Writer.fits(self, node: Node, comments_above: Size = 0) -> Bool {
   var trial = Writer { layout: @layout }
   trial.write(node)
-  @has_room_for(trial.text)
+  trial.comments.size == comments_above and @has_room_for(trial.text)
 }
 
 fn Writer.has_room_for(self, text: Str) -> Bool {

@@ -623,3 +623,97 @@ test "a line that its comments make too long is closed after the cut" {
   long = a.arg("x".repeat(4094))
   expect long.comment("why").line() == "{long.line()} # why"
 }
+
+// The script of `step`, after its first line and without its last line break.
+fn body_of(step: any Runnable) -> Text {
+  script = step.script()
+  body = script.strip_prefix("#!/bin/sh\n")?.strip_suffix("\n") else panic("not a script: {script}")
+  body
+}
+
+test "a script has each comment on a line above its step" {
+  restart = command("systemctl", ["restart", "app"])
+  expect body_of(restart.comment("CHG-1042")) == "# CHG-1042\nsystemctl restart app"
+
+  stop = command("systemctl", ["stop", "app"]).comment("stop first")
+  start = command("systemctl", ["start", "app"]).comment("don't skip this")
+  expect body_of(sequence([stop, command("sync"), start]))
+    == "# stop first\nsystemctl stop app\nsync\n# don't skip this\nsystemctl start app"
+
+  remove = command("rm", ["-r", "cache"]).comment("rebuilt at start")
+  expect body_of(if_then(command("test", ["-d", "cache"]), remove).comment("clear the cache"))
+    == "# clear the cache\nif test -d cache; then\n  # rebuilt at start\n  rm -r cache\nfi"
+
+  expect body_of(command("uptime").comment("load").over_ssh("web1").comment("check web1"))
+    == "# check web1\nssh -- web1 'uptime # load'"
+  expect body_of(command("echo", ["hi"]).comment("one").comment("two").redirect([output_to("log")]))
+    == "# one\n# two\necho hi >log"
+}
+
+test "a script's comment is one line, whatever its text" {
+  (a, _, _) = abc()
+  long = "word ".repeat(50)
+  expect body_of(a.comment(long)) == "# {long}\na"
+  expect body_of(a.comment("one\nid")) == `# one\nid` + "\na"
+}
+
+test "a step with a comment starts a new line, unless it follows a !" {
+  (a, b, c) = abc()
+  expect body_of(command("echo", ["a", "b"]).pipe(command("wc", ["-w"]).comment("count")))
+    == "echo a b |\n  # count\n  wc -w"
+  expect body_of(if_then(a.comment("1"), b)) == "if\n  # 1\n  a\nthen\n  b\nfi"
+  expect body_of(a.comment("1").in_subshell()) == "(\n  # 1\n  a\n)"
+  expect body_of(a.comment("3").pipe(b).comment("2").negated().or_else(c).comment("1"))
+    == "# 1\n# 2\n# 3\n! a | b || c"
+  expect body_of(a.and_then(b.comment("1").negated())) == "a &&\n  # 1\n  ! b"
+}
+
+test "a group's comment goes above its braces, and its steps' go inside them" {
+  (a, b, c) = abc()
+  group = b.then(c).comment("group")
+  expect body_of(a.or_else(group)) == "a ||\n  # group\n  \{ b; c; }"
+  expect body_of(group.redirect([output_to("log")])) == "# group\n\{ b; c; } >log"
+  expect body_of(group.negated()) == "# group\n! \{ b; c; }"
+  expect body_of(a.or_else(b.comment("step").then(c))) == "a || \{\n  # step\n  b\n  c\n}"
+}
+
+test "a group that's merged into a longer one keeps its comment where it begins" {
+  (a, b, c) = abc()
+  expect body_of(a.then(b.then(c).comment("1"))) == "a\n# 1\nb\nc"
+  expect body_of(a.pipe(b.pipe(c).comment("1"))) == "a |\n  # 1\n  b |\n  c"
+  expect body_of(a.or_else(b.or_else(c).comment("1"))) == "a ||\n  # 1\n  b ||\n  c"
+  expect body_of(if_else(a, b, if_then(b, c).comment("1")))
+    == "if a; then\n  b\n# 1\nelif b; then\n  c\nfi"
+}
+
+test "a comment goes above a step's first output, and above a whole loop" {
+  (a, b, _) = abc()
+  link = output_of(command("readlink", ["current"]))
+  expect body_of(command("cd").arg(link).comment("the live release")) == `
+    # the live release
+    if _output_1=$( readlink current ); then
+      cd "$_output_1"
+    else
+      ( exit "$?" )
+    fi
+    `
+  expect body_of(a.comment("1").redirect([output_to(link)]))
+    == "# 1\n{body_of(a.redirect([output_to(link)]))}"
+  expect body_of(for_each_line("x", a.comment("source"), b.comment("body")).comment("loop")) == `
+    # loop
+    (
+      _output_1=$(
+        # source
+        a
+      ) &&
+        printf '%s\n' "$_output_1" |
+          while test "$?" = 0 && IFS='' LC_ALL=C read -r _output_1; do
+            if test -n "$_output_1"; then
+              x="$_output_1"
+              # body
+              b
+            fi </dev/null
+          done
+    )
+    `
+}
