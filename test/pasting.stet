@@ -17,6 +17,7 @@ fn main() {
     io.with_temp_folder(folder => a_long_line_passes_through_layers(shell, folder))
     io.with_temp_folder(folder => a_cut_loop_does_not_begin(shell, folder))
     io.with_temp_folder(folder => no_cut_runs_anything(shell, folder))
+    io.with_temp_folder(folder => a_line_with_a_cut_comment_runs_nothing(shell, folder))
   }
 }
 
@@ -93,6 +94,20 @@ fn no_cut_runs_anything(shell: Shell, folder: Path) {
       }
     }
   }
+}
+
+// The cut would fall at each byte of the comment in turn, and then of the command's end.
+fn a_line_with_a_cut_comment_runs_nothing(shell: Shell, folder: Path) {
+  for size in max_line_size + 1 - "echo  # é; }".size..=max_line_size {
+    text = "a".repeat(size)
+    line = sh.command("echo", [text]).comment("é; }").line()
+    expect_nothing_runs(shell, line, folder)
+    shell.expect_output(line, folder, "{text}\n")
+  }
+
+  short = sh.command("echo", ["a"]).comment("why ".repeat(2000)).line()
+  expect_nothing_runs(shell, short, folder)
+  shell.expect_output(short, folder, "a\n")
 }
 
 fn after_padding(size: Size, way: Int, ending: sh.Script) -> sh.Script {

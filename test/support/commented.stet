@@ -3,6 +3,11 @@
 import random
 import sh { Runnable, command, output_of }
 
+// Defines the one program that the scripts use. It passes on its input before it prints its name,
+// so the output has a fixed order.
+pub const define_step =
+  `step() { while read -r line; do echo "$line"; done; echo "$1"; return "$2"; }`
+
 // A comment, and the line that its step has by itself.
 pub data Placement { comment: Text, step: Text }
 
