@@ -42,6 +42,8 @@ fn comment_of(text: Str) -> Comment? {
   if text.is_empty() { return none }
   var shown = ""
   for char in text.chars {
+    invariant is_printable(shown) and not shown.has('\n')
+
     if char.is_unsafe_to_print() {
       shown.add(escapes.encode("{char}"))
     } else {
@@ -74,6 +76,13 @@ fn Node.under(take self, take comments: List<Comment>) -> Node {
 // A list that's merged into a longer one leaves its comments with its first node, which is where it
 // begins.
 fn with_first_under(take nodes: Nodes, take comments: List<Comment>) -> Nodes {
+  claim result.size == (old nodes).size
+  claim every joint: Joint {
+    joined_tree(joint, result, result.size) == joined_tree(joint, old nodes, result.size)
+  } by {
+    joins_same_trees(joint, old nodes, result, result.size)
+  }
+
   var commented = take nodes
 
   // The first node may be large, so a placeholder saves copying it.
@@ -92,8 +101,13 @@ fn Node.uncommented(self) -> read Node {
 
 // What follows a line that has `comments`.
 fn line_ending(comments: [Comment]) -> Text {
+  claim is_line_ending(result) and is_printable(result)
+  claim result.is_empty() == comments.is_empty()
+
   var ending = ""
   for at, comment in comments {
+    invariant is_line_ending(ending) and is_printable(ending) and ending.is_empty() == (at == 0)
+
     ending.add(if at == 0 { " # " } else { "; " })
     ending.add(comment.text)
   }

@@ -43,7 +43,7 @@ pub fn Runnable.script(self) -> Text {
 fn without_line_breaks(take text: Text) -> Text {
   proved require is_printable(text), text.bytes.last() != '\n'
 
-  claim if parse(old text) is some(tree) and ends_command(old text) {
+  claim if parse(old text) is some(tree) and is_open_list(old text) {
     runs(result, tree) and is_open_list(result)
   } by {
     if result != old text { parses_eval(result.bytes["eval ".size..], old text) }
@@ -56,22 +56,32 @@ fn without_line_breaks(take text: Text) -> Text {
 
 // A shell runs nothing in braces until it has read the closing one.
 fn whole_or_nothing(take line: Text, ending: Str) -> Text {
+  proved require is_line_ending(ending), is_printable(ending)
+
   spec is_list = is_open_list(old line) and not (old line).has('\n')
-  claim if is_list { parse(result) == parse(old line) } by { parses_in_braces(old line) }
+  claim if is_list { parse(result) == parse(old line) }
   claim if is_list {
     passed_on(result) == result or runs_nothing(passed_on(result))
-  } by {
-    if result != old line {
-      cut_in_braces_runs_nothing(old line, max_pasted_size - `{ `.size)
-    }
   }
 
   claim if is_printable(old line) { is_printable(result) }
+  claim if not (old line).has('\n') { not result.has('\n') }
 
-  if line.size + ending.size <= max_pasted_size { return line + ending }
+  if line.size + ending.size <= max_pasted_size {
+    proof if is_list { parses_with_ending(line, ending) }
+    return line + ending
+  }
 
   // Comments can only follow the closing brace, so blanks push that past the cut if need be.
-  padding = " ".repeat(max(max_pasted_size - `{ `.size - line.size, 0))
+  before_cut = max_pasted_size - `{ `.size
+  padding = " ".repeat(max(before_cut - line.size, 0))
+  proof if is_list {
+    parses_with_padding(line, padding)
+    parses_in_braces(line.bytes + padding)
+    parses_with_ending(`{ ` + line.bytes + padding + "; }", ending)
+    cut_in_braces_runs_nothing(line.bytes + padding, before_cut)
+  }
+
   "\{ {line}{padding}; }{ending}"
 }
 
@@ -122,9 +132,9 @@ fn Writer.write_script(edit self, script: Script) {
   proved require is_between_tokens(@text), tokens_in(@text).is_empty()
 
   spec tree = with_names(script.tree(), script.helper_stem())
-  claim parse(@text) == tree and parse(@text + "\n") == tree and ends_command(@text)
+  claim parse(@text) == tree and parse(@text + "\n") == tree and is_open_list(@text)
   claim if script.harmless_command() is some(simple) and not old @is_spread {
-    @text == old @text + simple.unquoted()
+    @text == old @text + simple.unquoted() and @comments == old @comments
   }
 
   if script.helper_stem() is some(stem) {
@@ -137,9 +147,9 @@ fn Writer.write_script(edit self, script: Script) {
 fn Writer.write_whole(edit self, node: Node) {
   proved require is_between_tokens(@text), tokens_in(@text).is_empty()
 
-  claim parse(@text) == node.tree() and parse(@text + "\n") == node.tree() and ends_command(@text)
+  claim parse(@text) == node.tree() and parse(@text + "\n") == node.tree() and is_open_list(@text)
   claim if node is :simple(simple) and simple.is_harmless() and not old @is_spread {
-    @text == old @text + simple.unquoted()
+    @text == old @text + simple.unquoted() and @comments == old @comments
   }
 
   @write_comments(node.opening_comments())
@@ -154,7 +164,7 @@ fn Writer.write(edit self, node: Node) {
 
   claim adds(old @text, node.tokens(), @text) and ends_command(@text)
   claim if node is :simple(simple) and simple.is_harmless() and not old @is_spread {
-    @text == old @text + simple.unquoted()
+    @text == old @text + simple.unquoted() and @comments == old @comments
   }
 
   was_spread = @is_spread
@@ -312,9 +322,10 @@ fn Writer.write_conditional(edit self, branches: [Branch], otherwise: Node?) {
   @begins_round = false
   for index, next in branches {
     invariant adds(old @text, branch_tokens(branches, index), @text) and is_ready(@text)
+    invariant if index > 0 { may_break(@text) }
 
     @comments.extend(next.comments)
-    @write_comments(next.comments)
+    if index > 0 { @write_comments(next.comments) }
     @write_block(if index == 0 { "if" } else { "elif" }, next.condition, "then")
     @write_body(next.body)
   }
@@ -400,6 +411,7 @@ fn Writer.write_comments(edit self, comments: [Comment]) {
   for comment in comments {
     invariant adds(old @text, [], @text) and is_between_tokens(@text)
 
+    proof scans_comment_line(@text, comment.text, "  ".repeat(@indent))
     @text.add("# {comment.text}\n{"  ".repeat(@indent)}")
   }
 }

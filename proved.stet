@@ -22,6 +22,17 @@ pub proof fn literals_arrive_unchanged(program: Text, arguments: [Text]) {
   }
 }
 
+// Whatever a comment says, a shell finds just the command that it's on.
+pub proof fn comments_run_nothing(program: Text, arguments: [Text], text: Text) {
+  spec tree = literal_command([program] + arguments)
+  claim if sh.command(program, arguments) returns plain
+      and plain.comment(text) returns built
+      and built.line() returns line
+      and built.script() returns script {
+    runs(line, tree) and parse(script) == tree
+  }
+}
+
 pub type Layer = shell(List<Text>) | ssh(Text, List<Text>)
 
 spec fn Layer.texts(self) -> [Text] {

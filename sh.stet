@@ -21,6 +21,7 @@ part proofs/grammar
 part proofs/merging
 part proofs/cutting
 part proofs/helpers
+part proofs/comments
 
 import ./escapes
 import ./grammar_model {

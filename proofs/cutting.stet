@@ -4,7 +4,9 @@
 part of sh
 
 // Whether `text` is a list of commands that a ; can follow.
-spec fn is_open_list(text: [u8]) -> Bool { parse(text) is not none and ends_command(text) }
+spec fn is_open_list(text: [u8]) -> Bool {
+  parse(text) is not none and is_complete(text) and ends_command(text)
+}
 
 proof fn scans_after_brace(text: [u8]) {
   decreases text.size
@@ -65,7 +67,7 @@ proof fn reads_after_brace(tokens: [Token]) {
 proof fn parses_in_braces(text: [u8]) {
   require is_open_list(text)
 
-  claim parse(`{ ` + text + "; }") == parse(text)
+  claim parse(`{ ` + text + "; }") == parse(text) and is_complete(`{ ` + text + "; }")
 
   scans_after_brace(text)
   scans_byte_after_brace(scan(text), ' ')

@@ -267,7 +267,7 @@ proof fn parses_eval(argument: [u8], text: [u8]) {
   require stands_for(argument, literally(text)), argument.size > 0
 
   claim if parse(text) is some(tree) { runs("eval " + argument, tree) }
-  claim not awaits_command(tokens_in("eval " + argument))
+  claim is_complete("eval " + argument) and not awaits_command(tokens_in("eval " + argument))
 
   words = [literally("eval"), literally(text)]
   shell_model.reads_plainly(:unquoted, "eval")
