@@ -7,8 +7,8 @@ pub type Command {
   environment: List<Assignment> = [],
   program: Word,
   arguments: List<Word> = [],
-  // These move to its Node when it becomes a Script.
-  comments: List<Comment> = [],
+  // These move out when it becomes a Script. They're boxed, since every Node is as large as this.
+  comments: Box<List<Comment>>? = none,
 }
 
 type Assignment { name: VariableName, value: Word }
@@ -23,7 +23,7 @@ spec fn Command.settings(self) -> [Setting] { @environment.map(each => each.sett
 
 spec fn Command.is_harmless(self) -> Bool {
   @environment.is_empty()
-    and @comments.is_empty()
+    and @comments is none
     and @program.is_harmless(:program)
     and every argument in @arguments { argument.is_harmless(:argument) }
 }
@@ -206,7 +206,7 @@ pub Command is Runnable {
 
     var simple = take self
     sources = simple.take_outputs()
-    comments = replace(edit simple.comments, [])
+    comments = simple.take_comments()
     Script { sources, node: Node.simple(simple).under(comments) }
   }
 }

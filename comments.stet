@@ -30,9 +30,15 @@ pub fn Command.comment(take self, text: Str) -> Command fails Problem {
     result.words() == (old self).words() and result.settings() == (old self).settings()
   }
 
+  comment = comment_of(text) else return self
   var commented = take self
-  if comment_of(text) is some(comment) { commented.comments.push(comment) }
+  commented.comments = Box.of(commented.take_comments() + [comment])
   commented
+}
+
+fn Command.take_comments(edit self) -> List<Comment> {
+  boxed = @comments.take() else return []
+  boxed.value
 }
 
 fn comment_of(text: Str) -> Comment? {
