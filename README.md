@@ -45,6 +45,7 @@ Wherever a word is expected, you can pass a `Word` or text. Text is always liter
 | `for_each_line("x", a, b)` | `b`, once for each line that `a` prints. See below. |
 | `a.in_subshell()` | `( a )` |
 | `a.redirect([output_to("log"), errors_to_output()])` | `a >log 2>&1` |
+| `a.comment("why")` | `a # why`. See below. |
 
 Each call applies to all that it's given, so `a.and_then(b).pipe(c)` is `{ a && b; } | c`. The other
 redirections are `input_from`, `append_to`, `errors_to`, `output_to_errors` and `duplicate(3, 1)`.
@@ -91,7 +92,32 @@ is on the left of `&&` or `||`, as they do inside any group.
 
 Both use helper variables, named `_output_1`, `_output_2` and so on. They may be left in the shell,
 holding the output. If such a name is anywhere in what you built, even in a literal or a nested
-command, they're `_output1_1`, `_output1_2` and so on instead, or else `_output2_1`, and so forth.
+command, they're `_output1_1`, `_output1_2` and so on instead, or else `_output2_1`, and so forth. The
+line's own comments don't count.
+
+## Comments
+```stet
+remove = sh.command("rm", ["-r", "cache"]).comment("rebuilt at start")
+clear = sh.if_then(sh.command("test", ["-d", "cache"]), remove).comment("CHG-1042")
+Console.print(clear.line())
+Console.print(clear.script())
+```
+
+    if test -d cache; then rm -r cache; fi # CHG-1042; rebuilt at start
+    #!/bin/sh
+    # CHG-1042
+    if test -d cache; then
+      # rebuilt at start
+      rm -r cache
+    fi
+
+A comment can go on a command or on anything combined from commands, and stays with that step. A
+`Command` that has one is still a `Command`. A script has each comment on a line above its step, which
+begins where its first output is taken. A line has them all at its end, in the order that their steps
+are written, with a group's before those in it. A nested command takes its own with it.
+
+The text isn't quoted or wrapped, and an empty one is the same as none. Line breaks and other control
+characters are shown as escapes, such as `\n`, so for several lines, add several comments.
 
 ## What to watch for
 - A variable, a wildcard or an output expands in the shell that runs its own command, so one inside
@@ -107,7 +133,10 @@ command, they're `_output1_1`, `_output1_2` and so on instead, or else `_output2
 - Quoting doesn't stop a program from taking `-rf` for an option. Put `--` before such data.
 - The runner of `in_shell` has to pass its arguments on unchanged, as `sudo`, `env` and `docker exec`
   do. `ssh` and `sudo -i` don't. For a program that gives its argument to a shell, use `as_word`.
-  That gives a whole line, which may be in braces, so don't join `exec` or more arguments to it.
+  That gives a whole line, which may be in braces or end with a comment, so don't join `exec`, more
+  arguments or more commands to it.
+- Don't paste a line with a comment into an interactive zsh, unless its `interactive_comments` option is
+  on, or into a bash that has that option off. Those read the comment as arguments and commands.
 - Nor does quoting stop bash from taking a program named `%1` for a job, or from connecting to the
   network for a redirection to `/dev/tcp/HOST/PORT`. In dash, the wildcard `.*` matches `..` too.
   All three are accepted.
@@ -117,7 +146,8 @@ command, they're `_output1_1`, `_output1_2` and so on instead, or else `_output2
 - A Linux terminal passes on only the first 4,095 bytes of a line that's pasted into dash, or into a
   bash that's still busy. So a longer line is written as `{ …; }`, and if it's cut, the shell runs
   nothing: it waits for more or reports a syntax error. Press Ctrl-C before you type or paste anything
-  else, which could close the braces, and use a script file instead.
+  else, which could close the braces, and use a script file instead. Comments count towards that size,
+  and if the cut would fall in them, blanks are added to put the closing brace after it.
 - Save a script and run it as a file. Don't paste it or feed it to a shell's input, where one of its
   commands can read the rest: fed to bash, `cat` and then `echo second` prints `echo second`, and never
   runs it.
@@ -145,6 +175,9 @@ command, they're `_output1_1`, `_output1_2` and so on instead, or else `_output2
 - **That holds through any number of layers.** `as_word`, `in_shell` and `over_ssh` each pass on
   exactly the inner command's line, as one literal word.
 - **Pipes, conditions and redirections apply to just the commands that you applied them to.**
+- **A comment never runs, and never hides a step,** whatever its text. A shell finds the same commands as
+  without it, apart from the helpers' names. Where it's shown, its text and its order are only tested,
+  as is that it leaves those names and the rest of the line alone.
 - **A call is refused exactly when** it's given a null byte, an invalid variable name, or a wildcard or
   `"$@"` where only one word can go.
 - **A line has no control character,** line break, Unicode line separator or direction mark. A script
@@ -153,7 +186,7 @@ command, they're `_output1_1`, `_output1_2` and so on instead, or else `_output2
   that hasn't been closed.
 - **A command of harmless words has no quotes.** If all the words that you give `command` are harmless,
   as NOTES.md defines that, its line is just those words with spaces between them, in braces if they
-  come to more than 4,095 bytes.
+  come to more than 4,095 bytes. That leaves out a command with a comment.
 
 Each call's claims are at the top of its body, and proved.stet joins them from end to end.
 
@@ -189,11 +222,15 @@ stand-in for `ssh`. They test:
   as twins that have ordinary commands in their place, with `-e` and without it.
 - That real shells run nothing when a line is cut inside any kind of token, and that a long line keeps
   its status, its `cd` and its assignments. The tests cut the line themselves, and use no terminal.
+- That each comment of a generated script is above its step and in order, that its line is otherwise
+  that of a twin with no comments, and that real shells do the same with both. A comment that's pasted
+  into bash reaches its history unchanged.
 
 The .tests files have examples of:
 - The model telling right text from wrong.
 - Which `Problem` a refusal gives, and which names the helpers get.
 - How the text looks: which quotes are used, that no needless braces are added, a script's layout, and
   that harmless words stay unquoted in paths, values, combined commands and scripts.
-- A line of exactly 4,095 bytes staying as it is, with or without an `eval`.
+- A line of exactly 4,095 bytes staying as it is, with or without an `eval` or a comment.
+- How a comment's text is shown, and its control characters escaped.
 - Which layers are quoted and which are escaped, and how fast a line grows with its depth.
