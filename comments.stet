@@ -85,8 +85,6 @@ fn with_first_under(take nodes: Nodes, take comments: List<Comment>) -> Nodes {
   claim result.size == (old nodes).size
   claim every joint: Joint {
     joined_tree(joint, result, result.size) == joined_tree(joint, old nodes, result.size)
-  } by {
-    joins_same_trees(joint, old nodes, result, result.size)
   }
 
   var commented = take nodes
@@ -112,8 +110,6 @@ fn line_ending(comments: [Comment]) -> Text {
 
   var ending = ""
   for at, comment in comments {
-    invariant is_line_ending(ending) and is_printable(ending) and ending.is_empty() == (at == 0)
-
     ending.add(if at == 0 { " # " } else { "; " })
     ending.add(comment.text)
   }

@@ -78,7 +78,6 @@ fn whole_or_nothing(take line: Text, ending: Str) -> Text {
   proof if is_list {
     parses_with_padding(line, padding)
     parses_in_braces(line.bytes + padding)
-    parses_with_ending(`{ ` + line.bytes + padding + "; }", ending)
     cut_in_braces_runs_nothing(line.bytes + padding, before_cut)
   }
 
@@ -298,7 +297,6 @@ fn Writer.write_link(
   claim adds(old @text, [operator_token(operator)] + grouped(node, loosest, node.tokens()), @text)
     and ends_command(@text)
 
-  proof scans_operator(@text + " ", operator)
   @text.add(" {operator}")
   prove adds(old @text, [operator_token(operator)], @text) and may_break(@text)
   if @is_spread and node.needs_braces(loosest) and node.comments().is_empty() {
@@ -322,7 +320,6 @@ fn Writer.write_conditional(edit self, branches: [Branch], otherwise: Node?) {
   @begins_round = false
   for index, next in branches {
     invariant adds(old @text, branch_tokens(branches, index), @text) and is_ready(@text)
-    invariant if index > 0 { may_break(@text) }
 
     @comments.extend(next.comments)
     if index > 0 { @write_comments(next.comments) }
@@ -409,8 +406,6 @@ fn Writer.write_comments(edit self, comments: [Comment]) {
 
   if not @is_spread { return }
   for comment in comments {
-    invariant adds(old @text, [], @text) and is_between_tokens(@text)
-
     proof scans_comment_line(@text, comment.text, "  ".repeat(@indent))
     @text.add("# {comment.text}\n{"  ".repeat(@indent)}")
   }

@@ -91,10 +91,7 @@ fn double_quoted(text: Str) -> Text {
   }
 
   claim result.size > text.size and result[0] == '"'
-  claim if is_printable(text) { is_printable(result) } by {
-    joined_is_printable("\"", text)
-    joined_is_printable("\"" + text, "\"")
-  }
+  claim if is_printable(text) { is_printable(result) } by { joined_is_printable("\"", text) }
 
   "\"{text}\""
 }

@@ -32,11 +32,7 @@ proof fn parses_with_ending(text: [u8], ending: [u8]) {
 
   claim parse(text + ending) == parse(text)
 
-  if ending.size > 0 {
-    scans_blanks(text, " ")
-    scans_comment(text + " ", ending[2..])
-    prove text + ending == text + " " + "#" + ending[2..]
-  }
+  if ending.size > 0 { scans_comment(text + " ", ending[2..]) }
 }
 
 proof fn parses_with_padding(text: [u8], blanks: [u8]) {

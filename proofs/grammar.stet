@@ -271,8 +271,6 @@ proof fn parses_eval(argument: [u8], text: [u8]) {
 
   words = [literally("eval"), literally(text)]
   shell_model.reads_plainly(:unquoted, "eval")
-  scans_word("", "eval")
-  scans_blanks("eval", " ")
   scans_word("eval ", argument)
   prove tokens_in("eval " + argument) == word_tokens(words)
   reads_simple(Level.new(:top), [], words)

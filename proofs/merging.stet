@@ -25,15 +25,6 @@ proof fn joins_start_of_list(joint: Joint, left: [Node], right: [Node], count: I
   if count > 1 { joins_start_of_list(joint, left, right, count - 1) }
 }
 
-proof fn joins_same_trees(joint: Joint, before: [Node], after: [Node], count: Int) {
-  require 0 < count <= before.size, trees_of(after) == trees_of(before)
-  decreases count
-
-  claim joined_tree(joint, after, count) == joined_tree(joint, before, count)
-
-  if count > 1 { joins_same_trees(joint, before, after, count - 1) }
-}
-
 proof fn merges_links(first: Tree, earlier: [Link], head: Link, rest: [Link], count: Int) {
   require 0 <= count <= rest.size, every link in rest { link.operator == head.operator }
   decreases count
