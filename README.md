@@ -158,35 +158,38 @@ characters are shown as escapes, such as `\n`, so for several lines, add several
   for 20,000 commands.
 
 ## What's proved
-- **The text holds just what you built.** A shell finds in `line()` and in `script()` the same
-  commands, with exactly the words, assignments and redirections that you gave, apart from the helpers
-  that take an output and the commands that drive a loop. If a line is wrapped in `eval`, that's true
-  of the text that `eval` gets.
-- **Output is only taken into a variable, and a variable is only expanded between double quotes.** A
-  command's outputs are written once each and in order, as the condition of an `if` that holds it and
-  its redirections, and that otherwise fails with their status. A loop is written as the fixed form in
-  meaning.stet, around your source and your body. What a shell then does with those is only tested, as
-  is the choice of the helpers' names.
-- **Outputs and loops don't hide a failure from `set -e`,** apart from one inside a source. Neither adds
-  a way to fail that POSIX says to overlook, or moves a step of yours to where `-e` is ignored. That a
-  shell then stops, with the right status and nowhere else, is only tested.
+These rules are about how a POSIX shell reads the text. What it does when it runs that text is only
+tested, and REVIEWS.md lists the cases that are known to go wrong.
+
+- **The text holds just what you built.** `line()` and `script()` have the same commands, with exactly
+  the words, assignments and redirections that you gave. Only outputs and loops add commands of their
+  own. If a line is wrapped in `eval`, this is proved of the text that `eval` gets.
+- **Output only goes into a helper variable, and every variable is written between double quotes.** That
+  a helper's name differs from all of yours is only tested.
+- **A command's outputs come first, once each and in order.** They're the condition of an `if`, and the
+  command and its redirections are its body. A loop is always the same text around your source and your
+  body, which meaning.stet shows.
+- **Outputs and loops don't hide a failure from `set -e`,** apart from one inside a source. That they
+  never stop a shell that should go on isn't proved.
 - **Each literal arrives as one unchanged word,** however it's quoted or escaped. Only the parts that
   you marked can expand, and a program's name is never taken for a keyword or an assignment.
 - **That holds through any number of layers.** `as_word`, `in_shell` and `over_ssh` each pass on
   exactly the inner command's line, as one literal word.
-- **Pipes, conditions and redirections apply to just the commands that you applied them to.**
-- **A comment never runs, and never hides a step,** whatever its text. A shell finds the same commands as
-  without it, apart from the helpers' names. Where it's shown, its text and its order are only tested,
-  as is that it leaves those names and the rest of the line alone.
+- **Pipes, conditions and redirections apply to just the commands that you applied them to.** A group's
+  redirections cover the outputs in it too. The proof leaves out a `sequence` of just one step, whose
+  redirections wrongly miss that step's outputs.
+- **A comment never runs, and never hides a step,** whatever its text, in a shell that takes `#` for a
+  comment. Its place, its text and its order are only tested. So is that it changes nothing else in the
+  line, such as a helper's name.
 - **A call is refused exactly when** it's given a null byte, an invalid variable name, or a wildcard or
-  `"$@"` where only one word can go.
+  `"$@"` where only one word can go. A descriptor outside 0 to 9, or a negative `positional`, is a
+  mistake in your program, and panics.
 - **A line has no control character,** line break, Unicode line separator or direction mark. A script
   has none but line breaks.
 - **A line that's cut at 4,095 bytes runs nothing.** Those bytes leave a shell inside a compound command
   that hasn't been closed.
-- **A command of harmless words has no quotes.** If all the words that you give `command` are harmless,
-  as NOTES.md defines that, its line is just those words with spaces between them, in braces if they
-  come to more than 4,095 bytes. That leaves out a command with a comment.
+- **Harmless words are left unquoted.** That's proved for the line of one call of `command` whose words
+  are all harmless, as NOTES.md defines that. Anywhere else, it's only tested.
 
 Each call's claims are at the top of its body, and proved.stet joins them from end to end.
 
@@ -195,12 +198,16 @@ Each call's claims are at the top of its body, and proved.stet joins them from e
   text into tokens (token_model.stet) and groups them (grammar_model.stet). terminal_model.stet lists
   the control characters and says where a line is cut, set_e_model.stet says where `set -e` is ignored,
   and meaning.stet says what each value stands for.
-- The model reads commands and doesn't run them. It leaves out aliases, locales and what a variable or
-  a wildcard expands to. It assumes the standard `printf` and `eval`, that braces only group, and that
-  a run of one operator means the same however it's grouped. A second subshell around a redirected one
-  is assumed to change nothing, and a shell to run none of a line until its compound commands are closed.
-- Real shells have bugs of their own. The model rejects the forms that dash or bash is known to get
-  wrong, so those are never written, but it can't rule out others.
+- The model leaves out aliases, locales, what a variable or a wildcard expands to, and options such as
+  `pipefail` and `set -a`. It also leaves out that `set -e` takes a line in `eval` for one command, and so
+  stops after a failed `a && b` there.
+- It assumes that `printf` and `eval` are the standard ones, that braces only group, and that a run of
+  one operator means the same however it's grouped. It also assumes that a second subshell around a
+  redirected one changes nothing, and that a shell runs none of a line until its compound commands are
+  closed.
+- Real shells have bugs of their own. The model rejects some forms that dash or bash gets wrong, so those
+  are never written. It doesn't reject `( ! { a; b; } )`, which bash gets wrong under `set -e`, and there
+  may be others.
 - Layers are proved as far as the arguments of `ssh` or the runner. That those hand the line unchanged
   to a POSIX shell is assumed.
 - The claims are about calls that return. Rendering is recursive, and isn't proved never to panic. Its
