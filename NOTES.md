@@ -1,11 +1,5 @@
 # Notes
 
-## Open questions
-- Should a comment with a line break or another control character be refused? It can't be shown as it
-  was given without breaking rule 2 or 6, so for now those characters are shown as escapes.
-- May a line run if the terminal cuts only its comments? All of its commands would have arrived, but
-  rule 8 says that it runs nothing. So for now such a line gets braces and padding, as described below.
-
 ## Rules that must always hold
 1. Each literal that I pass arrives as exactly one unchanged word, through any number of layers.
 2. Nothing expands or runs unless I marked it as a variable or a wildcard, or built it as a command.
