@@ -717,3 +717,23 @@ test "a comment goes above a step's first output, and above a whole loop" {
     )
     `
 }
+
+test "a sequence of one step takes its path's output before that step begins" {
+  path = output_of(command("mktemp").comment("source"))
+  group = sequence([command("sync").comment("step")]).redirect([output_to(path)])
+  expect group.line().ends_with("fi # source; step")
+  expect body_of(group.comment("group")) == `
+    # group
+    if
+      _output_1=$(
+        # source
+        mktemp
+      )
+    then
+      # step
+      sync >"$_output_1"
+    else
+      ( exit "$?" )
+    fi
+    `
+}

@@ -14,6 +14,7 @@ fn main() {
     output_is_taken_in_its_own_layer(shell)
     output_can_go_wherever_a_variable_can(shell)
     only_a_pipe_or_a_group_is_shared(shell)
+    a_sequence_of_one_step_is_a_group(shell)
     helpers_leave_my_variables_alone(shell)
   }
 }
@@ -117,6 +118,16 @@ fn only_a_pipe_or_a_group_is_shared(shell: Shell) {
   failing = [sh.output_to(output_of(command("exit", ["4"])))]
   logged = group.redirect(failing).redirect([sh.output_to("log")])
   shell.expect_run(logged, "", report: "ls", status: 4)
+}
+
+fn a_sequence_of_one_step_is_a_group(shell: Shell) {
+  setup = "echo file >f; echo terminal >in; exec <in"
+  (step, from_f) = (echo(output_of(command("cat"))), [sh.input_from("f")])
+  shell.expect_run(sh.sequence([copy step]).redirect(from_f), "file\n", setup)
+  shell.expect_run(step.redirect(from_f), "terminal\n", setup)
+
+  logged = sh.sequence([echo(output_of(cat("missing")))]).redirect([sh.errors_to("log")])
+  shell.expect_run(logged, "1\n", report: "grep -c '^cat: missing' log", status: 1)
 }
 
 fn helpers_leave_my_variables_alone(shell: Shell) {
