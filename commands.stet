@@ -186,7 +186,8 @@ spec fn Operator.joint(self) -> Joint {
 }
 
 // A Command or a Script. Each method applies to the whole of what it's called on, and to the whole
-// of its argument.
+// of its argument. Combining them makes a group, which has no outputs of its own, so a later
+// redirection covers the outputs in it.
 pub trait Runnable: Copy { to_script(take self) -> Script }
 
 pub Script is Runnable {
@@ -214,6 +215,7 @@ pub Command is Runnable {
 // Sends this one's output to the input of `next`.
 pub fn Runnable.pipe(take self, take next: any Runnable) -> Script {
   claim result.tree() == join(:pipe, (old self).to_script().tree(), (old next).to_script().tree())
+  claim result.outputs().is_empty()
 
   var stages = stages_of(@to_node())
   later = stages_of(next.to_node())
@@ -226,8 +228,6 @@ pub fn Runnable.pipe(take self, take next: any Runnable) -> Script {
 pub fn Runnable.and_then(take self, take next: any Runnable) -> Script {
   claim result.tree()
     == join(:and_then, (old self).to_script().tree(), (old next).to_script().tree())
-
-  // This is a group, so a later redirection covers the outputs in it.
   claim result.outputs().is_empty()
 
   Script { node: chain(@to_node(), :and_then, next.to_node()) }
@@ -237,6 +237,7 @@ pub fn Runnable.and_then(take self, take next: any Runnable) -> Script {
 pub fn Runnable.or_else(take self, take next: any Runnable) -> Script {
   claim result.tree()
     == join(:or_else, (old self).to_script().tree(), (old next).to_script().tree())
+  claim result.outputs().is_empty()
 
   Script { node: chain(@to_node(), :or_else, next.to_node()) }
 }
@@ -245,6 +246,7 @@ pub fn Runnable.or_else(take self, take next: any Runnable) -> Script {
 pub fn Runnable.then(take self, take next: any Runnable) -> Script {
   claim result.tree()
     == join(:semicolon, (old self).to_script().tree(), (old next).to_script().tree())
+  claim result.outputs().is_empty()
 
   var steps = steps_of(@to_node())
   later = steps_of(next.to_node())
@@ -261,6 +263,8 @@ pub fn sequence<T: Runnable>(steps: [T]) -> Script {
     operands(:semicolon, result.tree())
       == steps.flat_map(step => operands(:semicolon, step.to_script().tree()))
   }
+
+  claim result.outputs().is_empty()
 
   // A shell rejects an empty block.
   if steps.is_empty() {
@@ -282,6 +286,7 @@ pub fn sequence<T: Runnable>(steps: [T]) -> Script {
 // Succeeds if this fails, and fails if it succeeds.
 pub fn Runnable.negated(take self) -> Script {
   claim result.tree() == Tree.negated((old self).to_script().tree())
+  claim result.outputs().is_empty()
 
   Script { node: :negation(@to_node()) }
 }
@@ -289,6 +294,7 @@ pub fn Runnable.negated(take self) -> Script {
 // Runs this in a copy of the shell, so that a `cd` or an `exit` in it goes no further.
 pub fn Runnable.in_subshell(take self) -> Script {
   claim result.tree() == Tree.subshell((old self).to_script().tree())
+  claim result.outputs().is_empty()
 
   Script { node: :subshell(@to_node()) }
 }
@@ -297,6 +303,7 @@ pub fn Runnable.in_subshell(take self) -> Script {
 pub fn if_then(take condition: any Runnable, take body: any Runnable) -> Script {
   claim result.tree()
     == Tree.conditional((old condition).to_script().tree(), (old body).to_script().tree(), none)
+  claim result.outputs().is_empty()
 
   Script { node: :conditional([branch(condition, body)], none) }
 }
@@ -312,6 +319,7 @@ pub fn if_else(
     (old body).to_script().tree(),
     (old otherwise).to_script().tree(),
   )
+  claim result.outputs().is_empty()
 
   first = [branch(condition, body)].list()
   (comments, other) = otherwise.to_node().cut_comments()

@@ -51,6 +51,7 @@ pub fn for_each_line(name: Str, take source: any Runnable, take body: any Runnab
   claim succeeds == is_name(name)
   claim if succeeds {
     result.tree() == loop_tree(name, (old source).to_script().tree(), (old body).to_script().tree())
+      and result.outputs().is_empty()
   }
 
   // Each step that would stop a shell under `set -e` still does in the loop.

@@ -51,6 +51,7 @@ type Way =
   | if_then
   | if_else
   | sequence
+  | sequence_of_one
   | nested
   | redirected
   | badly_redirected
@@ -88,6 +89,7 @@ fn main() {
       + stacked_samples(edit rng, commands[..1], [
         :negated,
         :subshell,
+        :sequence_of_one,
         :redirected,
         :output_as_argument,
         :redirected_to_output,
@@ -207,12 +209,12 @@ fn enclose(
     }
     :sequence => {
       steps = [a, b, a].list()[..rng.between(0, 3)]
-      if steps.size == 1 { return a }
       (
         sh.sequence(steps.map(step => step.script)),
         "true{steps.map(step => "; {step.name}").join("")}",
       )
     }
+    :sequence_of_one => (sh.sequence([a.script]), a.name)
     :nested => {
       inner = sh.command("eval").arg(sh.variable("definitions")).then(a.script)
       line = `eval "$definitions"; ` + a.name

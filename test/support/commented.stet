@@ -14,9 +14,8 @@ pub data Placement { comment: Text, step: Text }
 pub data Sample {
   commented: sh.Script,
   plain: sh.Script,
-  // The comments on the whole of it, and on its step if it's a sequence of one.
+  // The comments on the whole of it.
   own: List<Text> = [],
-  only_step: List<Text> = [],
   // Those in the sources of its outputs, and in the rest of it.
   sources: List<Placement> = [],
   inner: List<Placement> = [],
@@ -25,7 +24,7 @@ pub data Sample {
 // All of its comments, in the order that they have to be shown.
 pub fn Sample.placements(self) -> List<Placement> {
   step = @plain.line()
-  (@own + @only_step).map(comment => Placement { comment, step }) + @sources + @inner
+  @own.map(comment => Placement { comment, step }) + @sources + @inner
 }
 
 type Way =
@@ -77,9 +76,7 @@ fn combine(way: Way, a: Sample, b: Sample, c: Sample) -> Sample {
     :redirected => Sample { ..a, commented, plain }
     :redirected_to_output => Sample { ..a, commented, plain, sources: a.sources + b.placements() }
     :output_as_argument => Sample { ..group, sources: a.placements() }
-    // It's a group, but its step still begins where it does, even if it's given another output.
-    :sequence_of_one => Sample { ..a, commented, plain, own: [], only_step: a.own + a.only_step }
-    :negated | :subshell => Sample { ..group, inner: a.placements() }
+    :negated | :subshell | :sequence_of_one => Sample { ..group, inner: a.placements() }
     :pipe | :and_then | :or_else | :then | :if_then | :for_each_line => Sample {
       ..group,
       inner: a.placements() + b.placements(),
