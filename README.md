@@ -176,8 +176,7 @@ tested, and REVIEWS.md lists the cases that are known to go wrong.
 - **That holds through any number of layers.** `as_word`, `in_shell` and `over_ssh` each pass on
   exactly the inner command's line, as one literal word.
 - **Pipes, conditions and redirections apply to just the commands that you applied them to.** A group's
-  redirections cover the outputs in it too. The proof leaves out a `sequence` of just one step, whose
-  redirections wrongly miss that step's outputs.
+  redirections cover the outputs in it too.
 - **A comment never runs, and never hides a step,** whatever its text, in a shell that takes `#` for a
   comment. Its place, its text and its order are only tested. So is that it changes nothing else in the
   line, such as a helper's name.

@@ -128,7 +128,7 @@ pub type Script {
   sources: List<Node> = [],
   node: Node,
   // A sequence of one step is just that step's node. This is how many of the node's comments are
-  // the step's, and so come after the sequence's.
+  // the step's, and so come after the sequence's own comments and outputs.
   inner_comments: Size = 0,
 }
 
@@ -271,11 +271,12 @@ pub fn sequence<T: Runnable>(steps: [T]) -> Script {
     return Script { node: :simple(Command { program: Word { parts: [:literal("true")] } }) }
   }
 
-  var script = steps[0].to_script()
-  script.inner_comments = script.node.comments().size
+  first = steps[0].to_node()
+  var script = Script { inner_comments: first.comments().size, node: first }
   for at, step in steps[1..] {
     invariant operands(:semicolon, script.tree())
       == steps[..at + 1].flat_map(each => operands(:semicolon, each.to_script().tree()))
+    invariant script.outputs().is_empty()
 
     script = script.then(step)
   }

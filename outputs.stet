@@ -199,7 +199,7 @@ fn Redirection.move_outputs(edit self, edit sources: List<Node>) {
 fn Runnable.to_node(take self) -> Node {
   claim result.tree() == (old self).to_script().tree()
 
-  Script { sources, node, .. } = @to_script()
+  Script { sources, node, inner_comments } = @to_script()
   spec outputs = trees_of(sources)
   var captures: Node? = none
   for at, source in take sources {
@@ -215,8 +215,9 @@ fn Runnable.to_node(take self) -> Node {
 
   condition = take captures else return node
 
-  // The step now begins with its outputs.
-  (comments, body) = node.cut_comments()
+  // It now begins with its outputs, but the one step of a sequence still begins after them.
+  var (comments, uncommented) = node.cut_comments()
+  body = uncommented.under(comments.split_off(comments.size - inner_comments))
 
   // `set -e` ignores a failure in a condition, as it does before an &&, so a subshell repeats it.
   Node.conditional([Branch { condition, body }], fail_again()).under(comments)
