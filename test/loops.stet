@@ -15,6 +15,7 @@ fn main() {
     any_name_can_be_the_variable(shell)
     a_loop_is_a_command_like_any_other(shell)
     a_large_output_is_read_to_its_end(shell)
+    a_large_output_can_be_left_unread(shell)
   }
 }
 
@@ -136,4 +137,20 @@ fn a_large_output_is_read_to_its_end(shell: Shell) {
   last = for_each_line("x", numbers, echo("x")).pipe(command("tail", ["-n", "1"]))
   shell.expect_run(last, "30000\n")
   shell.expect_run(for_each_line("x", numbers, echo("x").then(command("false"))), "1\n", status: 1)
+}
+
+fn a_large_output_can_be_left_unread(shell: Shell) {
+  numbers = command("seq", ["20000"])
+  shell.expect_run(for_each_line("x", numbers, command("break")), "", setup: "trap '' PIPE")
+
+  if shell.program != "bash" { return }
+  for (body, printed, status) in [
+    (command("break").to_script(), "after\n", 0),
+    (command("exit", ["0"]).to_script(), "after\n", 0),
+    (command("exit", ["3"]).to_script(), "", 3),
+    (command("false").pipe(command("cat")), "", 1),
+  ] {
+    script = for_each_line("x", numbers, body).then(command("echo", ["after"]))
+    shell.expect_run(script, printed, setup: "set -eo pipefail", status: status)
+  }
 }
