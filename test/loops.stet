@@ -150,7 +150,7 @@ fn a_large_output_can_be_left_unread(shell: Shell) {
     (command("exit", ["3"]).to_script(), "", 3),
     (command("false").pipe(command("cat")), "", 1),
   ] {
-    script = for_each_line("x", numbers, body).then(command("echo", ["after"]))
+    script = for_each_line("x", copy numbers, body).then(command("echo", ["after"]))
     shell.expect_run(script, printed, setup: "set -eo pipefail", status: status)
   }
 }
