@@ -267,9 +267,7 @@ pub fn sequence<T: Runnable>(steps: [T]) -> Script {
   claim result.outputs().is_empty()
 
   // A shell rejects an empty block.
-  if steps.is_empty() {
-    return Script { node: :simple(Command { program: Word { parts: [:literal("true")] } }) }
-  }
+  if steps.is_empty() { return Script { node: plain_command(["true"]) } }
 
   first = steps[0].to_node()
   var script = Script { inner_comments: first.comments().size, node: first }

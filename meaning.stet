@@ -141,11 +141,19 @@ spec fn redirects_with_helpers(redirects: [Redirect], taken: Int) -> [Redirect] 
   redirects_with_helpers(earlier, taken) + [Redirect { ..last, target }]
 }
 
-// ( helper=$( source ) && printf '%s\n' "$helper" | while reading; do round; done )
+// ( helper=$( source ) && printing | while reading; do round; done )
 spec fn loop_tree(name: [u8], source: Tree, body: Tree) -> Tree {
   rounds = Tree.while_loop(reading_tree(), round_tree(name, body))
-  feeding = join(:pipe, on_helper_tree("printf", `%s\n`), rounds)
+  feeding = join(:pipe, printing_tree(), rounds)
   :subshell(join(:and_then, :capture(:helper(1), source), feeding))
+}
+
+// { trap '' PIPE; printf '%s\n' "$helper" 2>/dev/null || true; }
+spec fn printing_tree() -> Tree {
+  ignore_signal = Tree.simple([], [literally("trap"), literally(""), literally("PIPE")])
+  no_errors = Redirect { descriptor: 2, direction: :write, target: literally("/dev/null") }
+  print = Tree.redirected(on_helper_tree("printf", `%s\n`), [no_errors])
+  join(:semicolon, ignore_signal, join(:or_else, print, :simple([], [literally("true")])))
 }
 
 // test "$?" = 0 && IFS='' LC_ALL=C read -r helper

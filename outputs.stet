@@ -68,10 +68,21 @@ pub fn for_each_line(name: Str, take source: any Runnable, take body: any Runnab
   // One helper holds the whole output, and then each line. `read` can't be given `name` itself,
   // which might be IFS or LC_ALL.
   rounds = Script { node: :while_loop(read_unless_failed(), round(name, body.to_script())) }
-  feeding = on_helper("printf", `%s\n`).pipe(rounds)
+  feeding = print_lines().pipe(rounds)
 
   // An && will do here, since `set -e` sees the subshell fail.
   Script { node: :capture(:helper(1), source.to_node()) }.and_then(feeding).in_subshell()
+}
+
+// A loop that ends early leaves this with no reader, and that mustn't show, even under `pipefail`.
+// It's a stage of its own, so the body doesn't get its trap.
+fn print_lines() -> Script {
+  claim result.tree() == printing_tree()
+
+  ignore_signal = Script { node: plain_command(["trap", "", "PIPE"]) }
+  no_errors = Redirection { descriptor: 2, target: :write_file(word_of(:literal("/dev/null"))) }
+  print = Node.redirected(on_helper("printf", `%s\n`).node, [no_errors])
+  ignore_signal.then(Script { node: chain(print, :or_else, plain_command(["true"])) })
 }
 
 // The body's status is tested here, since `set -e` would be ignored in a body that's before an ||.
@@ -111,6 +122,15 @@ fn on_helper(program: LiteralText, option: LiteralText) -> Script {
 
   arguments = [word_of(:literal(option)), word_of(:helper(1))].list()
   Script { node: :simple(Command { program: word_of(:literal(program)), arguments }) }
+}
+
+fn plain_command(texts: [LiteralText]) -> Node {
+  proved require texts.size > 0
+
+  claim result.tree() == Tree.simple([], texts.map(text => literally(text)))
+
+  arguments = texts[1..].map(text => word_of(:literal(text)))
+  :simple(Command { program: word_of(:literal(texts[0])), arguments })
 }
 
 fn word_of(take part: Part) -> Word {

@@ -489,7 +489,8 @@ test "helpers are named wherever their command is" {
 test "a loop is one command" {
   (a, b, c) = abc()
   each_line = for_each_line("x", a, b.arg(variable("x")))
-  text = `( _output_1=$( a ) && printf '%s\n' "$_output_1" | `
+  text = `( _output_1=$( a ) && `
+    + `{ trap '' PIPE; printf '%s\n' "$_output_1" 2>/dev/null || true; } | `
     + `while test "$?" = 0 && IFS='' LC_ALL=C read -r _output_1; do `
     + `if test -n "$_output_1"; then x="$_output_1"; b "$x"; fi </dev/null; done )`
   expect each_line.line() == text
@@ -510,7 +511,7 @@ test "a script indents a loop's body, however short it is" {
       #!/bin/sh
       (
         _output_1=$( a ) &&
-          printf '%s\n' "$_output_1" |
+          { trap '' PIPE; printf '%s\n' "$_output_1" 2>/dev/null || true; } |
             while test "$?" = 0 && IFS='' LC_ALL=C read -r _output_1; do
               if test -n "$_output_1"; then
                 x="$_output_1"
@@ -706,7 +707,7 @@ test "a comment goes above a step's first output, and above a whole loop" {
         # source
         a
       ) &&
-        printf '%s\n' "$_output_1" |
+        { trap '' PIPE; printf '%s\n' "$_output_1" 2>/dev/null || true; } |
           while test "$?" = 0 && IFS='' LC_ALL=C read -r _output_1; do
             if test -n "$_output_1"; then
               x="$_output_1"
