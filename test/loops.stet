@@ -16,6 +16,7 @@ fn main() {
     a_loop_is_a_command_like_any_other(shell)
     a_large_output_is_read_to_its_end(shell)
     a_large_output_can_be_left_unread(shell)
+    only_the_source_needs_the_input(shell)
   }
 }
 
@@ -153,4 +154,15 @@ fn a_large_output_can_be_left_unread(shell: Shell) {
     script = for_each_line("x", copy numbers, body).then(command("echo", ["after"]))
     shell.expect_run(script, printed, setup: "set -eo pipefail", status: status)
   }
+}
+
+fn only_the_source_needs_the_input(shell: Shell) {
+  count = for_each_line("x", command("seq", ["3"]), echo("x"))
+  shell.expect_run(count, "1\n2\n3\n", setup: "exec <&-")
+  for text in [count.line(), count.script()] {
+    shell.expect_output("count() \{\n{text}\n}; count <&-", ".", "1\n2\n3\n")
+  }
+
+  setup = `printf 'a\nb\n' >in; exec <in`
+  shell.expect_run(for_each_line("x", command("cat"), echo("x")), "a\nb\n", setup)
 }
