@@ -19,11 +19,22 @@ fn main() {
 
 // Each is a shell's text, with LOOP where the loop goes.
 fn surroundings(shell: Shell) -> List<Text> {
-  var texts: List<Text> = ["LOOP", "trap '' PIPE; LOOP", "trap 'echo caught' PIPE; LOOP"]
+  var texts: List<Text> = [
+    "LOOP",
+    "trap '' PIPE; LOOP",
+    "trap 'echo caught' PIPE; LOOP",
+    "exec <&-; LOOP",
+    "exec <&- 2>&-; LOOP",
+    `f() { LOOP; }; f <&-`,
+    `exec <&-; echo rest | { LOOP; cat; }`,
+  ]
   if shell.program == "bash" {
-    texts.append(["LOOP", "trap '' PIPE; LOOP", "shopt -s lastpipe; LOOP"].map(text => {
-      "set -o pipefail; {text}"
-    }))
+    texts.append([
+      "set -o pipefail; LOOP",
+      "set -o pipefail; trap '' PIPE; LOOP",
+      "set -o pipefail; shopt -s lastpipe; exec <&-; LOOP",
+      "set -o pipefail; shopt -s lastpipe; LOOP",
+    ])
   }
 
   texts
