@@ -22,7 +22,7 @@
     built.
 15. A comment stays with the step that I put it on, however I combine that step afterwards.
 16. Anything with no comment keeps its line and its script, byte for byte.
-17. `pipefail` and SIGPIPE affect a loop only through my own source and body.
+17. `pipefail`, SIGPIPE and a closed input affect a loop only through my own source and body.
 
 ## Other rules that a user would notice
 - Nesting means passing a command as an argument to another. Using its output isn't nesting, and adds no

@@ -224,6 +224,8 @@ stand-in for `ssh`. They test:
 - That output arrives unchanged, as a word or as lines, and that nothing runs after its source fails.
   They also test the order and the input of outputs, a loop's status and scope, and that helpers leave
   your variables alone. The generated scripts have outputs and loops too.
+- That a loop does the same as a plain `for` under `pipefail`, with SIGPIPE ignored or trapped, and with
+  the shell's input closed, even if it ends early.
 - Where real shells stop under `set -e`. Generated scripts with outputs and loops have to do the same
   as twins that have ordinary commands in their place, with `-e` and without it.
 - That real shells run nothing when a line is cut inside any kind of token, and that a long line keeps

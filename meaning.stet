@@ -141,11 +141,12 @@ spec fn redirects_with_helpers(redirects: [Redirect], taken: Int) -> [Redirect] 
   redirects_with_helpers(earlier, taken) + [Redirect { ..last, target }]
 }
 
-// ( helper=$( source ) && printing | while reading; do round; done )
+// ( helper=$( source ) && exec </dev/null && printing | while reading; do round; done )
 spec fn loop_tree(name: [u8], source: Tree, body: Tree) -> Tree {
   rounds = Tree.while_loop(reading_tree(), round_tree(name, body))
   feeding = join(:pipe, printing_tree(), rounds)
-  :subshell(join(:and_then, :capture(:helper(1), source), feeding))
+  open_input = Tree.redirected(:simple([], [literally("exec")]), [no_input_redirect()])
+  :subshell(join(:and_then, join(:and_then, :capture(:helper(1), source), open_input), feeding))
 }
 
 // { trap '' PIPE; printf '%s\n' "$helper" 2>/dev/null || true; }
@@ -171,8 +172,11 @@ spec fn reading_tree() -> Tree {
 // if test -n "$helper"; then name="$helper"; body; fi </dev/null
 spec fn round_tree(name: [u8], body: Tree) -> Tree {
   steps = join(:semicolon, :simple([Setting { name, value: [Item.helper(1)] }], []), body)
-  no_input = Redirect { descriptor: 0, direction: :read, target: literally("/dev/null") }
-  :redirected(:conditional(on_helper_tree("test", "-n"), steps, none), [no_input])
+  :redirected(:conditional(on_helper_tree("test", "-n"), steps, none), [no_input_redirect()])
+}
+
+spec fn no_input_redirect() -> Redirect {
+  Redirect { descriptor: 0, direction: :read, target: literally("/dev/null") }
 }
 
 spec fn on_helper_tree(program: [u8], option: [u8]) -> Tree {

@@ -70,8 +70,12 @@ pub fn for_each_line(name: Str, take source: any Runnable, take body: any Runnab
   rounds = Script { node: :while_loop(read_unless_failed(), round(name, body.to_script())) }
   feeding = print_lines().pipe(rounds)
 
+  // If dash thinks that the input is closed, it closes the pipe when the first round ends.
+  open_input = Script { node: :redirected(plain_command(["exec"]), [no_input()]) }
+
   // An && will do here, since `set -e` sees the subshell fail.
-  Script { node: :capture(:helper(1), source.to_node()) }.and_then(feeding).in_subshell()
+  capture = Script { node: :capture(:helper(1), source.to_node()) }
+  capture.and_then(open_input).and_then(feeding).in_subshell()
 }
 
 // A loop that ends early leaves this with no reader, and that mustn't show, even under `pipefail`.
@@ -113,8 +117,13 @@ fn round(name: VariableName, take body: Script) -> Node {
 
   setting = Script { node: :assignment(Assignment { name, value: word_of(:helper(1)) }) }
   unless_empty = Node.conditional([branch(on_helper("test", "-n"), setting.then(body))], none)
-  no_input = Redirection { descriptor: 0, target: :read_file(word_of(:literal("/dev/null"))) }
-  :redirected(unless_empty, [no_input])
+  :redirected(unless_empty, [no_input()])
+}
+
+fn no_input() -> Redirection {
+  claim result.redirect() == no_input_redirect()
+
+  Redirection { descriptor: 0, target: :read_file(word_of(:literal("/dev/null"))) }
 }
 
 fn on_helper(program: LiteralText, option: LiteralText) -> Script {

@@ -489,7 +489,7 @@ test "helpers are named wherever their command is" {
 test "a loop is one command" {
   (a, b, c) = abc()
   each_line = for_each_line("x", a, b.arg(variable("x")))
-  text = `( _output_1=$( a ) && `
+  text = `( _output_1=$( a ) && exec </dev/null && `
     + `{ trap '' PIPE; printf '%s\n' "$_output_1" 2>/dev/null || true; } | `
     + `while test "$?" = 0 && IFS='' LC_ALL=C read -r _output_1; do `
     + `if test -n "$_output_1"; then x="$_output_1"; b "$x"; fi </dev/null; done )`
@@ -511,6 +511,7 @@ test "a script indents a loop's body, however short it is" {
       #!/bin/sh
       (
         _output_1=$( a ) &&
+          exec </dev/null &&
           { trap '' PIPE; printf '%s\n' "$_output_1" 2>/dev/null || true; } |
             while test "$?" = 0 && IFS='' LC_ALL=C read -r _output_1; do
               if test -n "$_output_1"; then
@@ -707,6 +708,7 @@ test "a comment goes above a step's first output, and above a whole loop" {
         # source
         a
       ) &&
+        exec </dev/null &&
         { trap '' PIPE; printf '%s\n' "$_output_1" 2>/dev/null || true; } |
           while test "$?" = 0 && IFS='' LC_ALL=C read -r _output_1; do
             if test -n "$_output_1"; then
