@@ -1,4 +1,5 @@
-// Checks where real shells stop under `set -e`, when a script has an output or a loop.
+// Checks where real shells stop under `set -e`, when a script has an output, a loop or a literal
+// that ends with a line break.
 
 import sh { Runnable, command, output_of, sequence, variable }
 import ./support/shells { Shell }
@@ -16,6 +17,7 @@ fn main() {
     a_failed_step_ends_the_loop_and_the_shell(shell)
     a_failed_output_ends_the_loop(shell)
     a_loop_that_is_tested_ignores_set_e(shell)
+    a_final_line_break_stops_nothing(shell)
   }
 }
 
@@ -104,4 +106,15 @@ fn a_loop_that_is_tested_ignores_set_e(shell: Shell) {
     tested = for_each_of(["a", "b", "c"], body).or_else(echo("failed"))
     shell.expect_run(sequence([set_e(), tested, echo("after")]), printed, setup: "mkdir a c")
   }
+}
+
+fn a_final_line_break_stops_nothing(shell: Shell) {
+  print = command("printf", ["locked\n"]).to_script()
+  report = `echo "after $status"; exit`
+  shell.expect_run(command("test", ["-f", "lock"]).and_then(print), "after 1\n", "set -e", report)
+  shell.expect_run(print.negated(), "locked\nafter 1\n", "set -e", report)
+
+  steps = print.then(command("false")).then(echo("rest"))
+  shell.expect_run(steps, "locked\n", "set -e", report, status: 1)
+  shell.expect_run(steps.then(print.negated()), "locked\n", "set -e", report, status: 1)
 }
