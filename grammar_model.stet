@@ -3,6 +3,7 @@
 //
 // It only knows some of the language, and gives none for anything else.
 
+import ./set_e_model { can_fail_unheeded }
 import ./shell_model { Item, Setting, literally }
 import ./token_model {
   Direction, Joint, Partial, Token, is_complete, is_known_word, scan, terminated, tokens_in,
@@ -32,11 +33,16 @@ pub spec fn parse(text: [u8]) -> Tree? {
 }
 
 // Whether a shell finds `tree` in `line`, or in the literal text that all `line` does is to `eval`.
+// `set -e` takes an eval for one command, so it can't stand for a tree whose failure may be
+// ignored.
 pub spec fn runs(line: [u8], tree: Tree) -> Bool {
   if parse(line) == tree { return true }
   some(:simple([], [program, argument])) = parse(line) else return false
   text = argument.map(item => if item is :byte(byte) { byte } else { u8(0) })
-  program == literally("eval") and argument == literally(text) and parse(text) == tree
+  program == literally("eval")
+    and argument == literally(text)
+    and parse(text) == tree
+    and not can_fail_unheeded(tree)
 }
 
 // Whether a shell that gets `line` and a line break is sure to run nothing. It reads all of a

@@ -167,6 +167,12 @@ test "the model only looks inside an eval of one literal" {
   claim not runs(`eval a"$b"`, a())
 }
 
+test "the model knows that an eval stops a shell where its text might not" {
+  claim runs("eval 'a || b'", :joined(:or_else, [a(), b()]))
+  claim not runs("eval 'a && b'", :joined(:and_then, [a(), b()]))
+  claim not runs("eval '! a'", :negated(a()))
+}
+
 test "the model knows that a shell runs nothing inside an open compound command" {
   line = each(
     `{ a`,
