@@ -23,6 +23,7 @@
 15. A comment stays with the step that I put it on, however I combine that step afterwards.
 16. Anything with no comment keeps its line and its script, byte for byte.
 17. `pipefail`, SIGPIPE and a closed input affect a loop only through my own source and body.
+18. Under `set -e`, a line stops the shell just where its script would.
 
 ## Other rules that a user would notice
 - Nesting means passing a command as an argument to another. Using its output isn't nesting, and adds no
@@ -45,7 +46,9 @@
 - Text with an apostrophe goes in double quotes if nothing in it is special there.
 - A literal with a control character, a Unicode line separator or a direction mark is written as
   `"$(printf %b '…')"`. A script keeps line breaks as they are.
-- If a literal ends with a line break, its whole line is written as `eval "$(printf %b '…')"`.
+- If a literal ends with a line break, its whole line is written as `eval "$(printf %b '…')"`. If it can
+  end with a failure that `set -e` ignores, as `a && b` can, the `eval` saves its status in a helper
+  variable, and `test "$?" = 0 && ( exit "$_output_1" ) && true` follows it.
 - A line's 4,095 bytes include its quotes, its escapes, its comments and any `eval`. The braces around a
   longer one go outside the `eval`, and its comments go after both.
 - If a line is only that long because of its comments, it gets the braces too, and is padded with blanks

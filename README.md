@@ -90,10 +90,11 @@ Under `set -e`, a step that fails in the body ends the loop with its status, and
 failed command like any other. Shells ignore `set -e` inside a loop that's a condition, is negated, or
 is on the left of `&&` or `||`, as they do inside any group.
 
-Both use helper variables, named `_output_1`, `_output_2` and so on. They may be left in the shell,
-holding the output. If such a name is anywhere in what you built, even in a literal or a nested
-command, they're `_output1_1`, `_output1_2` and so on instead, or else `_output2_1`, and so forth. The
-line's own comments don't count.
+Both use helper variables, named `_output_1`, `_output_2` and so on, and so may a line with a literal
+that ends with a line break. They may be left in the shell, holding the output or a status.
+If such a name is anywhere in what you built, even in a literal or a nested command, they're
+`_output1_1`, `_output1_2` and so on instead, or else `_output2_1`, and so forth. The line's own
+comments don't count.
 
 ## Comments
 ```stet
@@ -164,6 +165,8 @@ tested, and REVIEWS.md lists the cases that are known to go wrong.
 - **The text holds just what you built.** `line()` and `script()` have the same commands, with exactly
   the words, assignments and redirections that you gave. Only outputs and loops add commands of their
   own. If a line is wrapped in `eval`, this is proved of the text that `eval` gets.
+- **A line's `eval` adds no place for `set -e` to stop.** If what you built can end with a failure that
+  `set -e` ignores, the `eval` ends by saving that status, and a step that's ignored too passes it on.
 - **Output only goes into a helper variable, and every variable is written between double quotes.** That
   a helper's name differs from all of yours is only tested.
 - **A command's outputs come first, once each and in order.** They're the condition of an `if`, and the
@@ -198,8 +201,7 @@ Each call's claims are at the top of its body, and proved.stet joins them from e
   the control characters and says where a line is cut, set_e_model.stet says where `set -e` is ignored,
   and meaning.stet says what each value stands for.
 - The model leaves out aliases, locales, what a variable or a wildcard expands to, and options such as
-  `pipefail` and `set -a`. It also leaves out that `set -e` takes a line in `eval` for one command, and so
-  stops after a failed `a && b` there.
+  `pipefail` and `set -a`.
 - It assumes that `printf` and `eval` are the standard ones, that braces only group, and that a run of
   one operator means the same however it's grouped. It also assumes that a second subshell around a
   redirected one changes nothing, and that a shell runs none of a line until its compound commands are
@@ -227,7 +229,8 @@ stand-in for `ssh`. They test:
 - That a loop does the same as a plain `for` under `pipefail`, with SIGPIPE ignored or trapped, and with
   the shell's input closed, even if it ends early.
 - Where real shells stop under `set -e`. Generated scripts with outputs and loops have to do the same
-  as twins that have ordinary commands in their place, with `-e` and without it.
+  as twins that have ordinary commands in their place, with `-e` and without it. Lines that are long or
+  in `eval` have to do the same as their scripts.
 - That real shells run nothing when a line is cut inside any kind of token, and that a long line keeps
   its status, its `cd` and its assignments. The tests cut the line themselves, and use no terminal.
 - That each comment of a generated script is above its step and in order, that its line is otherwise

@@ -32,17 +32,42 @@ pub spec fn parse(text: [u8]) -> Tree? {
   if end.inside is :top { end.finished() } else { none }
 }
 
-// Whether a shell finds `tree` in `line`, or in the literal text that all `line` does is to `eval`.
-// `set -e` takes an eval for one command, so it can't stand for a tree whose failure may be
-// ignored.
+// Whether a shell finds `tree` in `line`, or an eval that does just the same.
 pub spec fn runs(line: [u8], tree: Tree) -> Bool {
-  if parse(line) == tree { return true }
-  some(:simple([], [program, argument])) = parse(line) else return false
+  found = parse(line) else return false
+
+  // `set -e` takes an eval for one command, so it would stop after a failure that it should ignore.
+  found == tree
+    or (evaluated(found) == tree and not can_fail_unheeded(tree))
+    or evaluates_then_ends(found, tree)
+}
+
+// What a shell finds in the argument, if `tree` is an eval of one literal.
+pub spec fn evaluated(tree: Tree) -> Tree? {
+  :simple([], [program, argument]) = tree else return none
   text = argument.map(item => if item is :byte(byte) { byte } else { u8(0) })
-  program == literally("eval")
-    and argument == literally(text)
-    and parse(text) == tree
-    and not can_fail_unheeded(tree)
+  if program == literally("eval") and argument == literally(text) { parse(text) } else { none }
+}
+
+// Whether `found` is an eval of `tree` that saves its status, and then a step that ends with that.
+pub spec fn evaluates_then_ends(found: Tree, tree: Tree) -> Bool {
+  :joined(:semicolon, [first, last]) = found else return false
+  :joined(_, [_, :subshell(:simple(_, [_, [:parameter(name)]])), _]) = last else return false
+  evaluated(first) == join(:semicolon, tree, saving_status(name)) and last == ending_unheeded(name)
+}
+
+// name="$?"
+pub spec fn saving_status(name: [u8]) -> Tree {
+  :simple([Setting { name, value: [Item.parameter("?")] }], [])
+}
+
+// test "$?" = 0 && ( exit "$name" ) && true
+pub spec fn ending_unheeded(name: [u8]) -> Tree {
+  :joined(:and_then, [
+    :simple([], [literally("test"), [Item.parameter("?")], literally("="), literally("0")]),
+    :subshell(:simple([], [literally("exit"), [Item.parameter(name)]])),
+    :simple([], [literally("true")]),
+  ])
 }
 
 // Whether a shell that gets `line` and a line break is sure to run nothing. It reads all of a

@@ -171,6 +171,11 @@ test "the model knows that an eval stops a shell where its text might not" {
   claim runs("eval 'a || b'", :joined(:or_else, [a(), b()]))
   claim not runs("eval 'a && b'", :joined(:and_then, [a(), b()]))
   claim not runs("eval '! a'", :negated(a()))
+
+  eval = `eval '! a; s="$?"'; test "$?" = 0 && `
+  claim runs(eval + `( exit "$s" ) && true`, :negated(a()))
+  claim not runs(eval + `( exit "$s" )`, :negated(a()))
+  claim not runs(eval + `( exit "$t" ) && true`, :negated(a()))
 }
 
 test "the model knows that a shell runs nothing inside an open compound command" {

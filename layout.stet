@@ -19,13 +19,10 @@ pub fn Runnable.line(self) -> Text {
   claim if @to_script().harmless_command() is some(simple) {
     words = simple.unquoted()
     result == if passed_on(words) == words { words } else { `{ ` + words + "; }" }
-  } by {
-    if @to_script().harmless_command() is some(simple) { harmless_has_no_line_break(simple) }
   }
 
-  var writer = Writer { layout: :line }
-  writer.write_script(@to_script())
-  whole_or_nothing(without_line_breaks(writer.text), line_ending(writer.comments))
+  draft = @to_script().draft()
+  whole_or_nothing(draft.commands, draft.ending)
 }
 
 // Returns an indented script that does the same as `line`, and is ready to be saved as a file.
@@ -38,20 +35,27 @@ pub fn Runnable.script(self) -> Text {
   writer.text + "\n"
 }
 
-// A word that ends with a line break can only be written with a real one. So the whole text, which
-// never ends with one, is escaped and given to eval.
-fn without_line_breaks(take text: Text) -> Text {
-  proved require is_printable(text), text.bytes.last() != '\n'
+// A line, before its size is dealt with. `ending` has its comments.
+data Draft { commands: Text, ending: Text, layers: Size }
 
-  claim if parse(old text) is some(tree) and is_open_list(old text) {
-    runs(result, tree) and is_open_list(result)
+fn Script.draft(self) -> Draft {
+  claim runs(result.commands, with_names(@tree(), @helper_stem())) and is_open_list(result.commands)
+  claim is_printable(result.commands) and not result.commands.has('\n')
+  claim is_printable(result.ending) and is_line_ending(result.ending)
+  claim if @harmless_command() is some(simple) {
+    result.commands == simple.unquoted() and result.ending.is_empty()
   } by {
-    if result != old text { parses_eval(result.bytes["eval ".size..], old text) }
+    if @harmless_command() is some(simple) { harmless_has_no_line_break(simple) }
   }
 
-  claim is_printable(result) and not result.has('\n')
-
-  if text.has('\n') { "eval {escapes.spell(text)}" } else { text }
+  var writer = Writer { layout: :line }
+  writer.write_script(self)
+  proof if @helper_stem() is some(stem) { names_keep_set_e(@tree(), stem) }
+  Draft {
+    commands: without_line_breaks(take writer.text, @node.can_fail_unheeded()),
+    ending: line_ending(writer.comments),
+    layers: writer.layers,
+  }
 }
 
 // A shell runs nothing in braces until it has read the closing one.

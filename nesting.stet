@@ -7,10 +7,9 @@ part of sh
 pub fn Runnable.as_word(take self) -> Word {
   claim result.items() == literally((old self).line())
 
-  var writer = Writer { layout: :line }
-  writer.write_script(@to_script())
-  line = whole_or_nothing(without_line_breaks(writer.text), line_ending(writer.comments))
-  Word { parts: [:literal(line)], layers: writer.layers + 1 }
+  draft = @to_script().draft()
+  line = whole_or_nothing(draft.commands, draft.ending)
+  Word { parts: [:literal(line)], layers: draft.layers + 1 }
 }
 
 // Runs this in a new `sh`, which is started by `runner` if there is one, as in

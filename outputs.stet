@@ -94,11 +94,6 @@ fn print_lines() -> Script {
 fn read_unless_failed() -> Node {
   claim result.tree() == reading_tree()
 
-  has_succeeded = Node.simple(Command {
-    program: word_of(:literal("test")),
-    arguments: [word_of(:last_status), word_of(:literal("=")), word_of(:literal("0"))],
-  })
-
   // In a UTF-8 locale, bash joins two lines if the first ends with part of a character.
   read_line = Node.simple(Command {
     environment: [
@@ -109,7 +104,14 @@ fn read_unless_failed() -> Node {
     arguments: [word_of(:literal("-r")), word_of(:helper_name(1))],
   })
 
-  chain(has_succeeded, :and_then, read_line)
+  chain(has_succeeded(), :and_then, read_line)
+}
+
+fn has_succeeded() -> Node {
+  :simple(Command {
+    program: word_of(:literal("test")),
+    arguments: [word_of(:last_status), word_of(:literal("=")), word_of(:literal("0"))],
+  })
 }
 
 fn round(name: VariableName, take body: Script) -> Node {
@@ -249,13 +251,12 @@ fn Runnable.to_node(take self) -> Node {
   body = uncommented.under(comments.split_off(comments.size - inner_comments))
 
   // `set -e` ignores a failure in a condition, as it does before an &&, so a subshell repeats it.
-  Node.conditional([Branch { condition, body }], fail_again()).under(comments)
+  // In a trap, dash would give a bare `exit` the status from before the trap.
+  Node.conditional([Branch { condition, body }], fail_with(:last_status)).under(comments)
 }
 
-fn fail_again() -> Node {
-  claim result.tree() == failing_tree()
+fn fail_with(take status: Part) -> Node {
+  claim result.tree() == Tree.subshell(:simple([], [literally("exit"), (old status).items()]))
 
-  // In a trap, dash would give a bare `exit` the status from before the trap.
-  stop = Command { program: word_of(:literal("exit")), arguments: [word_of(:last_status)] }
-  :subshell(:simple(stop))
+  :subshell(:simple(Command { program: word_of(:literal("exit")), arguments: [word_of(status)] }))
 }

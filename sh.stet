@@ -15,6 +15,7 @@ part outputs
 part helpers
 part comments
 part layout
+part line_breaks
 part meaning
 part proofs/tokens
 part proofs/grammar
@@ -22,11 +23,12 @@ part proofs/merging
 part proofs/cutting
 part proofs/helpers
 part proofs/comments
+part proofs/line_breaks
 
 import ./escapes
 import ./grammar_model {
-  Arm, Inside, Level, Redirect, Tree, follow, join, nest, operands, parse, read_all, read_token,
-  reads_in_turn, runs, runs_nothing, with_redirects,
+  Arm, Inside, Level, Redirect, Tree, ending_unheeded, evaluated, follow, join, nest, operands,
+  parse, read_all, read_token, reads_in_turn, runs, runs_nothing, saving_status, with_redirects,
 }
 import ./quoting { Position, is_harmless }
 import ./set_e_model { can_fail_unheeded, heeds }

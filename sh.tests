@@ -52,6 +52,15 @@ test "control characters are escaped" {
   expect command("log", ["one\n"]).line() == `eval "$(printf %b 'log \0047one\n\0047')"`
 }
 
+test "a line's eval hands on its status only if set -e might ignore it" {
+  (a, log) = (command("a"), command("log", ["one\n"]))
+  expect a.or_else(log).line() == `eval "$(printf %b 'a || log \0047one\n\0047')"`
+  expect a.and_then(log).line()
+    == `eval "$(printf %b 'a && log \0047one\n\0047; _output_1=\0042$?\0042')"; `
+      + `test "$?" = 0 && ( exit "$_output_1" ) && true`
+  expect assign("_output_1", "\n").negated().line().ends_with(`( exit "$_output1_1" ) && true`)
+}
+
 test "a line is safe to paste" (before: LiteralText, after: LiteralText) {
   hidden = each("", "\n", "\r", "\u{15}", "\u{1b}", "\u{7f}", "\u{9b}", "\u{2028}", "\u{202e}")
   line = command(before + hidden, [hidden + after, before + hidden + after]).line()

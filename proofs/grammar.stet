@@ -266,7 +266,7 @@ proof fn parses(text: [u8], node: Node) {
 proof fn parses_eval(argument: [u8], text: [u8]) {
   require stands_for(argument, literally(text)), argument.size > 0
 
-  claim if parse(text) is some(tree) { runs("eval " + argument, tree) }
+  claim parse("eval " + argument) is some(found) and evaluated(found) == parse(text)
   claim is_complete("eval " + argument) and not awaits_command(tokens_in("eval " + argument))
 
   words = [literally("eval"), literally(text)]

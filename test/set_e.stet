@@ -18,6 +18,7 @@ fn main() {
     a_failed_output_ends_the_loop(shell)
     a_loop_that_is_tested_ignores_set_e(shell)
     a_final_line_break_stops_nothing(shell)
+    a_line_that_is_given_up_still_fails(shell)
   }
 }
 
@@ -117,4 +118,11 @@ fn a_final_line_break_stops_nothing(shell: Shell) {
   steps = print.then(command("false")).then(echo("rest"))
   shell.expect_run(steps, "locked\n", "set -e", report, status: 1)
   shell.expect_run(steps.then(print.negated()), "locked\n", "set -e", report, status: 1)
+}
+
+// dash exits here, but bash only gives up the eval, before that has saved a status.
+fn a_line_that_is_given_up_still_fails(shell: Shell) {
+  line = sh.assign("fixed", "a\n").and_then(echo("rest")).line()
+  outcome = shell.run(["-c", "readonly fixed; _output_1=0\n{line}"], ".")
+  if outcome.status == 0 or not outcome.output.is_empty() { panic("{shell} gave {outcome}") }
 }
