@@ -1,5 +1,6 @@
 // Checks that a pasted line runs whole or not at all. A Linux terminal passes on only the first
-// 4,095 bytes of a line, unless a line editor is reading them as they come.
+// 4,095 bytes of a line, unless a line editor is reading them as they come. If one starts to read
+// during the paste, the line goes on from there, with its middle missing.
 
 import io
 import sh { Runnable }
@@ -10,10 +11,12 @@ const max_line_size = 4095
 fn main() {
   for shell in shells.installed() {
     io.with_temp_folder(folder => only_the_named_folders_are_removed(shell, folder))
+    io.with_temp_folder(folder => no_part_of_a_comment_runs(shell, folder))
     io.with_temp_folder(folder => a_redirection_is_not_cut_short(shell, folder))
     io.with_temp_folder(folder => all_steps_run_or_none_do(shell, folder))
     io.with_temp_folder(folder => bytes_count_and_not_characters(shell, folder))
     io.with_temp_folder(folder => a_long_line_runs_in_the_same_shell(shell, folder))
+    a_long_line_keeps_the_arguments_and_set_e(shell)
     io.with_temp_folder(folder => a_long_line_passes_through_layers(shell, folder))
     io.with_temp_folder(folder => a_cut_loop_does_not_begin(shell, folder))
     io.with_temp_folder(folder => no_cut_runs_anything(shell, folder))
@@ -28,10 +31,28 @@ fn only_the_named_folders_are_removed(shell: Shell, folder: Path) {
 
   paths = names.map(name => "srv/releases/{name}")
   line = sh.command("rm", ["-rfv", "--"]).args(paths).line()
-  expect_nothing_runs(shell, line, folder)
+  for end in max_line_size + 1..=line.size { expect_nothing_runs(shell, line, folder, end: end) }
   expect_names(releases, names + ["current"])
   shell.expect_output(line, folder, paths.map(path => "removed directory '{path}'\n").join(""))
   expect_names(releases, ["current"])
+}
+
+fn no_part_of_a_comment_runs(shell: Shell, folder: Path) {
+  text = "é".repeat(2100)
+  steps = sh.sequence([
+    sh.command("touch", ["begun"]).to_script(),
+    sh.command("echo", [text]).redirect([sh.output_to("out")]),
+    sh.command("touch", ["ended"]).to_script(),
+  ]).comment("it's; touch oops; }")
+
+  line = steps.line()
+  for locale in ["C", "C.UTF-8"] {
+    setup = "export LC_ALL={locale}\n"
+    shell.expect_run(steps, "begun\nended\nout\n{text}\n", setup, report: "ls; cat out")
+    for end in max_line_size + 1..=line.size {
+      expect_nothing_runs(shell, line, folder, setup, end)
+    }
+  }
 }
 
 fn a_redirection_is_not_cut_short(shell: Shell, folder: Path) {
@@ -64,6 +85,19 @@ fn a_long_line_runs_in_the_same_shell(shell: Shell, folder: Path) {
 
   report = `echo "$? $n ${PWD##*/}"`
   shell.expect_output("{line}\n{report}", folder, "{text}\n1 1 sub\n")
+}
+
+fn a_long_line_keeps_the_arguments_and_set_e(shell: Shell) {
+  steps = sh.sequence([
+    sh.command("cd", ["srv"]).to_script(),
+    sh.assign("n", "7"),
+    sh.command("echo").arg(sh.positional(1)).to_script(),
+    sh.command("true", ["a".repeat(5000)]).to_script(),
+    sh.command("test", ["-f", "lock"]).and_then(sh.command("echo", ["locked"])),
+  ])
+
+  report = `echo "$status $n ${PWD##*/}"; exit`
+  shell.expect_run(steps, "one\n1 7 srv\n", "mkdir srv; set -e; set -- one", report)
 }
 
 fn a_long_line_passes_through_layers(shell: Shell, folder: Path) {
@@ -142,10 +176,12 @@ fn numbered(prefix: Str, digits: Size, count: Size) -> List<Text> {
   List.filled_by(count, number => "{prefix}{number.zero_pad(digits)}")
 }
 
-// Gives `setup` and then the cut line to the shell, which mustn't print or make anything.
-fn expect_nothing_runs(shell: Shell, line: Str, folder: Path, setup: Str = "") {
+// Gives `setup` and then the cut line to the shell, which mustn't print or make anything. If
+// there's an `end`, the line goes on from there.
+fn expect_nothing_runs(shell: Shell, line: Str, folder: Path, setup: Str = "", end: Int? = none) {
   before = io.list_names(folder)
-  actual = shell.run([], folder, input: concat([setup, line.bytes[..max_line_size], "\n"]))
+  arrived = concat([line.bytes[..max_line_size], line.bytes[(end else line.size)..]])
+  actual = shell.run([], folder, input: concat([setup, arrived, "\n"]))
 
   // Both dash and bash end with 2 after a syntax error, which each words in its own way.
   shell.expect_outcome(line, actual, Outcome { status: 2, output: "", errors: actual.errors })
