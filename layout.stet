@@ -15,6 +15,7 @@ type Layout = line | script
 pub fn Runnable.line(self) -> Text {
   claim runs(result, with_names(@to_script().tree(), @to_script().helper_stem()))
   claim passed_on(result) == result or runs_nothing(passed_on(result))
+  claim every end in 4096..=result.size { runs_nothing(passed_on_resuming(result, end)) }
   claim is_printable(result) and not result.has('\n')
   claim if @to_script().harmless_command() is some(simple) {
     words = simple.unquoted()

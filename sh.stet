@@ -35,7 +35,7 @@ import ./set_e_model { can_fail_unheeded, heeds }
 import ./shell_model {
   Item, Setting, is_name, is_one_word, items_read, literally, mode_after, stands_for,
 }
-import ./terminal_model { is_printable, passed_on }
+import ./terminal_model { is_printable, passed_on, passed_on_resuming }
 import ./token_model {
   Direction, Joint, Scan, Token, awaits_command, awaits_program, is_complete, is_known_word,
   is_program_name, keyword_token, next_scan, operator_token, scan, terminated, tokens_in,

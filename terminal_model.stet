@@ -4,6 +4,11 @@
 // What a Linux terminal passes on of a line that's pasted while no line editor is reading.
 pub spec fn passed_on(line: [u8]) -> [u8] { line[..min(line.size, 4095)] }
 
+// What it passes on if a line editor starts to read when the paste has reached `end`.
+pub spec fn passed_on_resuming(line: [u8], end: Int) -> [u8] {
+  passed_on(line) + if 0 <= end <= line.size { line[end..] } else { [] }
+}
+
 // Unicode's control characters, its line and paragraph separators, and its direction marks.
 pub spec fn is_control(point: Int) -> Bool {
   point is 0x00..=0x1f | 0x7f..=0x9f
