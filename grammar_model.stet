@@ -4,7 +4,7 @@
 // It only knows some of the language, and gives none for anything else.
 
 import ./set_e_model { can_fail_unheeded }
-import ./shell_model { Item, Setting, literally }
+import ./shell_model { Item, Setting, literally, mode_after }
 import ./token_model {
   Direction, Joint, Partial, Token, is_complete, is_known_word, scan, terminated, tokens_in,
 }
@@ -71,12 +71,16 @@ pub spec fn ending_unheeded(name: [u8]) -> Tree {
 }
 
 // Whether a shell that gets `line` and a line break is sure to run nothing. It reads all of a
-// line's commands before it runs any, so inside a compound command it can only wait for more or
-// report a syntax error.
+// line's commands before it runs any, so inside a compound command or backquotes it can only wait
+// for more or report a syntax error.
 pub spec fn runs_nothing(line: [u8]) -> Bool {
   end = scan(line)
   level = read_all(Level.new(:top), end.tokens) else return false
-  not line.has('\n') and level.stays_open(end.partial)
+  not line.has('\n') and (level.stays_open(end.partial) or is_in_backquotes(end.partial))
+}
+
+pub spec fn is_in_backquotes(last: Partial) -> Bool {
+  last is :word(source) and mode_after(:unquoted, source) is :backquoted(_) | :backquoted_command
 }
 
 // Whether a compound command is still open after one more token, which may be a syntax error.

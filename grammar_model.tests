@@ -98,6 +98,24 @@ test "the model rejects output anywhere else, where it could be split or its sta
   claim parse(text) is none
 }
 
+test "the model reads blanks between backquotes as nothing, if they're quoted" {
+  text = each("a\"``\"b", "\"a`  `b\"", "'a'\"` `\"'b'", "\"$(printf %b 'a'` `'b')\"")
+  claim parse(text) == named("ab")
+  claim parse("a \"``\"") == parse("a ''")
+  claim parse("'``'") == named("``")
+  claim parse("a ``") is none and parse("a \"`b`\"") is none
+}
+
+test "the model knows that a shell runs nothing while a backquote is open" {
+  line = each("a; b\"`", "\{ a\"` '; b; }", "a \"$(printf %b 'b'`')\"")
+  claim runs_nothing(line)
+}
+
+test "the model doesn't take a backquote that's closed or quoted for an open one" {
+  line = each("a\"``\"", "a\"`b`\"", "a '`'", "a # \"`")
+  claim not runs_nothing(line)
+}
+
 test "the model rejects bad syntax, and what it doesn't know" {
   text = each(
     "",

@@ -33,6 +33,11 @@ pub spec type Mode =
   | operand_escape(List<u8>)
   | operand_octal(List<u8>, Int, Int)
   | after_operand(List<u8>)
+  // This follows a backquote and any blanks, and holds where it was opened. If it's closed now, it
+  // stands for nothing.
+  | backquoted(Mode)
+  // Anything else between backquotes is a command, which the model doesn't read.
+  | backquoted_command
   | unknown
 
 // Whether the shell reads `source` as exactly `items`, with no quote left open.
@@ -68,11 +73,12 @@ pub spec fn next_mode(mode: Mode, byte: u8) -> Mode {
     :double_quoted => match byte {
       '"' => :unquoted
       '$' => :parameter([])
-      '`' | '\\' | '!' => :unknown
+      '`' => :backquoted(mode)
+      '\\' | '!' => :unknown
       else => :double_quoted
     }
     :parameter(name) => match byte {
-      '(' if name.size == 0 => :substitution([])
+      '(' => if name.size == 0 { :substitution([]) } else { :unknown }
       '"' => if is_parameter(name) { :unquoted } else { :unknown }
       else => :parameter(name + [byte])
     }
@@ -92,12 +98,19 @@ pub spec fn next_mode(mode: Mode, byte: u8) -> Mode {
       else => :unknown
     }
     :operand_octal(printed, digits, value) => after_octal_digit(printed, digits, value, byte)
-    // The shell would drop a final line break.
-    :after_operand(printed) => if byte == ')' and printed.last() != '\n' {
-      :double_quoted
-    } else {
-      :unknown
+    :after_operand(printed) => match byte {
+      // The shell would drop a final line break.
+      ')' if printed.last() != '\n' => :double_quoted
+      '\'' => :operand(printed)
+      '`' => :backquoted(mode)
+      else => :unknown
     }
+    :backquoted(outer) => match byte {
+      '`' => outer
+      ' ' => mode
+      else => :backquoted_command
+    }
+    :backquoted_command => if byte == '`' { :unknown } else { mode }
     :unknown => :unknown
   }
 }
@@ -111,9 +124,9 @@ pub spec fn next_items(mode: Mode, byte: u8) -> [Item] {
     }
     :after_backslash => [:byte(byte)]
     :single_quoted => if byte == '\'' { [] } else { [:byte(byte)] }
-    :double_quoted => if byte is '"' | '$' { [] } else { [:byte(byte)] }
+    :double_quoted => if byte is '"' | '$' | '`' { [] } else { [:byte(byte)] }
     :parameter(name) => if byte == '"' { [:parameter(name)] } else { [] }
-    :after_operand(printed) => literally(printed)
+    :after_operand(printed) => if byte == ')' { literally(printed) } else { [] }
     else => []
   }
 }

@@ -70,7 +70,7 @@ pub spec fn next_scan(before: Scan, byte: u8) -> Scan {
       Scan { tokens, partial: :nothing }
     } else if source.size == 1 and source[0] is '0'..='9' and byte is '<' | '>' {
       Scan { tokens, partial: :operator(source + [byte]) }
-    } else if byte == '(' and awaits_capture(source) {
+    } else if byte == '(' and awaits_capture(source) and awaits_command(tokens) {
       Scan { tokens, partial: :operator(source + [byte]) }
     } else if byte is ' ' | '\n' | ';' | ')'
         and mode_after(:unquoted, source) is :unquoted | :unknown {

@@ -196,7 +196,7 @@ proof fn scans_assignment(text: [u8], name: [u8], value: [u8]) {
 }
 
 proof fn scans_capture(text: [u8], name: [u8]) {
-  require is_between_tokens(text), is_name(name)
+  require is_ready(text), is_name(name)
 
   claim adds(text, [Token.open_capture(:parameter(name))], text + name + "=$(")
 
