@@ -9,7 +9,8 @@
 6. A line is one line, even if an argument has a line break, and pasting it sends no control character
    to my terminal.
 7. The script does the same as the line, apart from the two differences that README.md gives.
-8. A line that the terminal cuts at 4,095 bytes runs nothing.
+8. A line that the terminal cuts at 4,095 bytes runs nothing. One that loses one stretch, from its
+   4,096th byte on, does all of its job or none, and if none, doesn't report success.
 9. A line that arrives whole does just what I built, however long it is.
 10. Output is only data. It's never split into words, matched against file names or read as shell text,
     unless I give it to a program that does that.
@@ -51,9 +52,16 @@
   variable, and `test "$?" = 0 && ( exit "$_output_1" ) && true` follows it.
 - A line's 4,095 bytes include its quotes, its escapes, its comments and any `eval`. The braces around a
   longer one go outside the `eval`, and its comments go after both.
-- If a line is only that long because of its comments, it gets the braces too, and is padded with blanks
-  so that the closing one comes after the cut.
-- A nested command gets those braces too if its own line is that long, even in a script.
+- A longer line also has a seam, which is two backquotes with only blanks between them. The second is its
+  4,096th byte. The seam is in an argument, or in a value or a quoted word, so aliases still apply to every
+  program. It goes at that word's end, unless more than 80 of its bytes are before the cut.
+- If no such word is before the cut, the line begins with the step `: padding`, which holds the seam. So
+  the first of my steps then sees `$?` as 0, as it does in a script.
+- After the seam, a backquote is written with `printf`, and is shown as `\0140` in a comment. The same goes
+  for a `!`, as `\0041`, unless a blank or `=` follows it or it ends the line.
+- A line that's only that long because of its comments is a long line like any other.
+- A nested command that's that long gets the braces, even in a script, but no seam. If the cut would fall
+  in its comments, it's padded with blanks so that the closing brace comes after the cut.
 - The three innermost layers are quoted. Any further ones are written with `printf`, so that a line
   grows with the square of its depth, and not exponentially. Linux's limit of 128 KiB on an argument
   is reached at about 100 layers.

@@ -120,6 +120,21 @@ are written, with a group's before those in it. A nested command takes its own w
 The text isn't quoted or wrapped, and an empty one is the same as none. Line breaks and other control
 characters are shown as escapes, such as `\n`, so for several lines, add several comments.
 
+## Long lines
+A Linux terminal passes on only the first 4,095 bytes of a line that's pasted into dash, or into a bash
+that's still busy. If bash becomes free during the paste, the line goes on from there, with its middle
+missing. So a longer line, comments included, is written in braces and with a seam:
+
+    { rm -rf -- … srv/releases/2026-0176"`         `" srv/releases/2026-0177 …; }
+
+The seam expands to nothing, and its second backquote is the line's 4,096th byte. Any later ones are
+written as escapes. So if the line loses one stretch, from that byte to any later one, the shell runs
+nothing: it waits for more or reports a syntax error. Press Ctrl-C before you type or paste anything else,
+which could close the seam, and use a script file instead.
+
+Other kinds of damage aren't covered, such as changed bytes or a loss that begins anywhere else. So paste
+the line by itself, with nothing before it. A nested command isn't pasted by itself, and has no seam.
+
 ## What to watch for
 - A variable, a wildcard or an output expands in the shell that runs its own command, so one inside
   `over_ssh` is the server's.
@@ -144,11 +159,7 @@ characters are shown as escapes, such as `\n`, so for several lines, add several
 - Built-ins keep their own rules. A variable given by `env` may stay set after `eval`, `.` or `:`, or
   after a program of `"$@"` that turns out empty, and a failed redirection of those three may end the
   shell. They get no subshell unless you call `in_subshell`, which contains both.
-- A Linux terminal passes on only the first 4,095 bytes of a line that's pasted into dash, or into a
-  bash that's still busy. So a longer line is written as `{ …; }`, and if it's cut, the shell runs
-  nothing: it waits for more or reports a syntax error. Press Ctrl-C before you type or paste anything
-  else, which could close the braces, and use a script file instead. Comments count towards that size,
-  and if the cut would fall in them, blanks are added to put the closing brace after it.
+- A long line may not survive being pasted. See Long lines, above, for what happens then.
 - Save a script and run it as a file. Don't paste it or feed it to a shell's input, where one of its
   commands can read the rest: fed to bash, `cat` and then `echo second` prints `echo second`, and never
   runs it.
@@ -164,7 +175,8 @@ tested, and REVIEWS.md lists the cases that are known to go wrong.
 
 - **The text holds just what you built.** `line()` and `script()` have the same commands, with exactly
   the words, assignments and redirections that you gave. Only outputs and loops add commands of their
-  own. If a line is wrapped in `eval`, this is proved of the text that `eval` gets.
+  own, though a long line may begin with `: padding`. If a line is wrapped in `eval`, this is proved of
+  the text that `eval` gets.
 - **A line's `eval` adds no place for `set -e` to stop.** If what you built can end with a failure that
   `set -e` ignores, the `eval` ends by saving that status, and a step that's ignored too passes it on.
 - **Output only goes into a helper variable, and every variable is written between double quotes.** That
@@ -177,7 +189,8 @@ tested, and REVIEWS.md lists the cases that are known to go wrong.
 - **Each literal arrives as one unchanged word,** however it's quoted or escaped. Only the parts that
   you marked can expand, and a program's name is never taken for a keyword or an assignment.
 - **That holds through any number of layers.** `as_word`, `in_shell` and `over_ssh` each pass on
-  exactly the inner command's line, as one literal word.
+  a line that holds just the inner command, as one literal word. If its own line fits in 4,095 bytes,
+  it's exactly that line.
 - **Pipes, conditions and redirections apply to just the commands that you applied them to.** A group's
   redirections cover the outputs in it too.
 - **A comment never runs, and never hides a step,** whatever its text, in a shell that takes `#` for a
@@ -188,31 +201,33 @@ tested, and REVIEWS.md lists the cases that are known to go wrong.
   mistake in your program, and panics.
 - **A line has no control character,** line break, Unicode line separator or direction mark. A script
   has none but line breaks.
-- **A line that's cut at 4,095 bytes runs nothing.** Those bytes leave a shell inside a compound command
-  that hasn't been closed.
+- **A line that loses one stretch, from its 4,096th byte to any later one, runs nothing.** What's left
+  has something that isn't closed. That bash's history can't close it is only tested.
 - **Harmless words are left unquoted.** That's proved for the line of one call of `command` whose words
-  are all harmless, as NOTES.md defines that. Anywhere else, it's only tested.
+  are all harmless, as NOTES.md defines that, if it fits in 4,095 bytes or is nested. Anywhere else,
+  it's only tested.
 
 Each call's claims are at the top of its body, and proved.stet joins them from end to end.
 
 ## Where the proofs stop
 - "A shell" is a model, written by hand from POSIX, of how one reads a word (shell_model.stet), splits
   text into tokens (token_model.stet) and groups them (grammar_model.stet). terminal_model.stet lists
-  the control characters and says where a line is cut, set_e_model.stet says where `set -e` is ignored,
+  the control characters and says what's left of a cut line, set_e_model.stet says where `set -e` is ignored,
   and meaning.stet says what each value stands for.
 - The model leaves out aliases, locales, what a variable or a wildcard expands to, and options such as
   `pipefail` and `set -a`.
 - It assumes that `printf` and `eval` are the standard ones, that braces only group, and that a run of
   one operator means the same however it's grouped. It also assumes that a second subshell around a
-  redirected one changes nothing, and that a shell runs none of a line until its compound commands are
-  closed.
+  redirected one changes nothing, and that a shell runs none of a line until its compound commands and
+  backquotes are closed.
 - Real shells have bugs of their own. The model rejects some forms that dash or bash gets wrong, so those
   are never written. It doesn't reject `( ! { a; b; } )`, which bash gets wrong under `set -e`, and there
   may be others.
 - Layers are proved as far as the arguments of `ssh` or the runner. That those hand the line unchanged
   to a POSIX shell is assumed.
 - The claims are about calls that return. Rendering is recursive, and isn't proved never to panic. Its
-  depth, its counters, that every helper has a name and a few other limits are checked at run time.
+  depth, its counters, that every helper has a name, that the seam finds a place and a few other limits
+  are checked at run time.
   100,000 nested groups were rendered and 300,000 panicked, but bash already refuses 10,000.
 - For an `Argument` or a `Runnable` of your own, nothing is proved about its `to_word` or `to_script`.
 
@@ -231,8 +246,9 @@ stand-in for `ssh`. They test:
 - Where real shells stop under `set -e`. Generated scripts with outputs and loops have to do the same
   as twins that have ordinary commands in their place, with `-e` and without it. Lines that are long or
   in `eval` have to do the same as their scripts.
-- That real shells run nothing when a line is cut inside any kind of token, and that a long line keeps
-  its status, its `cd` and its assignments. The tests cut the line themselves, and use no terminal.
+- That real shells run nothing when a line is cut inside any kind of token, or goes on from a later
+  byte, and that a whole one keeps its status, its `cd`, its assignments and the shell's arguments. The
+  tests cut the line themselves, and use no terminal.
 - That each comment of a generated script is above its step and in order, that its line is otherwise
   that of a twin with no comments, and that real shells do the same with both. A comment that's pasted
   into bash reaches its history unchanged.
@@ -242,6 +258,7 @@ The .tests files have examples of:
 - Which `Problem` a refusal gives, and which names the helpers get.
 - How the text looks: which quotes are used, that no needless braces are added, a script's layout, and
   that harmless words stay unquoted in paths, values, combined commands and scripts.
-- A line of exactly 4,095 bytes staying as it is, with or without an `eval` or a comment.
+- A line of exactly 4,095 bytes staying as it is, with or without an `eval` or a comment, and where a
+  longer one has its seam.
 - How a comment's text is shown, and its control characters escaped.
 - Which layers are quoted and which are escaped, and how fast a line grows with its depth.

@@ -32,14 +32,26 @@ pub spec fn parse(text: [u8]) -> Tree? {
   if end.inside is :top { end.finished() } else { none }
 }
 
-// Whether a shell finds `tree` in `line`, or an eval that does just the same.
+// Whether a shell finds `tree` in `line`, or an eval that does just the same. A step that does
+// nothing may come first.
 pub spec fn runs(line: [u8], tree: Tree) -> Bool {
-  found = parse(line) else return false
+  opaque
 
-  // `set -e` takes an eval for one command, so it would stop after a failure that it should ignore.
-  found == tree
-    or (evaluated(found) == tree and not can_fail_unheeded(tree))
-    or evaluates_then_ends(found, tree)
+  found = parse(line) else return false
+  steps = operands(:semicolon, found)
+  steps_run(steps, tree)
+    or (steps.first() == Tree.simple([], [literally(":"), literally("padding")])
+      and steps_run(steps[1..], tree))
+}
+
+pub spec fn steps_run(steps: [Tree], tree: Tree) -> Bool {
+  steps == operands(:semicolon, tree) or match steps {
+    // `set -e` takes an eval for one command, so it would stop after a failure that it should
+    // ignore.
+    [only] => evaluated(only) == tree and not can_fail_unheeded(tree)
+    [first, last] => evaluates_then_ends(first, last, tree)
+    else => false
+  }
 }
 
 // What a shell finds in the argument, if `tree` is an eval of one literal.
@@ -49,9 +61,8 @@ pub spec fn evaluated(tree: Tree) -> Tree? {
   if program == literally("eval") and argument == literally(text) { parse(text) } else { none }
 }
 
-// Whether `found` is an eval of `tree` that saves its status, and then a step that ends with that.
-pub spec fn evaluates_then_ends(found: Tree, tree: Tree) -> Bool {
-  :joined(:semicolon, [first, last]) = found else return false
+// Whether `first` is an eval of `tree` that saves its status, and `last` ends with that status.
+pub spec fn evaluates_then_ends(first: Tree, last: Tree, tree: Tree) -> Bool {
   :joined(_, [_, :subshell(:simple(_, [_, [:parameter(name)]])), _]) = last else return false
   evaluated(first) == join(:semicolon, tree, saving_status(name)) and last == ending_unheeded(name)
 }

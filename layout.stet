@@ -5,25 +5,48 @@ part of sh
 // A script's lines are broken at about this many bytes.
 const script_width = 80
 
-// A Linux terminal drops the rest of a pasted line, unless a line editor is reading it.
+// A Linux terminal drops the rest of a pasted line, until a line editor starts to read it.
 const max_pasted_size = 4095
 
 type Layout = line | script
 
 // Returns a single line, which has no line breaks or other control characters. If it's too long for
-// a terminal, it runs nothing unless it arrives whole. Any comments are at its end.
+// a terminal, it runs nothing if it loses a stretch from its 4,096th byte on. Any comments are at
+// its end.
 pub fn Runnable.line(self) -> Text {
   claim runs(result, with_names(@to_script().tree(), @to_script().helper_stem()))
   claim passed_on(result) == result or runs_nothing(passed_on(result))
   claim every end in 4096..=result.size { runs_nothing(passed_on_resuming(result, end)) }
   claim is_printable(result) and not result.has('\n')
+  claim result.size > 4095 or result == @nested_line()
+  claim if @to_script().harmless_command() is some(simple) and simple.unquoted().size <= 4095 {
+    result == simple.unquoted()
+  }
+
+  Draft { commands, ending, .. } = @to_script().draft()
+  if commands.size + ending.size <= max_pasted_size {
+    proof parses_with_ending(commands, ending)
+    return commands + ending
+  }
+
+  if with_seam(in_braces(commands, ending)) is some(line) { return line }
+
+  // Nothing before the cut can hold the seam, so a step that does nothing is put first.
+  padded = in_turn(text_of(plain_command([":", "padding"])), commands)
+  with_seam(in_braces(padded, ending)) else panic("an argument can hold the seam")
+}
+
+// The line that's passed to another shell. It isn't pasted by itself, so it has no seam.
+internal fn Runnable.nested_line(self) -> Text {
+  claim runs(result, with_names(@to_script().tree(), @to_script().helper_stem()))
+  claim passed_on(result) == result or runs_nothing(passed_on(result))
   claim if @to_script().harmless_command() is some(simple) {
     words = simple.unquoted()
     result == if passed_on(words) == words { words } else { `{ ` + words + "; }" }
   }
 
   draft = @to_script().draft()
-  whole_or_nothing(draft.commands, draft.ending)
+  closed_after_cut(draft.commands, draft.ending)
 }
 
 // Returns an indented script that does the same as `line`, and is ready to be saved as a file.
@@ -40,7 +63,8 @@ pub fn Runnable.script(self) -> Text {
 data Draft { commands: Text, ending: Text, layers: Size }
 
 fn Script.draft(self) -> Draft {
-  claim runs(result.commands, with_names(@tree(), @helper_stem())) and is_open_list(result.commands)
+  claim runs_just(result.commands, with_names(@tree(), @helper_stem()))
+    and is_open_list(result.commands)
   claim is_printable(result.commands) and not result.commands.has('\n')
   claim is_printable(result.ending) and is_line_ending(result.ending)
   claim if @harmless_command() is some(simple) {
@@ -60,33 +84,35 @@ fn Script.draft(self) -> Draft {
 }
 
 // A shell runs nothing in braces until it has read the closing one.
-fn whole_or_nothing(take line: Text, ending: Str) -> Text {
-  proved require is_line_ending(ending), is_printable(ending)
+fn closed_after_cut(take line: Text, ending: Str) -> Text {
+  proved require is_open_list(line), not line.has('\n'), is_line_ending(ending)
 
-  spec is_list = is_open_list(old line) and not (old line).has('\n')
-  claim if is_list { parse(result) == parse(old line) }
-  claim if is_list {
-    passed_on(result) == result or runs_nothing(passed_on(result))
-  }
-
-  claim if is_printable(old line) { is_printable(result) }
-  claim if not (old line).has('\n') { not result.has('\n') }
+  claim parse(result) == parse(old line)
+  claim passed_on(result) == result or runs_nothing(passed_on(result))
 
   if line.size + ending.size <= max_pasted_size {
-    proof if is_list { parses_with_ending(line, ending) }
+    proof parses_with_ending(line, ending)
     return line + ending
   }
 
   // Comments can only follow the closing brace, so blanks push that past the cut if need be.
   before_cut = max_pasted_size - `{ `.size
   padding = " ".repeat(max(before_cut - line.size, 0))
-  proof if is_list {
-    parses_with_padding(line, padding)
-    parses_in_braces(line.bytes + padding)
-    cut_in_braces_runs_nothing(line.bytes + padding, before_cut)
-  }
+  proof parses_with_padding(line, padding)
+  proof cut_in_braces_runs_nothing(line.bytes + padding, before_cut)
+  in_braces(line + padding, ending)
+}
 
-  "\{ {line}{padding}; }{ending}"
+fn in_braces(commands: Str, ending: Str) -> Text {
+  proved require is_open_list(commands), is_line_ending(ending)
+
+  claim parse(result) == parse(commands)
+  claim if is_printable(commands) and is_printable(ending) { is_printable(result) }
+  claim result.has('\n') == commands.has('\n')
+
+  proof parses_in_braces(commands)
+  proof parses_with_ending(`{ ` + commands.bytes + "; }", ending)
+  "\{ {commands}; }{ending}"
 }
 
 // From the form that binds most tightly to the one that binds least.

@@ -4,6 +4,11 @@ part of sh
 
 spec fn Script.tree(self) -> Tree { after_outputs(@outputs(), @command()) }
 
+// Whether this stands for `tree`, whatever its helpers would be named.
+internal spec fn Script.is_just(self, tree: Tree) -> Bool {
+  every stem: Text? { with_names(@tree(), stem) == tree }
+}
+
 // A script has outputs of its own only while it's one command, with or without redirections.
 spec fn Script.outputs(self) -> [Tree] { trees_of(@sources) }
 spec fn Script.command(self) -> Tree { @node.tree() }

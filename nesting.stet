@@ -5,10 +5,10 @@ part of sh
 // Returns this one's line as a literal word, for a program that hands it to a shell, as `su -c`
 // does. Its variables and wildcards expand in that shell, and not in any that it passes through.
 pub fn Runnable.as_word(take self) -> Word {
-  claim result.items() == literally((old self).line())
+  claim result.items() == literally((old self).nested_line())
 
   draft = @to_script().draft()
-  line = whole_or_nothing(draft.commands, draft.ending)
+  line = closed_after_cut(draft.commands, draft.ending)
   Word { parts: [:literal(line)], layers: draft.layers + 1 }
 }
 
@@ -20,7 +20,7 @@ pub fn Runnable.as_word(take self) -> Word {
 pub fn Runnable.in_shell(take self, runner: [Text] = [], arguments: [Word] = []) -> Script
     fails Problem {
   spec shell_words = runner.map(text => literally(text))
-    + [literally("sh"), literally("-c"), literally((old self).line())]
+    + [literally("sh"), literally("-c"), literally((old self).nested_line())]
   spec parameters = if arguments.is_empty() {
     []
   } else {
@@ -49,7 +49,7 @@ pub fn Runnable.over_ssh(take self, destination: any Argument, options: [Text] =
   claim if succeeds {
     words = [literally("ssh")]
       + options.map(text => literally(text))
-      + [literally("--"), destination.to_word().items(), literally((old self).line())]
+      + [literally("--"), destination.to_word().items(), literally((old self).nested_line())]
     result.tree() == simple_tree([], words) and result.outputs() == outputs_in_all(words)
   }
 

@@ -64,33 +64,46 @@ pub fn line_through(script: sh.Script, layers: [Layer]) -> Text fails sh.Problem
   claim fails == layers.any(layer => layer.texts().any(text => text.has(0)))
   claim if succeeds and parse(script.script()) is some(tree) { reaches(result, layers, tree) }
 
-  var nested = script, line = script.line()
+  var nested = script, line = script.line(), inner = script.nested_line()
   for at, layer in layers {
-    invariant line == nested.line()
+    invariant inner == nested.nested_line()
 
     // This is the induction on the number of layers.
-    invariant if parse(script.script()) is some(tree) { reaches(line, layers[..at], tree) }
-
-    nested = match layer {
-      :shell(runner) => nested.in_shell(runner)
-      :ssh(host, options) => nested.over_ssh(host, options)
+    invariant if parse(script.script()) is some(tree) {
+      reaches(inner, layers[..at], tree) and reaches(line, layers[..at], tree)
     }
 
-    spec inner = line
+    spec passed = inner
+    nested = through(nested, layer)
     line = nested.line()
-    prove runs(line, layer.passing(inner))
+    inner = nested.nested_line()
+    prove runs(line, layer.passing(passed)) and runs(inner, layer.passing(passed))
   }
 
   line
 }
 
-// A command of harmless words is written as just those words, in braces if a terminal would cut
-// them.
+fn through(take script: sh.Script, layer: Layer) -> sh.Script fails sh.Problem {
+  claim fails == layer.texts().any(text => text.has(0))
+  claim if succeeds { result.is_just(layer.passing((old script).nested_line())) }
+
+  match layer {
+    :shell(runner) => script.in_shell(runner)
+    :ssh(host, options) => script.over_ssh(host, options)
+  }
+}
+
+// A command of harmless words is written as just those words, unless a terminal would cut them.
+// Then it's in braces, and if it isn't nested it has a seam too.
 pub proof fn harmless_words_stay_unquoted(program: Text, arguments: [Text]) {
   require is_harmless(program, :program), every text in arguments { is_harmless(text, :argument) }
 
   spec words = program.bytes + arguments.flat_map(text => " " + text.bytes)
   claim if sh.command(program, arguments) returns built and built.line() returns line {
+    words.size > 4095 or line == words
+  }
+
+  claim if sh.command(program, arguments) returns built and built.nested_line() returns line {
     line == if words.size <= 4095 { words } else { `{ ` + words + "; }" }
   }
 }

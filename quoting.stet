@@ -55,7 +55,7 @@ pub spec fn is_harmless(text: [u8], position: Position) -> Bool {
   }
 }
 
-fn needs_no_quotes(text: Str, position: Position) -> Bool {
+pub fn needs_no_quotes(text: Str, position: Position) -> Bool {
   claim result == is_harmless(text, position)
   claim if result { text.size > 0 and stands_for(text, literally(text)) } by {
     shell_model.reads_plainly(:unquoted, text)

@@ -16,6 +16,7 @@ part helpers
 part comments
 part layout
 part line_breaks
+part seam
 part meaning
 part proofs/tokens
 part proofs/grammar
@@ -24,16 +25,19 @@ part proofs/cutting
 part proofs/helpers
 part proofs/comments
 part proofs/line_breaks
+part proofs/seam
 
 import ./escapes
 import ./grammar_model {
-  Arm, Inside, Level, Redirect, Tree, ending_unheeded, evaluated, follow, join, nest, operands,
-  parse, read_all, read_token, reads_in_turn, runs, runs_nothing, saving_status, with_redirects,
+  Arm, Inside, Level, Redirect, Tree, ending_unheeded, evaluated, follow, is_in_backquotes, join,
+  nest, operands, parse, read_all, read_token, reads_in_turn, runs, runs_nothing, saving_status,
+  steps_run, with_redirects,
 }
 import ./quoting { Position, is_harmless }
 import ./set_e_model { can_fail_unheeded, heeds }
 import ./shell_model {
-  Item, Setting, is_name, is_one_word, items_read, literally, mode_after, stands_for,
+  Item, Mode, Setting, is_name, is_one_word, items_read, literally, mode_after, next_items,
+  next_mode, stands_for,
 }
 import ./terminal_model { is_printable, passed_on, passed_on_resuming }
 import ./token_model {

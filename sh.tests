@@ -73,35 +73,64 @@ test "characters next to the control characters are left as they are" {
   expect command("log", [visible]).line() == "log '{visible}'"
 }
 
-test "a line is put in braces once it passes 4,095 bytes" {
+// What follows a word that ends `at` bytes into a long line, if it's the last to end before the
+// cut.
+fn seam_at(at: Size) -> Text { "\"`{" ".repeat(4093 - at)}`\"" }
+
+test "a line gets braces and a seam once it passes 4,095 bytes" {
   out = [output_to("out")]
   (text, quote) = each(("a".repeat(4085), ""), ("é".repeat(2041) + "a", "'"))
   fitting = command("echo", [text]).redirect(out).line()
   expect fitting.size == 4095 and fitting == "echo {quote}{text}{quote} >out"
   expect command("echo", ["{text}a"]).redirect(out).line()
-    == "\{ echo {quote}{text}a{quote} >out; }"
+    == if quote.is_empty() {
+      "\{ echo {text}\"` `\"a >out; }"
+    } else {
+      "\{ echo '{text}a'\"``\"'' >out; }"
+    }
 }
 
 test "a line's size includes its eval" {
   fits = "a".repeat(4057)
   line = `eval "$(printf %b 'log \0047` + fits + `\n\0047')"`
   expect line.size == 4095 and command("log", ["{fits}\n"]).line() == line
-  expect command("log", ["{fits}a\n"]).line() == "\{ {line.replace(fits, "{fits}a")}; }"
+  longer = line.replace(fits + `\n`, fits + `a\n` + "'`   `'")
+  expect command("log", ["{fits}a\n"]).line() == "\{ {longer}; }"
 }
 
 test "a long command's words stay unquoted, and its script has no braces" {
   paths = List.filled_by(200, number => "srv/releases/2026-{number.zero_pad(4)}")
   remove = command("rm", ["-rfv", "--"]).args(paths)
-  expect remove.line() == "\{ rm -rfv -- {paths.join(" ")}; }"
+  before = "\{ rm -rfv -- {paths[..177].join(" ")}"
+  expect remove.line() == "{before}{seam_at(before.size)} {paths[177..].join(" ")}; }"
 
   rows = paths.chunks(3).map(row => row.join(" "))
   expect remove.script() == "#!/bin/sh\nrm -rfv -- {rows.join(" \\\n  ")}\n"
 }
 
-test "a long nested command is passed on as its own line" {
+test "the seam goes inside a long word, but never inside a character or an escape" {
+  (text, around) = each(("it's", "it's`  `it's"), ("😀", "😀'\"``\"'😀"), ("\r", "5'`  `'\\"))
+  expect command("echo", [text.repeat(2000)]).line().contains(around)
+}
+
+test "the seam is never in a program's name, so aliases still apply" {
+  steps = sequence(List.filled(1000, command("sync")))
+  expect steps.line() == "\{ : padding{seam_at(11)}; {"sync; ".repeat(1000)}}"
+}
+
+test "after the seam, a backquote is escaped, and so is a ! that bash could expand" {
+  step = command("a", ["`!x", "x".repeat(4095), "`!x != ! ", "\t`"]).comment("`!x !")
+  (before, after) = step.line().cut_text("`\"x")
+  expect before.starts_with("\{ a '`!x' x")
+  expect after?.trim_start_chars("x")
+    == ` ''"$(printf %b '\0140')"''"$(printf %b '\0041')"'x != ! ' "$(printf %b '\t\0140')"; }`
+      + ` # \0140\0041x !`
+}
+
+test "a long nested command has braces, but no seam of its own" {
   word = "a".repeat(4095)
   long = command("echo", [word])
-  expect long.in_shell().line() == "\{ sh -c '\{ echo {word}; }'; }"
+  expect long.in_shell().line() == "\{ sh -c '\{ echo {word[..4076]}'\"``\"'{word[4076..]}; }'; }"
   expect long.in_shell().script() == "#!/bin/sh\nsh -c \\\n  '\{ echo {word}; }'\n"
 }
 
@@ -629,7 +658,9 @@ test "a line that its comments make too long is closed after the cut" {
   (a, _, _) = abc()
   fits = "é".repeat(2045) + "x"
   expect a.comment(fits).line() == "a # {fits}" and a.comment(fits).line().size == 4095
-  expect a.comment("{fits}x").line() == "\{ a{" ".repeat(4092)}; } # {fits}x"
+  expect a.comment("{fits}x").line() == "\{ : padding{seam_at(11)}; a; } # {fits}x"
+  expect a.arg("b").comment(fits).line() == "\{ a b{seam_at(5)}; } # {fits}"
+  expect a.comment("{fits}x").as_word().spell(:argument) == "'\{ a{" ".repeat(4092)}; } # {fits}x'"
 
   long = a.arg("x".repeat(4094))
   expect long.comment("why").line() == "{long.line()} # why"

@@ -55,3 +55,9 @@ pub proof fn slice_is_printable(text: [u8], start: Int, end: Int) {
 pub proof fn chars_are_code_points(text: Str) {
   claim text.chars.remaining().map(char => Int(char)) == utf8_chars(text)
 }
+
+pub proof fn has_no_null(text: [u8]) {
+  require is_printable(text)
+
+  claim not text.has(0)
+}

@@ -18,12 +18,7 @@ fn main() {
   io.with_temp_folder(folder => {
     shells.add_files(folder)
     for shell in shells.installed() {
-      // The cut falls at each byte of this in turn.
-      for shift in 0..=every_token().line().size {
-        padding = command(":", ["a".repeat(max_line_size - shift)])
-        check(shell, padding.then(every_token()), 1, edit rng, folder)
-      }
-
+      the_cut_can_fall_in_any_token(shell, edit rng, folder)
       for script in without_arguments() { check(shell, script, 10, edit rng, folder) }
       for _ in 0..60 { check(shell, random_script(edit rng), 10, edit rng, folder) }
     }
@@ -33,6 +28,15 @@ fn main() {
       for _ in 0..40 { check(bash, random_script(edit rng), 5, edit rng, folder) }
     }
   })
+}
+
+fn the_cut_can_fall_in_any_token(shell: Shell, edit rng: random.Rng, folder: Path) {
+  expected = run_as_script(shell, every_token(), folder)
+  for shift in 0..=every_token().line().size {
+    line = command(":", ["a".repeat(max_line_size - shift)]).then(every_token()).line()
+    expect_outcome(shell, line.bytes, folder, expected.status, expected.output)
+    lose_a_stretch(shell, line, edit rng, folder)
+  }
 }
 
 fn every_token() -> sh.Script {
@@ -85,15 +89,21 @@ fn random_step(edit rng: random.Rng) -> sh.Script {
 // Tries the whole line, and then `losses` stretches.
 fn check(shell: Shell, script: sh.Script, losses: Size, edit rng: random.Rng, folder: Path) {
   line = script.line()
-  expected = Shell { program: shell.program }.run([], folder, input: setup + script.script())
-  if not expected.errors.is_empty() { panic("the script failed: {expected.errors}") }
+  expected = run_as_script(shell, script, folder)
   expect_outcome(shell, line.bytes, folder, expected.status, expected.output)
+  for _ in 0..losses { lose_a_stretch(shell, line, edit rng, folder) }
+}
 
-  // Both dash and bash end with 2 if their input ends while they're waiting for more.
-  for _ in 0..losses {
-    end = rng.between(max_line_size + 1, line.size)
-    expect_outcome(shell, concat([line.bytes[..max_line_size], line.bytes[end..]]), folder, 2, "")
-  }
+fn run_as_script(shell: Shell, script: sh.Script, folder: Path) -> Outcome {
+  outcome = Shell { program: shell.program }.run([], folder, input: setup + script.script())
+  if not outcome.errors.is_empty() { panic("the script failed: {outcome.errors}") }
+  outcome
+}
+
+// Both dash and bash end with 2 if their input ends while they're waiting for more.
+fn lose_a_stretch(shell: Shell, line: Str, edit rng: random.Rng, folder: Path) {
+  end = rng.between(max_line_size + 1, line.size)
+  expect_outcome(shell, concat([line.bytes[..max_line_size], line.bytes[end..]]), folder, 2, "")
 }
 
 // Prompts and syntax errors go to standard error, so that isn't compared.
