@@ -52,13 +52,13 @@
   variable, and `test "$?" = 0 && ( exit "$_output_1" ) && true` follows it.
 - A line's 4,095 bytes include its quotes, its escapes, its comments and any `eval`. The braces around a
   longer one go outside the `eval`, and its comments go after both.
-- A longer line also has a seam, which is two backquotes with only blanks between them. The second is its
-  4,096th byte. The seam is in an argument, or in a value or a quoted word, so aliases still apply to every
+- A longer line also has a seam, which is two backquotes with only blanks between them. The second is
+  its 4,096th byte. The seam is in an argument, a value or a quoted word, so aliases still apply to every
   program. It goes at that word's end, unless more than 80 of its bytes are before the cut.
 - If no such word is before the cut, the line begins with the step `: padding`, which holds the seam. So
   the first of my steps then sees `$?` as 0, as it does in a script.
-- After the seam, a backquote is written with `printf`, and is shown as `\0140` in a comment. The same goes
-  for a `!`, as `\0041`, unless a blank or `=` follows it or it ends the line.
+- In such a line, a literal is written with `printf` if it has a backquote, or a `!` that no blank or `=`
+  follows. After the seam, those two are shown as `\0140` and `\0041`, even in a comment.
 - A line that's only that long because of its comments is a long line like any other.
 - A nested command that's that long gets the braces, even in a script, but no seam. If the cut would fall
   in its comments, it's padded with blanks so that the closing brace comes after the cut.

@@ -226,8 +226,8 @@ Each call's claims are at the top of its body, and proved.stet joins them from e
 - Layers are proved as far as the arguments of `ssh` or the runner. That those hand the line unchanged
   to a POSIX shell is assumed.
 - The claims are about calls that return. Rendering is recursive, and isn't proved never to panic. Its
-  depth, its counters, that every helper has a name, that the seam finds a place and a few other limits
-  are checked at run time.
+  depth, its counters, that every helper has a name and a few other limits are checked at run time. So
+  are that a long line has a place for its seam, and that each later backquote is where it can be escaped.
   100,000 nested groups were rendered and 300,000 panicked, but bash already refuses 10,000.
 - For an `Argument` or a `Runnable` of your own, nothing is proved about its `to_word` or `to_script`.
 

@@ -8,7 +8,9 @@ const script_width = 80
 // A Linux terminal drops the rest of a pasted line, until a line editor starts to read it.
 const max_pasted_size = 4095
 
-type Layout = line | script
+// A long line differs from a short one in writing with printf any literal that could close its
+// seam.
+type Layout = line | long_line | script
 
 // Returns a single line, which has no line breaks or other control characters. If it's too long for
 // a terminal, it runs nothing if it loses a stretch from its 4,096th byte on. Any comments are at
@@ -23,17 +25,19 @@ pub fn Runnable.line(self) -> Text {
     result == simple.unquoted()
   }
 
-  Draft { commands, ending, .. } = @to_script().draft()
-  if commands.size + ending.size <= max_pasted_size {
-    proof parses_with_ending(commands, ending)
-    return commands + ending
+  script = @to_script()
+  var draft = script.draft()
+  if draft.commands.size + draft.ending.size <= max_pasted_size {
+    proof parses_with_ending(draft.commands, draft.ending)
+    return draft.commands + draft.ending
   }
 
-  if with_seam(in_braces(commands, ending)) is some(line) { return line }
+  if could_close_seam(draft.commands) { draft = script.draft(:long_line) }
+  if with_seam(in_braces(draft.commands, draft.ending)) is some(line) { return line }
 
   // Nothing before the cut can hold the seam, so a step that does nothing is put first.
-  padded = in_turn(text_of(plain_command([":", "padding"])), commands)
-  with_seam(in_braces(padded, ending)) else panic("an argument can hold the seam")
+  padded = in_turn(text_of(plain_command([":", "padding"])), draft.commands)
+  with_seam(in_braces(padded, draft.ending)) else panic("an argument can hold the seam")
 }
 
 // The line that's passed to another shell. It isn't pasted by itself, so it has no seam.
@@ -62,7 +66,7 @@ pub fn Runnable.script(self) -> Text {
 // A line, before its size is dealt with. `ending` has its comments.
 data Draft { commands: Text, ending: Text, layers: Size }
 
-fn Script.draft(self) -> Draft {
+fn Script.draft(self, layout: Layout = :line) -> Draft {
   claim runs_just(result.commands, with_names(@tree(), @helper_stem()))
     and is_open_list(result.commands)
   claim is_printable(result.commands) and not result.commands.has('\n')
@@ -73,7 +77,7 @@ fn Script.draft(self) -> Draft {
     if @harmless_command() is some(simple) { harmless_has_no_line_break(simple) }
   }
 
-  var writer = Writer { layout: :line }
+  var writer = Writer { layout }
   writer.write_script(self)
   proof if @helper_stem() is some(stem) { names_keep_set_e(@tree(), stem) }
   Draft {

@@ -138,8 +138,7 @@ fn is_harmless_program(word: [u8]) -> Bool {
   word.utf8() is some(text) and quoting.needs_no_quotes(text, :program)
 }
 
-// Adds what follows the seam, with escapes for what could close it. That's a backquote, or a ! that
-// bash would replace from its history once the quotes around it were lost.
+// Adds what follows the seam, with escapes for what could close it.
 fn with_rest(take start: Text, line: Str, place: Place) -> Text {
   proved require is_valid_line(line),
     is_printable(line),
@@ -162,10 +161,14 @@ fn with_rest(take start: Text, line: Str, place: Place) -> Text {
 
     byte = line[at]
     proof follows_context(line, at, context)
-    if byte == '`' or byte == '!' and line.get(at + 1) is some(next) and next is not ' ' | '=' {
+    if could_close_seam_at(line, at) {
+      if context is not :operand | :comment {
+        panic("a long line writes such literals with printf")
+      }
+
       proof terminal_model.slice_is_printable(line, copied, at)
       out.add(line[copied..at])
-      escape = context.escape(byte)
+      escape = if byte == '`' { `\0140` } else { `\0041` }
       proof scans_escape(out, scan(line.bytes[..at]), context, byte, escape)
       out.add(escape)
       copied = at + 1
@@ -180,16 +183,17 @@ fn with_rest(take start: Text, line: Str, place: Place) -> Text {
   out + line[copied..]
 }
 
-fn Context.escape(self, byte: u8) -> Text {
-  proved require byte is '`' | '!'
+fn could_close_seam(text: Str) -> Bool {
+  claim if result { text.has('`') or text.has('!') }
 
-  claim is_escape(result, self, byte)
-  claim terminal_model.is_printable_ascii(result) and not result.has('`')
-
-  octal = if byte == '`' { `\0140` } else { `\0041` }
-  match self {
-    :single_quoted => `'"$(printf %b '` + octal + `')"'`
-    :operand | :comment => octal
-    else => panic("these are only written in single quotes")
+  for at in 0..text.size {
+    if could_close_seam_at(text, at) { return true }
   }
+
+  false
+}
+
+// Once the quotes around a ! are lost, bash may replace it with a backquote from its history.
+fn could_close_seam_at(text: Str, at: Size) -> Bool {
+  text[at] == '`' or text[at] == '!' and text.get(at + 1) is not some(' ' | '=')
 }

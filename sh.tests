@@ -119,12 +119,11 @@ test "the seam is never in a program's name, so aliases still apply" {
 }
 
 test "after the seam, a backquote is escaped, and so is a ! that bash could expand" {
-  step = command("a", ["`!x", "x".repeat(4095), "`!x != ! ", "\t`"]).comment("`!x !")
+  step = command("a", ["`", "x".repeat(4095), "`a` !x", "!= ! ", "!"]).comment("`!x ! y")
   (before, after) = step.line().cut_text("`\"x")
-  expect before.starts_with("\{ a '`!x' x")
+  expect before.starts_with("\{ a \"$(printf %b '`')\" x")
   expect after?.trim_start_chars("x")
-    == ` ''"$(printf %b '\0140')"''"$(printf %b '\0041')"'x != ! ' "$(printf %b '\t\0140')"; }`
-      + ` # \0140\0041x !`
+    == ` "$(printf %b '\0140a\0140 \0041x')" '!= ! ' "$(printf %b '\0041')"; } # \0140\0041x ! y`
 }
 
 test "a long nested command has braces, but no seam of its own" {

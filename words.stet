@@ -263,7 +263,13 @@ fn spell_parameter(name: Str) -> Text {
 // A terminal acts on a pasted control character whether or not it's in quotes.
 fn needs_escapes(text: Str, layout: Layout) -> Bool {
   claim result or is_printable(text) by { terminal_model.chars_are_code_points(text) }
-  claim if terminal_model.is_printable_ascii(text) { not result }
+  claim if terminal_model.is_printable_ascii(text)
+      and (layout != :long_line or not (text.has('`') or text.has('!'))) {
+    not result
+  }
+
+  // dash crashes on a word with thousands of $(…), so one has to do for the whole literal.
+  if layout == :long_line and could_close_seam(text) { return true }
 
   // printf can't supply a final line break, so `line` has to deal with such a word anyway.
   keeps_line_breaks = layout == :script or text.ends_with("\n")

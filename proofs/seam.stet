@@ -293,19 +293,14 @@ proof fn scans_seam(text: [u8], context: Context, opening: Str, blanks: [u8], cl
   }
 }
 
-// Whether `escape` is read as `byte` is, in any word that's in `context`.
-spec fn is_escape(escape: [u8], context: Context, byte: u8) -> Bool {
-  match context {
-    :single_quoted => mode_after(:single_quoted, escape) == :single_quoted
-      and items_read(:single_quoted, escape) == [Item.byte(byte)]
-    :operand => escape == (if byte == '`' { `\0140` } else { `\0041` })
-    else => context == :comment
-  }
+spec fn is_escape(escape: [u8], byte: u8) -> Bool {
+  (byte == '`' and escape == `\0140`) or (byte == '!' and escape == `\0041`)
 }
 
-proof fn reads_escape(mode: Mode, context: Context, byte: u8, escape: [u8]) {
-  require context_of(mode) == context, is_escape(escape, context, byte), byte is '`' | '!'
-  require next_mode(mode, byte) != :unknown
+proof fn reads_escape(mode: Mode, byte: u8, escape: [u8]) {
+  require context_of(mode) == Context.operand,
+    is_escape(escape, byte),
+    next_mode(mode, byte) != :unknown
 
   claim mode_after(mode, escape) == next_mode(mode, byte)
     and items_read(mode, escape) == next_items(mode, byte)
@@ -324,7 +319,7 @@ proof fn scans_escape(text: [u8], plain: Scan, context: Context, byte: u8, escap
   require are_alike(scan(text), plain),
     is_in(plain, context),
     is_valid_so_far(next_scan(plain, byte))
-  require is_escape(escape, context, byte), byte is '`' | '!', not escape.has('\n')
+  require is_escape(escape, byte), context is :operand | :comment
 
   claim are_alike(scan(text + escape), next_scan(plain, byte))
 
@@ -334,7 +329,7 @@ proof fn scans_escape(text: [u8], plain: Scan, context: Context, byte: u8, escap
     prove next_scan(plain, byte) == Scan { ..plain, partial: :word(b + [byte]) }
     is_quoted(a)
     is_quoted(b)
-    reads_escape(mode_after(:unquoted, a), context, byte, escape)
+    reads_escape(mode_after(:unquoted, a), byte, escape)
     shell_model.reads_in_turn(:unquoted, a, escape)
     scans_more_of_word(text, a, escape)
     keeps_opening(a, escape)

@@ -20,6 +20,7 @@ fn main() {
     for shell in shells.installed() {
       the_cut_can_fall_in_any_token(shell, edit rng, folder)
       for script in without_arguments() { check(shell, script, 10, edit rng, folder) }
+      check(shell, show(["it's `a`! ".repeat(5000)]).to_script(), 10, edit rng, folder)
       for _ in 0..60 { check(shell, random_script(edit rng), 10, edit rng, folder) }
     }
 
