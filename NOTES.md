@@ -22,7 +22,8 @@
 14. Apart from inside a source, using an output or a loop never turns `set -e` off for a command that I
     built.
 15. A comment stays with the step that I put it on, however I combine that step afterwards.
-16. Anything with no comment keeps its line and its script, byte for byte.
+16. Anything with no comment keeps its line and its script, byte for byte, unless a fault in them
+    is fixed.
 17. `pipefail`, SIGPIPE and a closed input affect a loop only through my own source and body.
 18. Under `set -e`, a line stops the shell just where its script would.
 

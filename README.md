@@ -118,19 +118,21 @@ begins where its first output is taken. A line has them all at its end, in the o
 are written, with a group's before those in it. A nested command takes its own with it.
 
 The text isn't quoted or wrapped, and an empty one is the same as none. Line breaks and other control
-characters are shown as escapes, such as `\n`, so for several lines, add several comments.
+characters are shown as escapes, such as `\n`, so for several lines, add several comments. In a long
+line, a backquote or a `!` may be too.
 
 ## Long lines
 A Linux terminal passes on only the first 4,095 bytes of a line that's pasted into dash, or into a bash
 that's still busy. If bash becomes free during the paste, the line goes on from there, with its middle
 missing. So a longer line, comments included, is written in braces and with a seam:
 
-    { rm -rf -- … srv/releases/2026-0176"`         `" srv/releases/2026-0177 …; }
+    { rm -rf -- … srv/releases/2026-0176"`           `" srv/releases/2026-0177 …; }
 
 The seam expands to nothing, and its second backquote is the line's 4,096th byte. Any later ones are
 written as escapes. So if the line loses one stretch, from that byte to any later one, the shell runs
-nothing: it waits for more or reports a syntax error. Press Ctrl-C before you type or paste anything else,
-which could close the seam, and use a script file instead.
+nothing: it waits for more or reports a syntax error. Press Ctrl-C before you type or paste anything
+else, which could close the seam, and use a script file instead. A line that arrives whole runs in your
+shell as a short one does, and keeps its status, its `cd`, its assignments and the shell's arguments.
 
 Other kinds of damage aren't covered, such as changed bytes or a loss that begins anywhere else. So paste
 the line by itself, with nothing before it. A nested command isn't pasted by itself, and has no seam.
@@ -212,8 +214,8 @@ Each call's claims are at the top of its body, and proved.stet joins them from e
 ## Where the proofs stop
 - "A shell" is a model, written by hand from POSIX, of how one reads a word (shell_model.stet), splits
   text into tokens (token_model.stet) and groups them (grammar_model.stet). terminal_model.stet lists
-  the control characters and says what's left of a cut line, set_e_model.stet says where `set -e` is ignored,
-  and meaning.stet says what each value stands for.
+  the control characters and says what's left of a cut line, set_e_model.stet says where `set -e` is
+  ignored, and meaning.stet says what each value stands for.
 - The model leaves out aliases, locales, what a variable or a wildcard expands to, and options such as
   `pipefail` and `set -a`.
 - It assumes that `printf` and `eval` are the standard ones, that braces only group, and that a run of

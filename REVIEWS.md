@@ -1,5 +1,7 @@
 # Reviews
 
+Bugs 1, 2, 3, 6 and 7 have since been fixed. The other findings stand.
+
 ## 2027-01-07, at 940e164
 Tried through a caller that isn't committed, in dash 0.5.12 and bash 5.2.15. There was no zsh or real server.
 - 24,000 generated scripts, with external programs, outputs, loops, comments, layers and failing
