@@ -85,11 +85,7 @@ fn Node.can_fail_unheeded(self) -> Bool {
       proof has_operands(last.node)
       last.operator == :and_then or last.node.can_fail_unheeded()
     }
-    :sequence(steps) => {
-      last = steps[steps.size - 1]
-      proof has_operands(last)
-      last.can_fail_unheeded()
-    }
+    :sequence(steps) => steps[steps.size - 1].can_fail_unheeded()
     :redirected(inner, _) => inner.can_fail_unheeded()
     :while_loop(_, body) => body.can_fail_unheeded()
     :commented(_, inner) => inner.can_fail_unheeded()

@@ -73,11 +73,9 @@ pub fn line_through(script: sh.Script, layers: [Layer]) -> Text fails sh.Problem
       reaches(inner, layers[..at], tree) and reaches(line, layers[..at], tree)
     }
 
-    spec passed = inner
     nested = through(nested, layer)
     line = nested.line()
     inner = nested.nested_line()
-    prove runs(line, layer.passing(passed)) and runs(inner, layer.passing(passed))
   }
 
   line

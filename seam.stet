@@ -88,7 +88,6 @@ fn find_place(line: Str) -> Place? {
   for at, byte in line.bytes.first_items(max_pasted_size - 2) {
     invariant 0 <= start <= at
       and is_reading(scan(line.bytes[..at]), context, line.bytes[start..at], has_program)
-    invariant if place is some(found) { is_place(line, found) }
 
     word = line.bytes[start..at]
     spec before = scan(line.bytes[..at])
@@ -153,8 +152,7 @@ fn with_rest(take start: Text, line: Str, place: Place) -> Text {
 
   var out = take start, context = place.context, copied = place.at
   for at in place.at..line.size {
-    invariant place.at <= copied <= at and line.is_boundary(copied)
-    invariant is_in(scan(line.bytes[..at]), context)
+    // A shell reads what has been written as it would read that much of the line.
     invariant are_alike(scan(out.bytes + line.bytes[copied..at]), scan(line.bytes[..at]))
     invariant is_printable(out) and not out.has('\n') and not line.bytes[copied..at].has('`')
     invariant (old start).is_prefix_of(out) and not out.bytes[(old start).size..].has('`')

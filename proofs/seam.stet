@@ -51,7 +51,6 @@ proof fn follows_context(line: [u8], at: Int, context: Context) {
   claim is_valid_so_far(scan(line[..at])) and is_valid_so_far(scan(line[..at + 1]))
   claim if context.after(line[at]) returns next { is_in(scan(line[..at + 1]), next) }
 
-  was_valid_before(line, at)
   was_valid_before(line, at + 1)
   follows_byte(scan(line[..at]), context, line[at])
 }
@@ -121,8 +120,6 @@ proof fn stays_settled(tokens: [Token], source: [u8], more: [u8]) {
 
   claim is_settled(tokens, source + more)
   claim if awaits_program(tokens) { opening_of(source + more) == opening_of(source) }
-
-  if awaits_program(tokens) { keeps_opening(source, more) }
 }
 
 proof fn reads_value(source: [u8], at: Int) {
@@ -144,15 +141,7 @@ proof fn give_one_token(tokens: [Token], a: [u8], b: [u8]) {
     at = opening_of(a).size - 1
     prove a[..at + 1] == b[..at + 1] and a[at] == b[at] and a[0] == b[0]
     prove not shell_model.is_reserved(a) and not shell_model.is_reserved(b)
-    prove is_program_name(a) == is_program_name(b)
-    if a[at] == '=' {
-      prove a.find_where(byte => byte == '=') == at and b.find_where(byte => byte == '=') == at
-      prove a[..at] == b[..at]
-      if is_name(a[..at]) {
-        reads_value(a, at)
-        reads_value(b, at)
-      }
-    }
+    if a[at] == '=' and is_name(a[..at]) { reads_value(a, at) }
   }
 }
 
@@ -362,8 +351,6 @@ proof fn open_seam_runs_nothing(line: [u8]) {
   prove every end in 4096..=line.size { runs_nothing(passed_on_resuming(line, end)) } by {
     stays_in_backquotes(line[..4095], line[end..])
   }
-
-  stays_in_backquotes(line[..4095], [])
 }
 
 spec fn is_all_or_nothing(line: [u8]) -> Bool {
