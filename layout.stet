@@ -42,7 +42,9 @@ pub fn Runnable.line(self) -> Text {
 
 // The line that's passed to another shell. It isn't pasted by itself, so it has no seam.
 internal fn Runnable.nested_line(self) -> Text {
-  claim runs(result, with_names(@to_script().tree(), @to_script().helper_stem()))
+  spec tree = with_names(@to_script().tree(), @to_script().helper_stem())
+  claim runs(result, tree) and runs_just(result, tree)
+  claim is_printable(result) and not result.has('\n')
   claim passed_on(result) == result or runs_nothing(passed_on(result))
   claim if @to_script().harmless_command() is some(simple) {
     words = simple.unquoted()
@@ -91,8 +93,9 @@ fn Script.draft(self, layout: Layout = :line) -> Draft {
 fn closed_after_cut(take line: Text, ending: Str) -> Text {
   proved require is_open_list(line), not line.has('\n'), is_line_ending(ending)
 
-  claim parse(result) == parse(old line)
+  claim parse(result) == parse(old line) and not result.has('\n')
   claim passed_on(result) == result or runs_nothing(passed_on(result))
+  claim if is_printable(old line) and is_printable(ending) { is_printable(result) }
 
   if line.size + ending.size <= max_pasted_size {
     proof parses_with_ending(line, ending)
