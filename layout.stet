@@ -32,7 +32,8 @@ pub fn Runnable.line(self) -> Text {
     return draft.commands + draft.ending
   }
 
-  if could_close_seam(draft.commands) { draft = script.draft(:long_line) }
+  // What's in an eval is all written with printf already.
+  if not draft.is_in_eval and could_close_seam(draft.commands) { draft = script.draft(:long_line) }
   if with_seam(in_braces(draft.commands, draft.ending)) is some(line) { return line }
 
   // Nothing before the cut can hold the seam, so a step that does nothing is put first.
@@ -66,7 +67,7 @@ pub fn Runnable.script(self) -> Text {
 }
 
 // A line, before its size is dealt with. `ending` has its comments.
-data Draft { commands: Text, ending: Text, layers: Size }
+data Draft { commands: Text, ending: Text, layers: Size, is_in_eval: Bool }
 
 fn Script.draft(self, layout: Layout = :line) -> Draft {
   claim runs_just(result.commands, with_names(@tree(), @helper_stem()))
@@ -83,6 +84,7 @@ fn Script.draft(self, layout: Layout = :line) -> Draft {
   writer.write_script(self)
   proof if @helper_stem() is some(stem) { names_keep_set_e(@tree(), stem) }
   Draft {
+    is_in_eval: writer.text.has('\n'),
     commands: without_line_breaks(take writer.text, @node.can_fail_unheeded()),
     ending: line_ending(writer.comments),
     layers: writer.layers,

@@ -126,6 +126,11 @@ test "after the seam, a backquote is escaped, and so is a ! that bash could expa
     == ` "$(printf %b '\0140a\0140 \0041x')" '!= ! ' "$(printf %b '\0041')"; } # \0140\0041x ! y`
 }
 
+test "a long line's eval doesn't escape its literals twice" {
+  line = command("a", ["x".repeat(4095), "`!\n"]).arg("`!").line()
+  expect line.ends_with(`x \0047\0140\0041\n\0047 \0047\0140\0041\0047')"; }`)
+}
+
 test "a long nested command has braces, but no seam of its own" {
   word = "a".repeat(4095)
   long = command("echo", [word])
