@@ -1,31 +1,28 @@
 # Notes
 
 ## Rules that must always hold
+These hold within the limits that README.md lists.
+
 1. Each literal that I pass arrives as exactly one unchanged word, through any number of layers.
-2. Nothing expands or runs unless I marked it as a variable or a wildcard, or built it as a command.
+2. Nothing expands or runs unless I marked it as a variable or a wildcard, or built it as a command. So
+   output is only data: it's never split into words, matched against file names or read as shell text,
+   unless I give it to a program that does that.
 3. Pipes, conditions and redirections apply to just the commands that I applied them to.
 4. Harmless words are left unquoted.
 5. A null byte is refused, and is never dropped or passed on.
 6. A line is one line, even if an argument has a line break, and pasting it sends no control character
    to my terminal.
-7. The script does the same as the line, apart from the two differences that README.md gives.
-8. A line that the terminal cuts at 4,095 bytes runs nothing. One that loses one stretch, from its
-   4,096th byte on, does all of its job or none, and if none, doesn't report success.
-9. A line that arrives whole does just what I built, however long it is.
-10. Output is only data. It's never split into words, matched against file names or read as shell text,
-    unless I give it to a program that does that.
-11. Nothing runs on the output of a command that failed.
-12. A helper variable never disturbs one that I've named in the same line or script, or in a command
+7. A line that arrives whole, short or long, does just what I built, and so does its script.
+8. A line that loses its end or any other one stretch, from its 4,096th byte on, runs nothing and doesn't
+   report success.
+9. Nothing runs on the output of a command that failed.
+10. A helper variable never disturbs one that I've named in the same line or script, or in a command
     that's nested in it.
-13. Under `set -e`, a command whose output fails stops the shell wherever any other failed command would,
-    and nowhere else.
-14. Apart from inside a source, using an output or a loop never turns `set -e` off for a command that I
-    built.
-15. A comment stays with the step that I put it on, however I combine that step afterwards.
-16. Anything with no comment keeps its line and its script, byte for byte, unless a fault in them
-    is fixed.
-17. `pipefail`, SIGPIPE and a closed input affect a loop only through my own source and body.
-18. Under `set -e`, a line stops the shell just where its script would.
+11. Under `set -e`, a line and its script stop the shell just where the ordinary commands that I built
+    would. A command whose output fails counts as a failed command, and no output or loop turns `set -e`
+    off, apart from inside a source.
+12. A comment stays with the step that I put it on, however I combine that step afterwards.
+13. `pipefail`, SIGPIPE and a closed input affect a loop only through my own source and body.
 
 ## Other rules that a user would notice
 - Nesting means passing a command as an argument to another. Using its output isn't nesting, and adds no
