@@ -181,6 +181,12 @@ test "redirections are written in the order given" {
   expect a.arg("2").redirect([output_to_errors()]).line() == "a 2 >&2"
 }
 
+test "a descriptor is written unless it's the operator's own" {
+  (a, _, _) = abc()
+  moved = [input_from("f").on(1), output_to("g").on(0), duplicate(3, 1)]
+  expect a.arg(positional(0)).redirect(moved).line() == `a "$0" 1<f 0>g 3>&1`
+}
+
 test "a redirection covers all that it's applied to" {
   (a, b, _) = abc()
   log = [output_to("log")]
@@ -783,4 +789,43 @@ test "a sequence of one step takes its path's output before that step begins" {
       ( exit "$?" )
     fi
     `
+}
+
+test "sequences of one step keep their comments apart from that step's" {
+  path = output_of(command("mktemp").comment("source"))
+  inner = sequence([command("sync").comment("step")]).comment("inner")
+  outer = sequence([inner]).comment("outer").redirect([output_to(path)])
+  expect outer.line().ends_with("fi # outer; source; inner; step")
+  expect body_of(outer) == `
+    # outer
+    if
+      _output_1=$(
+        # source
+        mktemp
+      )
+    then
+      # inner
+      # step
+      sync >"$_output_1"
+    else
+      ( exit "$?" )
+    fi
+    `
+}
+
+test "an if that's alone in a sequence becomes an elif, below the comments of both" {
+  (a, b, c) = abc()
+  last = sequence([if_then(c, command("d")).comment("inner")]).comment("outer")
+  script = if_else(a, b, last)
+  expect script.line() == "if a; then b; elif c; then d; fi # outer; inner"
+  expect script.script() == "#!/bin/sh\nif a; then\n  b\n# outer\n# inner\nelif c; then\n  d\nfi\n"
+}
+
+test "a source's comment is repeated for each use of its output" {
+  today = output_of(command("date").comment("today"))
+  expect command("echo")
+    .args([today, today])
+    .comment("twice")
+    .line()
+    .ends_with("fi # twice; today; today")
 }

@@ -12,6 +12,7 @@ fn main() {
     only_the_body_decides_whether_to_go_on(shell)
     the_source_ends_before_the_body_begins(shell)
     changes_last_until_the_loop_ends(shell)
+    the_body_keeps_my_locale_and_separators(shell)
     any_name_can_be_the_variable(shell)
     a_loop_is_a_command_like_any_other(shell)
     a_large_output_is_read_to_its_end(shell)
@@ -104,6 +105,12 @@ fn changes_last_until_the_loop_ends(shell: Shell) {
     .then(echo("n"))
   script = for_each_line("x", echo("x").then(print_lines(["b"])), body)
   shell.expect_run(script, "0a\n0ab\n0 a\na\n", "mkdir -p a/b; n=0 x=a", report: "echo $n $x; ls")
+}
+
+fn the_body_keeps_my_locale_and_separators(shell: Shell) {
+  body = command("printenv", ["LC_ALL"]).then(echo("IFS"))
+  script = for_each_line("x", command("seq", ["1"]), body)
+  shell.expect_run(script, "C.UTF-8\n:\n", setup: "export LC_ALL=C.UTF-8; IFS=:")
 }
 
 fn any_name_can_be_the_variable(shell: Shell) {

@@ -13,6 +13,7 @@ fn main() {
     a_cd_or_an_assignment_lasts(shell)
     output_is_taken_in_its_own_layer(shell)
     output_can_go_wherever_a_variable_can(shell)
+    a_source_does_not_see_the_env_of_its_command(shell)
     only_a_pipe_or_a_group_is_shared(shell)
     a_sequence_of_one_step_is_a_group(shell)
     helpers_leave_my_variables_alone(shell)
@@ -102,6 +103,11 @@ fn output_can_go_wherever_a_variable_can(shell: Shell) {
   // A program's name isn't shell text either.
   program = command(output_of(echo("echo a; n=1"))).redirect([sh.errors_to("/dev/null")])
   shell.expect_run(program, "", status: 127)
+}
+
+fn a_source_does_not_see_the_env_of_its_command(shell: Shell) {
+  script = echo(output_of(command("printenv", ["V"]))).env("V", "inner")
+  shell.expect_run(script, "outer\n", setup: "export V=outer")
 }
 
 fn only_a_pipe_or_a_group_is_shared(shell: Shell) {

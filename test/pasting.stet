@@ -17,6 +17,8 @@ fn main() {
     io.with_temp_folder(folder => bytes_count_and_not_characters(shell, folder))
     io.with_temp_folder(folder => a_long_line_runs_in_the_same_shell(shell, folder))
     a_long_line_keeps_the_arguments_and_set_e(shell)
+    the_seam_does_not_make_a_word_of_no_arguments(shell)
+    only_a_line_with_a_seam_escapes_its_backquotes(shell)
     io.with_temp_folder(folder => a_long_line_passes_through_layers(shell, folder))
     io.with_temp_folder(folder => a_cut_loop_does_not_begin(shell, folder))
     io.with_temp_folder(folder => no_cut_runs_anything(shell, folder))
@@ -98,6 +100,31 @@ fn a_long_line_keeps_the_arguments_and_set_e(shell: Shell) {
 
   report = `echo "$status $n ${PWD##*/}"; exit`
   shell.expect_run(steps, "one\n1 7 srv\n", "mkdir srv; set -e; set -- one", report)
+}
+
+fn the_seam_does_not_make_a_word_of_no_arguments(shell: Shell) {
+  text = "a".repeat(4069)
+  step = sh.command("printf", ["[%s]", text]).arg(sh.all_arguments()).arg("the-last-word")
+  seam = "\"`{" ".repeat(8)}`\""
+  line = step.line()
+  if line != "\{ printf '[%s]' {text}{seam} \"$@\" the-last-word; }" {
+    panic("the seam is misplaced in {line}")
+  }
+
+  shell.expect_run(step, "[{text}][the-last-word]")
+}
+
+fn only_a_line_with_a_seam_escapes_its_backquotes(shell: Shell) {
+  text = "a".repeat(5000)
+  step = sh.command("echo", [text, "`"])
+  (line, script) = (step.line(), step.in_shell().script())
+  if not line.ends_with(`"$(printf %b '\0140')"; }`) { panic("no escape ends {line}") }
+  if script != "#!/bin/sh\nsh -c \\\n  '\{ echo {text} '\\''`'\\''; }'\n" {
+    panic("the nested line isn't just quoted in {script}")
+  }
+
+  shell.expect_run(step, "{text} `\n")
+  shell.expect_run(step.in_shell(), "{text} `\n")
 }
 
 fn a_long_line_passes_through_layers(shell: Shell, folder: Path) {
