@@ -123,18 +123,18 @@ fn assignment(name: Str, value: any Argument) -> Assignment {
 
 // One or more commands, combined in any way.
 pub type Script {
+  // The comments on the whole of this. Those in `node` are on the steps of a group, even if that's
+  // a sequence of one step, whose node is just that step's.
+  comments: List<Comment> = [],
   // The commands whose output `node` uses. They're kept apart, so that its redirections don't cover
   // them.
   sources: List<Node> = [],
   node: Node,
-  // A sequence of one step is just that step's node. This is how many of the node's comments are
-  // the step's, and so come after the sequence's own comments and outputs.
-  inner_comments: Size = 0,
 }
 
 spec fn Script.harmless_command(self) -> Command? {
   :simple(simple) = @node else return none
-  if @sources.is_empty() and simple.is_harmless() { simple } else { none }
+  if @comments.is_empty() and @sources.is_empty() and simple.is_harmless() { simple } else { none }
 }
 
 // Long pipelines and chains are kept as lists, so their length doesn't deepen any recursion.
@@ -208,7 +208,7 @@ pub Command is Runnable {
     var simple = take self
     sources = simple.take_outputs()
     comments = simple.take_comments()
-    Script { sources, node: Node.simple(simple).under(comments) }
+    Script { comments, sources, node: :simple(simple) }
   }
 }
 
@@ -269,8 +269,7 @@ pub fn sequence<T: Runnable>(steps: [T]) -> Script {
   // A shell rejects an empty block.
   if steps.is_empty() { return Script { node: plain_command(["true"]) } }
 
-  first = steps[0].to_node()
-  var script = Script { inner_comments: first.comments().size, node: first }
+  var script = Script { node: steps[0].to_node() }
   for at, step in steps[1..] {
     invariant operands(:semicolon, script.tree())
       == steps[..at + 1].flat_map(each => operands(:semicolon, each.to_script().tree()))

@@ -16,11 +16,9 @@ pub fn Runnable.comment(take self, text: Str) -> Script fails Problem {
       and result.outputs() == (old self).to_script().outputs()
   }
 
-  script = @to_script()
-  comment = comment_of(text) else return script
-  var (comments, node) = script.node.cut_comments()
-  comments.insert(comments.size - script.inner_comments, comment)
-  Script { ..script, node: node.under(comments) }
+  var script = @to_script()
+  if comment_of(text) is some(comment) { script.comments.push(comment) }
+  script
 }
 
 // The same for a Command, which can still be given more arguments.

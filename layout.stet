@@ -179,6 +179,9 @@ fn Writer.write_script(edit self, script: Script) {
   if script.helper_stem() is some(stem) {
     @write_whole(script.to_node().named(stem))
   } else {
+    // With no outputs to put first, this saves the copy that `to_node` would make.
+    @write_comments(script.comments)
+    @comments.extend(script.comments)
     @write_whole(script.node)
   }
 }

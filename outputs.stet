@@ -225,12 +225,12 @@ fn Redirection.move_outputs(edit self, edit sources: List<Node>) {
   }
 }
 
-// The whole of this, with its outputs taken first. It's then no longer one command, so a later
-// redirection covers them too.
+// The whole of this, with its outputs taken first and its own comments above those. It's then no
+// longer one command, so a later redirection covers the outputs too.
 fn Runnable.to_node(take self) -> Node {
   claim result.tree() == (old self).to_script().tree()
 
-  Script { sources, node, inner_comments } = @to_script()
+  Script { comments, sources, node } = @to_script()
   spec outputs = trees_of(sources)
   var captures: Node? = none
   for at, source in take sources {
@@ -244,15 +244,11 @@ fn Runnable.to_node(take self) -> Node {
     }
   }
 
-  condition = take captures else return node
-
-  // It now begins with its outputs, but the one step of a sequence still begins after them.
-  var (comments, uncommented) = node.cut_comments()
-  body = uncommented.under(comments.split_off(comments.size - inner_comments))
+  condition = take captures else return node.under(comments)
 
   // `set -e` ignores a failure in a condition, as it does before an &&, so a subshell repeats it.
   // In a trap, dash would give a bare `exit` the status from before the trap.
-  Node.conditional([Branch { condition, body }], fail_with(:last_status)).under(comments)
+  Node.conditional([Branch { condition, body: node }], fail_with(:last_status)).under(comments)
 }
 
 fn fail_with(take status: Part) -> Node {

@@ -131,7 +131,7 @@ pub fn Runnable.redirect(take self, redirections: [Redirection]) -> Script {
     redirection.move_outputs(edit sources)
   }
 
-  // It's still the same step, so its comments stay on the whole of it.
+  // The one step of a sequence is still the same step, so its comments go above any braces.
   (comments, node) = script.node.cut_comments()
   proof is_redirected_subshell_as_tree(node)
   inner: Node = if node is :redirected(:subshell(_), _) { :subshell(node) } else { node }
