@@ -3,32 +3,32 @@
 part of sh
 
 // A program and its arguments.
-pub type Command {
-  environment: List<Assignment> = [],
-  program: Word,
-  arguments: List<Word> = [],
-  // These move out when it becomes a Script. They're boxed, since every Node is as large as this.
-  comments: Box<List<Comment>>? = none,
-}
+pub type Command { comments: List<Comment> = [], simple: SimpleCommand }
+
+// All of a command that a shell acts on.
+type SimpleCommand { environment: List<Assignment> = [], program: Word, arguments: List<Word> = [] }
 
 type Assignment { name: VariableName, value: Word }
 
+spec fn Command.words(self) -> [List<Item>] { @simple.words() }
+spec fn Command.settings(self) -> [Setting] { @simple.settings() }
+spec fn Command.is_harmless(self) -> Bool { @comments.is_empty() and @simple.is_harmless() }
+
 // The words that a shell has to find in this command, beginning with the program's name.
-spec fn Command.words(self) -> [List<Item>] {
+spec fn SimpleCommand.words(self) -> [List<Item>] {
   [@program.items()] + @arguments.map(argument => argument.items())
 }
 
 // The variables that a shell has to set for this command.
-spec fn Command.settings(self) -> [Setting] { @environment.map(each => each.setting()) }
+spec fn SimpleCommand.settings(self) -> [Setting] { @environment.map(each => each.setting()) }
 
-spec fn Command.is_harmless(self) -> Bool {
+spec fn SimpleCommand.is_harmless(self) -> Bool {
   @environment.is_empty()
-    and @comments is none
     and @program.is_harmless(:program)
     and every argument in @arguments { argument.is_harmless(:argument) }
 }
 
-spec fn Command.unquoted(self) -> [u8] {
+spec fn SimpleCommand.unquoted(self) -> [u8] {
   @program.text() + @arguments.flat_map(argument => " " + argument.text())
 }
 
@@ -46,13 +46,18 @@ pub fn command(program: any Argument, arguments: [Text] = []) -> Command fails P
       and program.to_word().is_harmless(:program)
       and (every text in arguments { is_harmless(text, :argument) }) {
     result.is_harmless()
-      and result.unquoted()
+      and result.simple.unquoted()
         == program.to_word().text() + arguments.flat_map(text => " " + text.bytes)
   } by {
-    flat_map_same(result.arguments, word => " " + word.text(), arguments, text => " " + text.bytes)
+    flat_map_same(
+      result.simple.arguments,
+      word => " " + word.text(),
+      arguments,
+      text => " " + text.bytes,
+    )
   }
 
-  Command { program: program.to_word() }.args(arguments)
+  Command { simple: SimpleCommand { program: program.to_word() } }.args(arguments)
 }
 
 // Adds an argument. Text is passed literally.
@@ -64,7 +69,7 @@ pub fn Command.arg(take self, argument: any Argument) -> Command fails Problem {
   }
 
   var longer = take self
-  longer.arguments.push(argument.to_word())
+  longer.simple.arguments.push(argument.to_word())
   longer
 }
 
@@ -85,7 +90,7 @@ pub fn Command.args<T: Argument>(take self, arguments: [T]) -> Command fails Pro
   }
 
   var longer = take self
-  for argument in arguments { longer.arguments.push(argument.to_word()) }
+  for argument in arguments { longer.simple.arguments.push(argument.to_word()) }
   longer
 }
 
@@ -99,7 +104,7 @@ pub fn Command.env(take self, name: Str, value: any Argument) -> Command fails P
   }
 
   var longer = take self
-  longer.environment.push(assignment(name, value))
+  longer.simple.environment.push(assignment(name, value))
   longer
 }
 
@@ -132,14 +137,14 @@ pub type Script {
   node: Node,
 }
 
-spec fn Script.harmless_command(self) -> Command? {
+spec fn Script.harmless_command(self) -> SimpleCommand? {
   :simple(simple) = @node else return none
   if @comments.is_empty() and @sources.is_empty() and simple.is_harmless() { simple } else { none }
 }
 
 // Long pipelines and chains are kept as lists, so their length doesn't deepen any recursion.
 type Node =
-  | simple(Command)
+  | simple(SimpleCommand)
   | assignment(Assignment)
   | redirected(Redirectable, Redirections)
   | pipeline(Nodes)
@@ -167,7 +172,7 @@ type Redirectable = Node where it is not :redirected(:subshell(_), _) | :comment
 type Link { operator: Operator, node: Node }
 
 type Branch {
-  // Those of the `if` that became this `elif`.
+  // The comments on the whole of the `if` that became this `elif`.
   comments: List<Comment> = [],
   condition: Node,
   body: Node,
@@ -203,12 +208,11 @@ pub Command is Runnable {
     claim result.tree() == simple_tree((old self).settings(), (old self).words())
     claim result.outputs()
       == outputs_in_all(values_of((old self).settings())) + outputs_in_all((old self).words())
-    claim if (old self).is_harmless() { result.harmless_command() == old self }
+    claim if (old self).is_harmless() { result.harmless_command() == old @simple }
 
-    var simple = take self
+    var simple = take @simple
     sources = simple.take_outputs()
-    comments = simple.take_comments()
-    Script { comments, sources, node: :simple(simple) }
+    Script { comments: take @comments, sources, node: :simple(simple) }
   }
 }
 

@@ -1,4 +1,9 @@
 // Comments on steps. They're for people, and never change what a shell runs.
+//
+// A Command or a Script has its own comments in a list, which `comment` adds to. When it becomes a
+// step of a group, `to_node` puts them in a `:commented` node around it. So a group's comments are
+// always outside its node, and its steps' are inside. An `elif` has no node, so its Branch has such
+// a list too.
 
 part of sh
 
@@ -28,15 +33,9 @@ pub fn Command.comment(take self, text: Str) -> Command fails Problem {
     result.words() == (old self).words() and result.settings() == (old self).settings()
   }
 
-  comment = comment_of(text) else return self
   var commented = take self
-  commented.comments = Box.of(commented.take_comments() + [comment])
+  if comment_of(text) is some(comment) { commented.comments.push(comment) }
   commented
-}
-
-fn Command.take_comments(edit self) -> List<Comment> {
-  boxed = @comments.take() else return []
-  boxed.value
 }
 
 fn comment_of(text: Str) -> Comment? {
@@ -88,7 +87,7 @@ fn with_first_under(take nodes: Nodes, take comments: List<Comment>) -> Nodes {
   var commented = take nodes
 
   // The first node may be large, so a placeholder saves copying it.
-  first = replace(edit commented[0], :simple(Command { program: any_text() }))
+  first = replace(edit commented[0], :simple(SimpleCommand { program: any_text() }))
   commented[0] = first.under(comments)
   commented
 }

@@ -110,11 +110,11 @@ fn named_branches(branches: [Branch], stem: Str) -> List<Branch> {
   named
 }
 
-fn Command.named(self, stem: Str) -> Command {
+fn SimpleCommand.named(self, stem: Str) -> SimpleCommand {
   claim Tree.simple(result.settings(), result.words())
     == named_tree(:simple(@settings(), @words()), stem)
 
-  Command {
+  SimpleCommand {
     environment: @environment.map(setting => setting.named(stem)),
     program: @program.named(stem),
     arguments: @arguments.map(argument => argument.named(stem)),

@@ -478,7 +478,7 @@ fn Writer.make_room_for(edit self, next: Str) {
   @text.add(" \\\n{"  ".repeat(@indent)} ")
 }
 
-fn Writer.write_command(edit self, simple: Command) {
+fn Writer.write_command(edit self, simple: SimpleCommand) {
   proved require is_ready(@text)
 
   claim adds(old @text, setting_tokens(simple.settings()) + word_tokens(simple.words()), @text)

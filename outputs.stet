@@ -95,7 +95,7 @@ fn read_unless_failed() -> Node {
   claim result.tree() == reading_tree()
 
   // In a UTF-8 locale, bash joins two lines if the first ends with part of a character.
-  read_line = Node.simple(Command {
+  read_line = Node.simple(SimpleCommand {
     environment: [
       Assignment { name: "IFS", value: word_of(:literal("")) },
       Assignment { name: "LC_ALL", value: word_of(:literal("C")) },
@@ -108,7 +108,7 @@ fn read_unless_failed() -> Node {
 }
 
 fn has_succeeded() -> Node {
-  :simple(Command {
+  :simple(SimpleCommand {
     program: word_of(:literal("test")),
     arguments: [word_of(:last_status), word_of(:literal("=")), word_of(:literal("0"))],
   })
@@ -132,7 +132,7 @@ fn on_helper(program: LiteralText, option: LiteralText) -> Script {
   claim result.tree() == on_helper_tree(program, option)
 
   arguments = [word_of(:literal(option)), word_of(:helper(1))].list()
-  Script { node: :simple(Command { program: word_of(:literal(program)), arguments }) }
+  Script { node: :simple(SimpleCommand { program: word_of(:literal(program)), arguments }) }
 }
 
 fn plain_command(texts: [LiteralText]) -> Node {
@@ -141,7 +141,7 @@ fn plain_command(texts: [LiteralText]) -> Node {
   claim result.tree() == Tree.simple([], texts.map(text => literally(text)))
 
   arguments = texts[1..].map(text => word_of(:literal(text)))
-  :simple(Command { program: word_of(:literal(texts[0])), arguments })
+  :simple(SimpleCommand { program: word_of(:literal(texts[0])), arguments })
 }
 
 fn word_of(take part: Part) -> Word {
@@ -183,7 +183,7 @@ fn Part.move_output(edit self, edit sources: List<Node>) {
 }
 
 // Returns the commands whose output this used.
-fn Command.take_outputs(edit self) -> List<Node> {
+fn SimpleCommand.take_outputs(edit self) -> List<Node> {
   spec settings = (old self).settings()
   spec words = (old self).words()
   spec in_values = outputs_in_all(values_of(settings))
@@ -254,5 +254,8 @@ fn Runnable.to_node(take self) -> Node {
 fn fail_with(take status: Part) -> Node {
   claim result.tree() == Tree.subshell(:simple([], [literally("exit"), (old status).items()]))
 
-  :subshell(:simple(Command { program: word_of(:literal("exit")), arguments: [word_of(status)] }))
+  :subshell(:simple(SimpleCommand {
+    program: word_of(:literal("exit")),
+    arguments: [word_of(status)],
+  }))
 }

@@ -243,7 +243,7 @@ proof fn scans_redirection(text: [u8], descriptor: Descriptor) {
   scans_operator(text, duplicator)
 }
 
-proof fn harmless_has_no_line_break(simple: Command) {
+proof fn harmless_has_no_line_break(simple: SimpleCommand) {
   require simple.is_harmless()
 
   claim not simple.unquoted().has('\n')
