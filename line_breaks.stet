@@ -33,30 +33,6 @@ fn in_eval(text: Str) -> Text {
   "eval {argument}"
 }
 
-fn in_turn(first: Str, second: Str) -> Text {
-  proved require is_open_list(first), is_open_list(second)
-
-  claim parse(first) is some(a)
-    and parse(second) is some(b)
-    and parse(result) == join(:semicolon, a, b)
-  claim is_open_list(result) and result.has('\n') == (first.has('\n') or second.has('\n'))
-  claim if is_printable(first) and is_printable(second) { is_printable(result) }
-
-  proof parses_in_turn(first, second)
-  "{first}; {second}"
-}
-
-// The text of a step that a line adds to what was built.
-fn text_of(step: Node) -> Text {
-  claim parse(result) == step.tree() and is_open_list(result)
-  claim is_printable(result) and not result.has('\n')
-
-  var writer = Writer { layout: :line }
-  writer.write_whole(step)
-  if writer.text.has('\n') { panic("only the user's literals have line breaks") }
-  writer.text
-}
-
 fn save_status(name: VariableName) -> Node {
   claim result.tree() == saving_status(name)
 

@@ -15,6 +15,7 @@ part outputs
 part helpers
 part comments
 part layout
+part lines
 part line_breaks
 part seam
 part meaning
