@@ -1,4 +1,10 @@
-// Finishes a line, once the Writer has written its commands.
+// Finishes a line. It begins as a Draft, and then takes one of three forms:
+//
+//     rm a b # why              short: it fits in 4,095 bytes, whether it's pasted or nested
+//     { rm a"`  `" b; } # why   long: it's to be pasted, and a terminal may drop a stretch of it
+//     { rm a b; } # why         long and nested: it's an argument of another command
+//
+// line_breaks.stet has the eval that a draft may need, and seam.stet has a long line's backquotes.
 
 part of sh
 
@@ -13,50 +19,50 @@ pub fn Runnable.line(self) -> Text {
   claim passed_on(result) == result or runs_nothing(passed_on(result))
   claim every end in 4096..=result.size { runs_nothing(passed_on_resuming(result, end)) }
   claim is_printable(result) and not result.has('\n')
-  claim result.size > 4095 or result == @nested_line()
+  claim result.size > 4095 or result == @nested_line().text
   claim if @to_script().harmless_command() is some(simple) and simple.unquoted().size <= 4095 {
     result == simple.unquoted()
   }
 
   script = @to_script()
   var draft = script.draft()
-  if draft.commands.size + draft.ending.size <= max_pasted_size {
-    proof parses_with_ending(draft.commands, draft.ending)
-    return draft.commands + draft.ending
-  }
+  if draft.is_short() { return draft.short_line() }
 
-  // What's in an eval is all written with printf already.
+  // A literal that could close the seam has to be written with printf, so that it can be escaped.
+  // What's in an eval is all written that way already.
   if not draft.is_in_eval and could_close_seam(draft.commands) { draft = script.draft(:long_line) }
-  if with_seam(in_braces(draft.commands, draft.ending)) is some(line) { return line }
-
-  // Nothing before the cut can hold the seam, so a step that does nothing is put first.
-  padded = in_turn(text_of(plain_command([":", "padding"])), draft.commands)
-  with_seam(in_braces(padded, draft.ending)) else panic("an argument can hold the seam")
+  draft.long_line()
 }
 
-// The line that's passed to another shell. It isn't pasted by itself, so it has no seam.
-internal fn Runnable.nested_line(self) -> Text {
-  spec tree = with_names(@to_script().tree(), @to_script().helper_stem())
-  claim runs(result, tree) and runs_just(result, tree)
-  claim is_printable(result) and not result.has('\n')
-  claim passed_on(result) == result or runs_nothing(passed_on(result))
-  claim if @to_script().harmless_command() is some(simple) {
+// `layers` counts the levels of commands that are nested in `text`.
+internal data NestedLine { text: Text, layers: Size }
+
+// The line that `as_word` passes to another shell.
+internal fn Runnable.nested_line(take self) -> NestedLine {
+  spec script = (old self).to_script()
+  spec tree = with_names(script.tree(), script.helper_stem())
+  claim runs(result.text, tree) and runs_just(result.text, tree)
+  claim is_printable(result.text) and not result.text.has('\n')
+  claim passed_on(result.text) == result.text or runs_nothing(passed_on(result.text))
+  claim if script.harmless_command() is some(simple) {
     words = simple.unquoted()
-    result == if passed_on(words) == words { words } else { `{ ` + words + "; }" }
+    result.text == if passed_on(words) == words { words } else { `{ ` + words + "; }" }
   }
 
   draft = @to_script().draft()
-  closed_after_cut(draft.commands, draft.ending)
+  NestedLine {
+    layers: draft.layers,
+    text: if draft.is_short() { draft.short_line() } else { draft.long_nested_line() },
+  }
 }
 
 // A line, before its size is dealt with. `ending` has its comments.
-data Draft { commands: Text, ending: Text, layers: Size, is_in_eval: Bool }
+type Draft { commands: Text, ending: Text, layers: Size, is_in_eval: Bool }
+  claim is_open_list(@commands) and is_printable(@commands) and not @commands.has('\n')
+  claim is_line_ending(@ending) and is_printable(@ending)
 
 fn Script.draft(self, layout: Layout = :line) -> Draft {
   claim runs_just(result.commands, with_names(@tree(), @helper_stem()))
-    and is_open_list(result.commands)
-  claim is_printable(result.commands) and not result.commands.has('\n')
-  claim is_printable(result.ending) and is_line_ending(result.ending)
   claim if @harmless_command() is some(simple) {
     result.commands == simple.unquoted() and result.ending.is_empty()
   } by {
@@ -74,27 +80,49 @@ fn Script.draft(self, layout: Layout = :line) -> Draft {
   }
 }
 
-// A shell runs nothing in braces until it has read the closing one.
-fn closed_after_cut(take line: Text, ending: Str) -> Text {
-  proved require is_open_list(line), not line.has('\n'), is_line_ending(ending)
+fn Draft.is_short(self) -> Bool { @commands.size + @ending.size <= max_pasted_size }
 
-  claim parse(result) == parse(old line) and not result.has('\n')
-  claim passed_on(result) == result or runs_nothing(passed_on(result))
-  claim if is_printable(old line) and is_printable(ending) { is_printable(result) }
+// A terminal passes all of this on, so it needs no defense.
+fn Draft.short_line(take self) -> Text {
+  claim parse(result) == parse(old @commands) and is_printable(result) and not result.has('\n')
 
-  if line.size + ending.size <= max_pasted_size {
-    proof parses_with_ending(line, ending)
-    return line + ending
+  proof parses_with_ending(@commands, @ending)
+  @commands + @ending
+}
+
+// The seam is what keeps this from running if it loses a stretch. Braces alone wouldn't, since the
+// closing one may still arrive. They're a second defense if its end is lost.
+fn Draft.long_line(self) -> Text {
+  claim every tree: Tree {
+    if runs_just(@commands, tree) { runs(result, tree) }
   }
+
+  claim is_all_or_nothing(result) and is_printable(result) and not result.has('\n')
+
+  if with_seam(in_braces(@commands, @ending)) is some(line) { return line }
+
+  // Nothing before the cut can hold the seam, so a step that does nothing is put first.
+  padded = in_turn(text_of(plain_command([":", "padding"])), @commands)
+  with_seam(in_braces(padded, @ending)) else panic("an argument can hold the seam")
+}
+
+// This isn't pasted by itself, so it has no seam: that of the outermost line covers it. It only has
+// the braces, which were every long line's defense before there were seams. They stay because
+// callers already get this text, and because `as_word` may be given to a program that types it
+// into a terminal. If it loses its end there, it runs nothing.
+fn Draft.long_nested_line(take self) -> Text {
+  claim parse(result) == parse(old @commands) and is_printable(result) and not result.has('\n')
+  claim runs_nothing(passed_on(result))
 
   // Comments can only follow the closing brace, so blanks push that past the cut if need be.
   before_cut = max_pasted_size - `{ `.size
-  padding = " ".repeat(max(before_cut - line.size, 0))
-  proof parses_with_padding(line, padding)
-  proof cut_in_braces_runs_nothing(line.bytes + padding, before_cut)
-  in_braces(line + padding, ending)
+  blanks = " ".repeat(max(before_cut - @commands.size, 0))
+  proof parses_with_padding(@commands, blanks)
+  proof cut_in_braces_runs_nothing(@commands.bytes + blanks, before_cut)
+  in_braces(@commands + blanks, @ending)
 }
 
+// A shell runs nothing in braces until it has read the closing one.
 fn in_braces(commands: Str, ending: Str) -> Text {
   proved require is_open_list(commands), is_line_ending(ending)
 

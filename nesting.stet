@@ -5,11 +5,10 @@ part of sh
 // Returns this one's line as a literal word, for a program that hands it to a shell, as `su -c`
 // does. Its variables and wildcards expand in that shell, and not in any that it passes through.
 pub fn Runnable.as_word(take self) -> Word {
-  claim result.items() == literally((old self).nested_line())
+  claim result.items() == literally((old self).nested_line().text)
 
-  draft = @to_script().draft()
-  line = closed_after_cut(draft.commands, draft.ending)
-  Word { parts: [:literal(line)], layers: draft.layers + 1 }
+  NestedLine { text, layers } = @nested_line()
+  Word { parts: [:literal(text)], layers: layers + 1 }
 }
 
 // Runs this in a new `sh`, which is started by `runner` if there is one, as in
@@ -20,7 +19,7 @@ pub fn Runnable.as_word(take self) -> Word {
 pub fn Runnable.in_shell(take self, runner: [Text] = [], arguments: [Word] = []) -> Script
     fails Problem {
   spec shell_words = runner.map(text => literally(text))
-    + [literally("sh"), literally("-c"), literally((old self).nested_line())]
+    + [literally("sh"), literally("-c"), literally((old self).nested_line().text)]
   spec parameters = if arguments.is_empty() {
     []
   } else {
@@ -49,7 +48,7 @@ pub fn Runnable.over_ssh(take self, destination: any Argument, options: [Text] =
   claim if succeeds {
     words = [literally("ssh")]
       + options.map(text => literally(text))
-      + [literally("--"), destination.to_word().items(), literally((old self).nested_line())]
+      + [literally("--"), destination.to_word().items(), literally((old self).nested_line().text)]
     result.tree() == simple_tree([], words) and result.outputs() == outputs_in_all(words)
   }
 

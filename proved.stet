@@ -64,9 +64,9 @@ pub fn line_through(script: sh.Script, layers: [Layer]) -> Text fails sh.Problem
   claim fails == layers.any(layer => layer.texts().any(text => text.has(0)))
   claim if succeeds and parse(script.script()) is some(tree) { reaches(result, layers, tree) }
 
-  var nested = script, line = script.line(), inner = script.nested_line()
+  var nested = script, line = script.line(), inner = script.nested_line().text
   for at, layer in layers {
-    invariant inner == nested.nested_line()
+    invariant inner == nested.nested_line().text
 
     // This is the induction on the number of layers.
     invariant if parse(script.script()) is some(tree) {
@@ -75,7 +75,7 @@ pub fn line_through(script: sh.Script, layers: [Layer]) -> Text fails sh.Problem
 
     nested = through(nested, layer)
     line = nested.line()
-    inner = nested.nested_line()
+    inner = nested.nested_line().text
   }
 
   line
@@ -83,7 +83,9 @@ pub fn line_through(script: sh.Script, layers: [Layer]) -> Text fails sh.Problem
 
 fn through(take script: sh.Script, layer: Layer) -> sh.Script fails sh.Problem {
   claim fails == layer.texts().any(text => text.has(0))
-  claim if succeeds { result.is_just(layer.passing((old script).nested_line())) }
+  claim if succeeds {
+    result.is_just(layer.passing((old script).nested_line().text))
+  }
 
   match layer {
     :shell(runner) => script.in_shell(runner)
@@ -101,7 +103,7 @@ pub proof fn harmless_words_stay_unquoted(program: Text, arguments: [Text]) {
     words.size > 4095 or line == words
   }
 
-  claim if sh.command(program, arguments) returns built and built.nested_line() returns line {
-    line == if words.size <= 4095 { words } else { `{ ` + words + "; }" }
+  claim if sh.command(program, arguments) returns built and built.nested_line() returns nested {
+    nested.text == if words.size <= 4095 { words } else { `{ ` + words + "; }" }
   }
 }
