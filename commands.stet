@@ -142,6 +142,32 @@ spec fn Script.harmless_command(self) -> SimpleCommand? {
   if @comments.is_empty() and @sources.is_empty() and simple.is_harmless() { simple } else { none }
 }
 
+// The whole of this, with its outputs taken first and its own comments above those. It's then no
+// longer one command, so a later redirection covers the outputs too.
+fn Runnable.to_node(take self) -> Node {
+  claim result.tree() == (old self).to_script().tree()
+
+  Script { comments, sources, node } = @to_script()
+  spec outputs = trees_of(sources)
+  var captures: Node? = none
+  for at, source in take sources {
+    invariant optional_tree(captures) == captures_of(outputs[..at])
+
+    capture = Node.capture(:helper(at + 1), source)
+    captures = if take captures is some(earlier) {
+      chain(earlier, :and_then, capture)
+    } else {
+      capture
+    }
+  }
+
+  condition = take captures else return node.under(comments)
+
+  // `set -e` ignores a failure in a condition, as it does before an &&, so a subshell repeats it.
+  // In a trap, dash would give a bare `exit` the status from before the trap.
+  Node.conditional([Branch { condition, body: node }], fail_with(:last_status)).under(comments)
+}
+
 // Long pipelines and chains are kept as lists, so their length doesn't deepen any recursion.
 type Node =
   | simple(SimpleCommand)

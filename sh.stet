@@ -12,6 +12,8 @@ part commands
 part redirections
 part nesting
 part outputs
+part loops
+part own_steps
 part helpers
 part comments
 part layout
