@@ -154,11 +154,7 @@ fn Runnable.to_node(take self) -> Node {
     invariant optional_tree(captures) == captures_of(outputs[..at])
 
     capture = Node.capture(:helper(at + 1), source)
-    captures = if take captures is some(earlier) {
-      chain(earlier, :and_then, capture)
-    } else {
-      capture
-    }
+    captures = if take captures is some(earlier) { earlier.and_then(capture) } else { capture }
   }
 
   condition = take captures else return node.under(comments)
@@ -260,7 +256,7 @@ pub fn Runnable.and_then(take self, take next: any Runnable) -> Script {
     == join(:and_then, (old self).to_script().tree(), (old next).to_script().tree())
   claim result.outputs().is_empty()
 
-  Script { node: chain(@to_node(), :and_then, next.to_node()) }
+  Script { node: @to_node().and_then(next.to_node()) }
 }
 
 // Runs `next` if this fails.
@@ -269,7 +265,7 @@ pub fn Runnable.or_else(take self, take next: any Runnable) -> Script {
     == join(:or_else, (old self).to_script().tree(), (old next).to_script().tree())
   claim result.outputs().is_empty()
 
-  Script { node: chain(@to_node(), :or_else, next.to_node()) }
+  Script { node: @to_node().or_else(next.to_node()) }
 }
 
 // Runs `next` after this, whether or not this succeeds.
@@ -278,11 +274,7 @@ pub fn Runnable.then(take self, take next: any Runnable) -> Script {
     == join(:semicolon, (old self).to_script().tree(), (old next).to_script().tree())
   claim result.outputs().is_empty()
 
-  var steps = steps_of(@to_node())
-  later = steps_of(next.to_node())
-  proof joins_lists(:semicolon, steps, later)
-  steps.append(later)
-  Script { node: :sequence(steps) }
+  Script { node: @to_node().then(next.to_node()) }
 }
 
 // Runs each of `steps` in turn, whether or not the one before succeeded.
@@ -297,7 +289,7 @@ pub fn sequence<T: Runnable>(steps: [T]) -> Script {
   claim result.outputs().is_empty()
 
   // A shell rejects an empty block.
-  if steps.is_empty() { return Script { node: plain_command(["true"]) } }
+  if steps.is_empty() { return Script { node: own_command("true") } }
 
   var script = Script { node: steps[0].to_node() }
   for at, step in steps[1..] {
@@ -383,6 +375,19 @@ fn steps_of(take node: Node) -> List<Node> {
     other => [other]
   }
 }
+
+fn Node.then(take self, take next: Node) -> Node {
+  claim result.tree() == join(:semicolon, (old self).tree(), (old next).tree())
+
+  var steps = steps_of(self)
+  later = steps_of(next)
+  proof joins_lists(:semicolon, steps, later)
+  steps.append(later)
+  :sequence(steps)
+}
+
+fn Node.and_then(take self, take next: Node) -> Node { chain(self, :and_then, next) }
+fn Node.or_else(take self, take next: Node) -> Node { chain(self, :or_else, next) }
 
 // && and || have the same precedence and group from the left. So any chain on the left can be
 // continued, but one on the right can only be merged if it has no other operator.

@@ -36,7 +36,7 @@ fn in_eval(text: Str) -> Text {
 fn save_status(name: VariableName) -> Node {
   claim result.tree() == saving_status(name)
 
-  :assignment(Assignment { name, value: word_of(:last_status) })
+  :assignment(own_assignment(name, :last_status))
 }
 
 // Ends with the status that was saved. bash may give up on an eval before it gets that far, as it
@@ -44,8 +44,7 @@ fn save_status(name: VariableName) -> Node {
 fn end_unheeded(name: VariableName) -> Node {
   claim result.tree() == ending_unheeded(name)
 
-  ending = chain(has_succeeded(), :and_then, fail_with(:variable(name)))
-  chain(ending, :and_then, plain_command(["true"]))
+  has_succeeded().and_then(fail_with(:variable(name))).and_then(own_command("true"))
 }
 
 // Whether this can end with a failure that doesn't stop a shell under `set -e`.

@@ -102,7 +102,7 @@ fn Draft.long_line(self) -> Text {
   if with_seam(in_braces(@commands, @ending)) is some(line) { return line }
 
   // Nothing before the cut can hold the seam, so a step that does nothing is put first.
-  padded = in_turn(text_of(plain_command([":", "padding"])), @commands)
+  padded = in_turn(text_of(own_command(":", [:literal("padding")])), @commands)
   with_seam(in_braces(padded, @ending)) else panic("an argument can hold the seam")
 }
 

@@ -1,4 +1,16 @@
-// A command's output, used a line at a time.
+// A command's output, used a line at a time. A loop is always this text:
+//
+//     (
+//       _output_1=$( SOURCE ) &&
+//         exec </dev/null &&
+//         { trap '' PIPE; printf '%s\n' "$_output_1" 2>/dev/null || true; } |
+//           while test "$?" = 0 && IFS='' LC_ALL=C read -r _output_1; do
+//             if test -n "$_output_1"; then NAME="$_output_1"; BODY; fi </dev/null
+//           done
+//     )
+//
+// One helper holds the whole output, and then each line. `read` can't be given NAME itself, which
+// might be IFS or LC_ALL.
 
 part of sh
 
@@ -24,28 +36,25 @@ pub fn for_each_line(name: Str, take source: any Runnable, take body: any Runnab
 
   if not is_variable_name(name) { fail Problem.invalid_variable_name }
 
-  // One helper holds the whole output, and then each line. `read` can't be given `name` itself,
-  // which might be IFS or LC_ALL.
-  rounds = Script { node: :while_loop(read_unless_failed(), round(name, body.to_script())) }
-  feeding = print_lines().pipe(rounds)
+  capture = Node.capture(:helper(1), source.to_node())
 
   // If dash thinks that the input is closed, it closes the pipe when the first round ends.
-  open_input = Script { node: :redirected(plain_command(["exec"]), [no_input()]) }
+  open_input = Node.redirected(own_command("exec"), [no_input()])
+  rounds = Node.while_loop(read_unless_failed(), round(name, body.to_node()))
+  feeding = Node.pipeline([print_lines(), rounds])
 
   // An && will do here, since `set -e` sees the subshell fail.
-  capture = Script { node: :capture(:helper(1), source.to_node()) }
-  capture.and_then(open_input).and_then(feeding).in_subshell()
+  Script { node: :subshell(capture.and_then(open_input).and_then(feeding)) }
 }
 
 // A loop that ends early leaves this with no reader, and that mustn't show, even under `pipefail`.
 // It's a stage of its own, so the body doesn't get its trap.
-fn print_lines() -> Script {
+fn print_lines() -> Node {
   claim result.tree() == printing_tree()
 
-  ignore_signal = Script { node: plain_command(["trap", "", "PIPE"]) }
-  no_errors = Redirection { descriptor: 2, target: :write_file(word_of(:literal("/dev/null"))) }
-  print = Node.redirected(on_helper("printf", `%s\n`).node, [no_errors])
-  ignore_signal.then(Script { node: chain(print, :or_else, plain_command(["true"])) })
+  ignore_signal = own_command("trap", [:literal(""), :literal("PIPE")])
+  print = Node.redirected(own_command("printf", [:literal(`%s\n`), :helper(1)]), [no_errors()])
+  ignore_signal.then(print.or_else(own_command("true")))
 }
 
 // The body's status is tested here, since `set -e` would be ignored in a body that's before an ||.
@@ -54,24 +63,20 @@ fn read_unless_failed() -> Node {
   claim result.tree() == reading_tree()
 
   // In a UTF-8 locale, bash joins two lines if the first ends with part of a character.
-  read_line = Node.simple(SimpleCommand {
-    environment: [
-      Assignment { name: "IFS", value: word_of(:literal("")) },
-      Assignment { name: "LC_ALL", value: word_of(:literal("C")) },
-    ],
-    program: word_of(:literal("read")),
-    arguments: [word_of(:literal("-r")), word_of(:helper_name(1))],
-  })
+  read_line = own_command("read", [:literal("-r"), :helper_name(1)], environment: [
+    own_assignment("IFS", :literal("")),
+    own_assignment("LC_ALL", :literal("C")),
+  ])
 
-  chain(has_succeeded(), :and_then, read_line)
+  has_succeeded().and_then(read_line)
 }
 
-fn round(name: VariableName, take body: Script) -> Node {
+fn round(name: VariableName, take body: Node) -> Node {
   claim result.tree() == round_tree(name, (old body).tree())
 
-  setting = Script { node: :assignment(Assignment { name, value: word_of(:helper(1)) }) }
-  unless_empty = Node.conditional([branch(on_helper("test", "-n"), setting.then(body))], none)
-  :redirected(unless_empty, [no_input()])
+  has_text = own_command("test", [:literal("-n"), :helper(1)])
+  steps = Node.assignment(own_assignment(name, :helper(1))).then(body)
+  :redirected(:conditional([Branch { condition: has_text, body: steps }], none), [no_input()])
 }
 
 fn no_input() -> Redirection {
@@ -80,9 +85,6 @@ fn no_input() -> Redirection {
   Redirection { descriptor: 0, target: :read_file(word_of(:literal("/dev/null"))) }
 }
 
-fn on_helper(program: LiteralText, option: LiteralText) -> Script {
-  claim result.tree() == on_helper_tree(program, option)
-
-  arguments = [word_of(:literal(option)), word_of(:helper(1))].list()
-  Script { node: :simple(SimpleCommand { program: word_of(:literal(program)), arguments }) }
+fn no_errors() -> Redirection {
+  Redirection { descriptor: 2, target: :write_file(word_of(:literal("/dev/null"))) }
 }
