@@ -93,7 +93,7 @@ fn a_pasted_comment_reaches_the_history(folder: Path, texts: [Text]) {
     .flat_map(text => {
       step = show([text])
       groups = [
-        step.to_script(),
+        (copy step).to_script(),
         step.negated().in_shell(),
         command(":").arg(output_of(step)).negated(),
       ]
