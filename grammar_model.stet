@@ -32,8 +32,12 @@ pub spec fn parse(text: [u8]) -> Tree? {
   if end.inside is :top { end.finished() } else { none }
 }
 
-// Whether a shell finds `tree` in `line`, or an eval that does just the same. A step that does
-// nothing may come first.
+// Whether a shell finds `tree` in `line`, or an eval that does just the same.
+pub spec fn runs_without_padding(line: [u8], tree: Tree) -> Bool {
+  parse(line) is some(found) and steps_run(operands(:semicolon, found), tree)
+}
+
+// The same, except that the step `: padding`, which does nothing, may come first.
 pub spec fn runs(line: [u8], tree: Tree) -> Bool {
   opaque
 
@@ -44,7 +48,7 @@ pub spec fn runs(line: [u8], tree: Tree) -> Bool {
       and steps_run(steps[1..], tree))
 }
 
-pub spec fn steps_run(steps: [Tree], tree: Tree) -> Bool {
+spec fn steps_run(steps: [Tree], tree: Tree) -> Bool {
   steps == operands(:semicolon, tree) or match steps {
     // `set -e` takes an eval for one command, so it would stop after a failure that it should
     // ignore.

@@ -8,7 +8,9 @@ fn without_line_breaks(take text: Text, may_go_on: Bool) -> Text {
   proved require is_printable(text), is_open_list(text)
   proved require parse(text) is some(tree) and may_go_on == can_fail_unheeded(tree)
 
-  claim parse(old text) is some(tree) and runs_just(result, tree) and is_open_list(result)
+  claim parse(old text) is some(tree)
+    and runs_without_padding(result, tree)
+    and is_open_list(result)
   claim is_printable(result) and not result.has('\n')
   claim if not (old text).has('\n') { result == old text }
 

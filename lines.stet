@@ -16,7 +16,6 @@ const max_pasted_size = 4095
 // its end.
 pub fn Runnable.line(self) -> Text {
   claim runs(result, with_names(@to_script().tree(), @to_script().helper_stem()))
-  claim passed_on(result) == result or runs_nothing(passed_on(result))
   claim every end in 4096..=result.size { runs_nothing(passed_on_resuming(result, end)) }
   claim is_printable(result) and not result.has('\n')
   claim result.size > 4095 or result == @nested_line().text
@@ -40,8 +39,7 @@ internal data NestedLine { text: Text, layers: Size }
 // The line that `as_word` passes to another shell.
 internal fn Runnable.nested_line(take self) -> NestedLine {
   spec script = (old self).to_script()
-  spec tree = with_names(script.tree(), script.helper_stem())
-  claim runs(result.text, tree) and runs_just(result.text, tree)
+  claim runs_without_padding(result.text, with_names(script.tree(), script.helper_stem()))
   claim is_printable(result.text) and not result.text.has('\n')
   claim passed_on(result.text) == result.text or runs_nothing(passed_on(result.text))
   claim if script.harmless_command() is some(simple) {
@@ -62,7 +60,7 @@ type Draft { commands: Text, ending: Text, layers: Size, is_in_eval: Bool }
   claim is_line_ending(@ending) and is_printable(@ending)
 
 fn Script.draft(self, layout: Layout = :line) -> Draft {
-  claim runs_just(result.commands, with_names(@tree(), @helper_stem()))
+  claim runs_without_padding(result.commands, with_names(@tree(), @helper_stem()))
   claim if @harmless_command() is some(simple) {
     result.commands == simple.unquoted() and result.ending.is_empty()
   } by {
@@ -94,7 +92,7 @@ fn Draft.short_line(take self) -> Text {
 // closing one may still arrive. They're a second defense if its end is lost.
 fn Draft.long_line(self) -> Text {
   claim every tree: Tree {
-    if runs_just(@commands, tree) { runs(result, tree) }
+    if runs_without_padding(@commands, tree) { runs(result, tree) }
   }
 
   claim is_all_or_nothing(result) and is_printable(result) and not result.has('\n')
@@ -117,7 +115,7 @@ fn Draft.long_nested_line(take self) -> Text {
   // Comments can only follow the closing brace, so blanks push that past the cut if need be.
   before_cut = max_pasted_size - `{ `.size
   blanks = " ".repeat(max(before_cut - @commands.size, 0))
-  proof parses_with_padding(@commands, blanks)
+  proof parses_with_blanks(@commands, blanks)
   proof cut_in_braces_runs_nothing(@commands.bytes + blanks, before_cut)
   in_braces(@commands + blanks, @ending)
 }

@@ -20,6 +20,10 @@ pub proof fn literals_arrive_unchanged(program: Text, arguments: [Text]) {
   claim if sh.command(program, arguments) returns built and built.script() returns script {
     parse(script) == literal_command(texts)
   }
+
+  if sh.command(program, arguments) returns built {
+    prove built.to_script().is_just(literal_command(texts))
+  }
 }
 
 // Whatever a comment says, a shell finds just the command that it's on.
@@ -75,7 +79,7 @@ pub fn line_through(script: sh.Script, layers: [Layer]) -> Text fails sh.Problem
 
     nested = through(nested, layer)
     line = nested.line()
-    inner = nested.nested_line().text
+    inner = (copy nested).nested_line().text
   }
 
   line

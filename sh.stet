@@ -33,8 +33,8 @@ part proofs/seam
 import ./escapes
 import ./grammar_model {
   Arm, Inside, Level, Redirect, Tree, ending_unheeded, evaluated, follow, is_in_backquotes, join,
-  nest, operands, parse, read_all, read_token, reads_in_turn, runs, runs_nothing, saving_status,
-  steps_run, with_redirects,
+  nest, operands, parse, read_all, read_token, reads_in_turn, runs, runs_nothing,
+  runs_without_padding, saving_status, with_redirects,
 }
 import ./quoting { Position, is_harmless }
 import ./set_e_model { can_fail_unheeded, heeds }

@@ -35,7 +35,7 @@ proof fn parses_with_ending(text: [u8], ending: [u8]) {
   if ending.size > 0 { scans_comment(text + " ", ending[2..]) }
 }
 
-proof fn parses_with_padding(text: [u8], blanks: [u8]) {
+proof fn parses_with_blanks(text: [u8], blanks: [u8]) {
   require is_open_list(text), every byte in blanks { byte == ' ' }
 
   claim is_open_list(text + blanks) and parse(text + blanks) == parse(text)

@@ -2,11 +2,6 @@
 
 part of sh
 
-// Whether `line` runs `tree`, with no padding step before it.
-spec fn runs_just(line: [u8], tree: Tree) -> Bool {
-  parse(line) is some(found) and steps_run(operands(:semicolon, found), tree)
-}
-
 proof fn scans_after_steps(steps: [u8], text: [u8]) {
   require is_between_tokens(steps), tokens_in(steps).last() == semicolon()
   require is_valid_so_far(scan(text))

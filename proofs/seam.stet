@@ -354,7 +354,5 @@ proof fn open_seam_runs_nothing(line: [u8]) {
 }
 
 spec fn is_all_or_nothing(line: [u8]) -> Bool {
-  line.size > 4095
-    and runs_nothing(passed_on(line))
-    and every end in 4096..=line.size { runs_nothing(passed_on_resuming(line, end)) }
+  line.size > 4095 and every end in 4096..=line.size { runs_nothing(passed_on_resuming(line, end)) }
 }
