@@ -27,7 +27,8 @@ part proofs/merging
 part proofs/cutting
 part proofs/helpers
 part proofs/comments
-part proofs/line_breaks
+part proofs/semicolons
+part proofs/set_e
 part proofs/seam
 
 import ./escapes

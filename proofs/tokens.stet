@@ -1,4 +1,4 @@
-// The tokens that the Writer produces for a node, in either layout. They're a step between the text
+// The tokens that the Writer produces for a node, in any layout. They're a step between the text
 // and the commands that a shell finds in it, so no public claim depends on their being right.
 
 part of sh
