@@ -165,28 +165,6 @@ proof fn parse_alike(first: [u8], second: [u8]) {
   stay_alike(scan(first), scan(second), ' ')
 }
 
-// Nothing ends a word while the model of a word can still read it.
-proof fn scans_more_of_word(text: [u8], source: [u8], more: [u8]) {
-  require scan(text).partial == :word(source), mode_after(:unquoted, source + more) != :unknown
-  decreases more.size
-
-  claim scan(text + more) == Scan { ..scan(text), partial: :word(source + more) }
-
-  if more.size > 0 {
-    earlier = more[..more.size - 1]
-    scans_more_of_word(text, source, earlier)
-    if token_model.awaits_capture(source + earlier) { is_no_capture(source + earlier) }
-  }
-}
-
-proof fn is_no_capture(source: [u8]) {
-  claim if token_model.awaits_capture(source) { mode_after(:unquoted, source) == :unknown }
-
-  if token_model.awaits_capture(source) {
-    shell_model.reads_plainly(:unquoted, source[..source.size - 1])
-  }
-}
-
 proof fn scans_more_of_comment(text: [u8], more: [u8]) {
   require scan(text).partial is :comment, not more.has('\n')
   decreases more.size
@@ -276,8 +254,8 @@ proof fn scans_seam(text: [u8], context: Context, opening: Str, blanks: [u8], cl
     reads_seam(mode_after(:unquoted, source), context, opening, blanks, closing)
     shell_model.reads_in_turn(:unquoted, source, open)
     shell_model.reads_in_turn(:unquoted, source, seam)
-    scans_more_of_word(text, source, open)
-    scans_more_of_word(text, source, seam)
+    scans_part_of_word(text, source, open)
+    scans_part_of_word(text, source, seam)
     stays_settled(scan(text).tokens, source, seam)
   }
 }
@@ -320,7 +298,7 @@ proof fn scans_escape(text: [u8], plain: Scan, context: Context, byte: u8, escap
     is_quoted(b)
     reads_escape(mode_after(:unquoted, a), byte, escape)
     shell_model.reads_in_turn(:unquoted, a, escape)
-    scans_more_of_word(text, a, escape)
+    scans_part_of_word(text, a, escape)
     keeps_opening(a, escape)
     keeps_opening(b, [byte])
     is_no_capture(a + escape)

@@ -153,17 +153,29 @@ proof fn scans_continued_line(text: [u8], indent: [u8]) {
 // A word can begin after a blank or straight after an operator.
 spec fn may_begin_word(text: [u8]) -> Bool { scan(text).partial is :nothing | :operator(_) }
 
-// Nothing ends a word while the model of a word can still read it.
-proof fn scans_part_of_word(text: [u8], source: [u8]) {
-  require may_begin_word(text), source.size > 0, mode_after(:unquoted, source) != :unknown
-  decreases source.size
+// Nothing ends a word while the model of a word can still read it. `begun` is as much of the word
+// as `text` ends with, which may be none of it.
+proof fn scans_part_of_word(text: [u8], begun: [u8], more: [u8]) {
+  require scan(text).partial == :word(begun)
+    or (begun.is_empty() and may_begin_word(text) and more.size > 0)
+  require mode_after(:unquoted, begun + more) != :unknown
+  decreases more.size
 
-  claim scan(text + source) == Scan { tokens: tokens_in(text), partial: :word(source) }
+  spec tokens = if may_begin_word(text) { tokens_in(text) } else { scan(text).tokens }
+  claim scan(text + more) == Scan { tokens, partial: :word(begun + more) }
 
-  earlier = source[..source.size - 1]
-  if source.size > 1 { scans_part_of_word(text, earlier) }
-  if token_model.awaits_capture(earlier) {
-    shell_model.reads_plainly(:unquoted, earlier[..earlier.size - 1])
+  if more.size > 1 or (more.size == 1 and not may_begin_word(text)) {
+    earlier = more[..more.size - 1]
+    scans_part_of_word(text, begun, earlier)
+    is_no_capture(begun + earlier)
+  }
+}
+
+proof fn is_no_capture(source: [u8]) {
+  claim if token_model.awaits_capture(source) { mode_after(:unquoted, source) == :unknown }
+
+  if token_model.awaits_capture(source) {
+    shell_model.reads_plainly(:unquoted, source[..source.size - 1])
   }
 }
 
@@ -172,7 +184,7 @@ proof fn scans_word(text: [u8], source: [u8]) {
 
   claim adds(text, [word_token(tokens_in(text), source)], text + source)
 
-  scans_part_of_word(text, source)
+  scans_part_of_word(text, [], source)
 }
 
 proof fn scans_keyword(text: [u8], keyword: [u8]) {
@@ -201,7 +213,7 @@ proof fn scans_capture(text: [u8], name: [u8]) {
   claim adds(text, [Token.open_capture(:parameter(name))], text + name + "=$(")
 
   shell_model.reads_plainly(:unquoted, name + "=")
-  scans_part_of_word(text, name + "=")
+  scans_part_of_word(text, [], name + "=")
   prove scan(text + name + "=$") == Scan { tokens: tokens_in(text), partial: :word(name + "=$") }
 }
 
