@@ -1,12 +1,9 @@
-// Checks that a pasted line runs whole or not at all. A Linux terminal passes on only the first
-// 4,095 bytes of a line, unless a line editor is reading them as they come. If one starts to read
-// during the paste, the line goes on from there, with its middle missing.
+// Checks that a pasted line runs whole or not at all.
 
 import io
 import sh { Runnable }
-import ./support/shells { Outcome, Shell }
-
-const max_line_size = 4095
+import ./support/shells { Shell }
+import ./support/terminal { expect_nothing_runs, max_line_size }
 
 fn main() {
   for shell in shells.installed() {
@@ -201,18 +198,6 @@ fn touch(count: Size) -> sh.Script {
 
 fn numbered(prefix: Str, digits: Size, count: Size) -> List<Text> {
   List.filled_by(count, number => "{prefix}{number.zero_pad(digits)}")
-}
-
-// Gives `setup` and then the cut line to the shell, which mustn't print or make anything. If
-// there's an `end`, the line goes on from there.
-fn expect_nothing_runs(shell: Shell, line: Str, folder: Path, setup: Str = "", end: Int? = none) {
-  before = io.list_names(folder)
-  arrived = concat([line.bytes[..max_line_size], line.bytes[(end else line.size)..]])
-  actual = shell.run([], folder, input: concat([setup, arrived, "\n"]))
-
-  // Both dash and bash end with 2 after a syntax error, which each words in its own way.
-  shell.expect_outcome(line, actual, Outcome { status: 2, output: "", errors: actual.errors })
-  expect_names(folder, before)
 }
 
 fn expect_names(folder: Path, expected: [Text]) {

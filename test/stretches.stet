@@ -6,8 +6,7 @@ import random
 import sh { Runnable, command, output_of, variable }
 import ./support/samples { mixture, show }
 import ./support/shells { Outcome, Shell }
-
-const max_line_size = 4095
+import ./support/terminal { expect_nothing_runs, expect_pasted, max_line_size }
 
 // An empty argument and an odd IFS show whether a word is still expanded as it was. The last line
 // gives bash's history a backquote.
@@ -35,7 +34,7 @@ fn the_cut_can_fall_in_any_token(shell: Shell, edit rng: random.Rng, folder: Pat
   expected = run_as_script(shell, every_token(), folder)
   for shift in 0..=every_token().line().size {
     line = command(":", ["a".repeat(max_line_size - shift)]).then(every_token()).line()
-    expect_outcome(shell, line.bytes, folder, expected.status, expected.output)
+    expect_pasted(shell, line.bytes, folder, setup, expected.status, expected.output)
     lose_a_stretch(shell, line, edit rng, folder)
   }
 }
@@ -91,7 +90,7 @@ fn random_step(edit rng: random.Rng) -> sh.Script {
 fn check(shell: Shell, script: sh.Script, losses: Size, edit rng: random.Rng, folder: Path) {
   line = script.line()
   expected = run_as_script(shell, script, folder)
-  expect_outcome(shell, line.bytes, folder, expected.status, expected.output)
+  expect_pasted(shell, line.bytes, folder, setup, expected.status, expected.output)
   for _ in 0..losses { lose_a_stretch(shell, line, edit rng, folder) }
 }
 
@@ -101,17 +100,6 @@ fn run_as_script(shell: Shell, script: sh.Script, folder: Path) -> Outcome {
   outcome
 }
 
-// Both dash and bash end with 2 if their input ends while they're waiting for more.
 fn lose_a_stretch(shell: Shell, line: Str, edit rng: random.Rng, folder: Path) {
-  end = rng.between(max_line_size + 1, line.size)
-  expect_outcome(shell, concat([line.bytes[..max_line_size], line.bytes[end..]]), folder, 2, "")
-}
-
-// Prompts and syntax errors go to standard error, so that isn't compared.
-fn expect_outcome(shell: Shell, line: [u8], folder: Path, status: Int, output: Str) {
-  before = io.list_names(folder)
-  actual = shell.run([], folder, input: concat([setup, line, "\n"]))
-  shown = line[max_line_size - 100..].utf8_lossy()
-  shell.expect_outcome(shown, actual, Outcome { status, output, errors: actual.errors })
-  if io.list_names(folder) != before { panic("a file was made by {shown}") }
+  expect_nothing_runs(shell, line, folder, setup, end: rng.between(max_line_size + 1, line.size))
 }
