@@ -3,6 +3,7 @@
 
 import sh { Runnable, command, variable }
 import ./support/shells { Shell }
+import ./support/steps { echo_variable }
 
 fn main() {
   for shell in shells.installed() {
@@ -62,7 +63,7 @@ fn bodies() -> List<sh.Script> {
     // This shows whether the body's programs ignore SIGPIPE.
     command("sh", ["-c", "kill -s PIPE $$; exit 4"]).to_script(),
   ]
-  endings.map(ending => command("echo").arg(variable("x")).then(sh.if_then(is_third, ending)))
+  endings.map(ending => echo_variable("x").then(sh.if_then(is_third, ending)))
 }
 
 fn compare(shell: Shell, around: Str, source: sh.Script, body: sh.Script) {

@@ -3,6 +3,7 @@
 import sh { Runnable, command, for_each_line, variable }
 import ./support/samples { awkward_texts, show, shown }
 import ./support/shells { Shell }
+import ./support/steps { echo_variable }
 
 fn main() {
   for shell in shells.installed() {
@@ -22,7 +23,6 @@ fn main() {
 }
 
 fn print_lines(lines: [Text]) -> sh.Command { command("printf", [`%s\n`]).args(lines) }
-fn echo(name: Str) -> sh.Command { command("echo").arg(variable(name)) }
 
 fn the_body_gets_each_line_and_no_input(shell: Shell) {
   body = command("cat").then(command("printf", ["[%s]"]).arg(variable("h")))
@@ -54,7 +54,7 @@ fn any_line_arrives_unchanged(shell: Shell) {
 }
 
 fn the_first_failure_ends_the_loop(shell: Shell) {
-  body = echo("x").then(command("test").arg(variable("x")).args(["!=", "b"]))
+  body = echo_variable("x").then(command("test").arg(variable("x")).args(["!=", "b"]))
   failing = print_lines(["a"]).then(command("exit", ["3"]))
   for (source, printed, status) in [
     (print_lines(["a", "b", "c"]).to_script(), "a\nb\n", 1),
@@ -70,7 +70,7 @@ fn the_first_failure_ends_the_loop(shell: Shell) {
     )
   }
 
-  stop = echo("x").then(command("exit").arg(variable("x")).in_subshell())
+  stop = echo_variable("x").then(command("exit").arg(variable("x")).in_subshell())
   script = for_each_line("x", print_lines(["0", "7", "8"]), stop)
   shell.expect_run(script, "0\n7\n", status: 7)
 
@@ -83,11 +83,18 @@ fn the_first_failure_ends_the_loop(shell: Shell) {
 
 fn only_the_body_decides_whether_to_go_on(shell: Shell) {
   lines = print_lines(["a", "b", "c"])
-  shell.expect_run(command("false").then(for_each_line("x", lines, echo("x"))), "a\nb\nc\n")
+  shell.expect_run(
+    command("false").then(for_each_line("x", lines, echo_variable("x"))),
+    "a\nb\nc\n",
+  )
 
   is_wanted = command("test").arg(variable("x")).args(["!=", "b"])
   for (word, printed) in [("continue", "a\nc\n"), ("break", "a\n")] {
-    script = for_each_line("x", copy lines, (copy is_wanted).or_else(command(word)).then(echo("x")))
+    script = for_each_line(
+      "x",
+      copy lines,
+      (copy is_wanted).or_else(command(word)).then(echo_variable("x")),
+    )
     shell.expect_run(script, printed)
     shell.with_e().expect_run(script, printed)
   }
@@ -102,13 +109,13 @@ fn changes_last_until_the_loop_ends(shell: Shell) {
   body = command("cd")
     .arg(variable("x"))
     .then(sh.assign("n", variable("n").plus(variable("x"))))
-    .then(echo("n"))
-  script = for_each_line("x", echo("x").then(print_lines(["b"])), body)
+    .then(echo_variable("n"))
+  script = for_each_line("x", echo_variable("x").then(print_lines(["b"])), body)
   shell.expect_run(script, "0a\n0ab\n0 a\na\n", "mkdir -p a/b; n=0 x=a", report: "echo $n $x; ls")
 }
 
 fn the_body_keeps_my_locale_and_separators(shell: Shell) {
-  body = command("printenv", ["LC_ALL"]).then(echo("IFS"))
+  body = command("printenv", ["LC_ALL"]).then(echo_variable("IFS"))
   script = for_each_line("x", command("seq", ["1"]), body)
   shell.expect_run(script, "C.UTF-8\n:\n", setup: "export LC_ALL=C.UTF-8; IFS=:")
 }
@@ -124,7 +131,7 @@ fn any_name_can_be_the_variable(shell: Shell) {
 }
 
 fn a_loop_is_a_command_like_any_other(shell: Shell) {
-  pair = command("echo").arg(variable("x").plus(sh.output_of(echo("y"))))
+  pair = command("echo").arg(variable("x").plus(sh.output_of(echo_variable("y"))))
   pairs = for_each_line("x", command("cat"), for_each_line("y", print_lines(["1", "2"]), pair))
   piped = print_lines(["a", "b"]).pipe(pairs)
   expected = "a1\na2\nb1\nb2\n"
@@ -134,7 +141,7 @@ fn a_loop_is_a_command_like_any_other(shell: Shell) {
     ".\n{expected}",
     report: "echo .; cat log",
   )
-  shell.expect_run(for_each_line("x", piped, echo("x")), expected)
+  shell.expect_run(for_each_line("x", piped, echo_variable("x")), expected)
   shell.expect_run(command("echo").arg(sh.output_of(piped)), expected)
   shell.expect_run(piped.in_shell().in_shell().in_shell().in_shell().negated(), expected, status: 1)
 }
@@ -142,9 +149,13 @@ fn a_loop_is_a_command_like_any_other(shell: Shell) {
 // This is more than a pipe holds, or than a program can be given as an argument.
 fn a_large_output_is_read_to_its_end(shell: Shell) {
   numbers = command("seq", ["30000"])
-  last = for_each_line("x", numbers, echo("x")).pipe(command("tail", ["-n", "1"]))
+  last = for_each_line("x", numbers, echo_variable("x")).pipe(command("tail", ["-n", "1"]))
   shell.expect_run(last, "30000\n")
-  shell.expect_run(for_each_line("x", numbers, echo("x").then(command("false"))), "1\n", status: 1)
+  shell.expect_run(
+    for_each_line("x", numbers, echo_variable("x").then(command("false"))),
+    "1\n",
+    status: 1,
+  )
 }
 
 fn a_large_output_can_be_left_unread(shell: Shell) {
@@ -164,12 +175,12 @@ fn a_large_output_can_be_left_unread(shell: Shell) {
 }
 
 fn only_the_source_needs_the_input(shell: Shell) {
-  count = for_each_line("x", command("seq", ["3"]), echo("x"))
+  count = for_each_line("x", command("seq", ["3"]), echo_variable("x"))
   shell.expect_run(count, "1\n2\n3\n", setup: "exec <&-")
   for text in [count.line(), count.script()] {
     shell.expect_output("count() \{\n{text}\n}; count <&-", ".", "1\n2\n3\n")
   }
 
   setup = `printf 'a\nb\n' >in; exec <in`
-  shell.expect_run(for_each_line("x", command("cat"), echo("x")), "a\nb\n", setup)
+  shell.expect_run(for_each_line("x", command("cat"), echo_variable("x")), "a\nb\n", setup)
 }

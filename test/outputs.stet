@@ -3,6 +3,7 @@
 import sh { Runnable, command, output_of }
 import ./support/samples { awkward_texts, show, shown }
 import ./support/shells { Shell }
+import ./support/steps { echo }
 
 fn main() {
   for shell in shells.installed() {
@@ -21,7 +22,6 @@ fn main() {
 }
 
 fn cat(path: any sh.Argument) -> sh.Command { command("cat").arg(path) }
-fn echo(text: any sh.Argument) -> sh.Command { command("echo").arg(text) }
 fn bracketed(word: sh.Word) -> sh.Command { command("printf", ["[%s]"]).arg(word) }
 
 fn output_is_one_word_of_data(shell: Shell) {

@@ -3,6 +3,7 @@
 
 import sh { Runnable, command, output_of, sequence, variable }
 import ./support/shells { Shell }
+import ./support/steps { echo, echo_variable, failed_output }
 
 // A shell that stops runs no report, so this lists its folder as it ends.
 const list_on_exit = "trap ls EXIT"
@@ -23,11 +24,7 @@ fn main() {
 }
 
 fn set_e() -> sh.Script { command("set", ["-e"]).to_script() }
-fn echo(text: Str) -> sh.Script { command("echo", [text]).to_script() }
-
-fn failed_output() -> sh.Script {
-  command("echo").arg(output_of(command("exit", ["3"]))).to_script()
-}
+fn echo_failed_output() -> sh.Command { echo(failed_output()) }
 
 fn nothing_is_removed_if_the_link_is_missing(shell: Shell) {
   script = set_e()
@@ -39,9 +36,9 @@ fn nothing_is_removed_if_the_link_is_missing(shell: Shell) {
 
 fn the_shell_can_be_started_with_e(shell: Shell) {
   for first in [
-    command("true").and_then(failed_output()),
-    sh.if_then(command("true"), failed_output()),
-    failed_output().redirect([sh.output_to("log")]),
+    command("true").and_then(echo_failed_output()),
+    sh.if_then(command("true"), echo_failed_output()),
+    echo_failed_output().redirect([sh.output_to("log")]),
   ] {
     script = first.then(echo("after"))
     shell.with_e().expect_run(script, "", list_on_exit, status: 3)
@@ -55,24 +52,23 @@ fn the_shell_can_be_started_with_e(shell: Shell) {
 fn a_failure_that_is_tested_stops_nothing(shell: Shell) {
   script = sequence([
     set_e(),
-    failed_output().or_else(echo("or")),
-    failed_output().and_then(echo("and")),
-    failed_output().negated(),
-    sh.if_else(failed_output(), echo("yes"), echo("no")),
-    echo("end"),
+    echo_failed_output().or_else(echo("or")),
+    echo_failed_output().and_then(echo("and")),
+    echo_failed_output().negated(),
+    sh.if_else(echo_failed_output(), echo("yes"), echo("no")),
+    echo("end").to_script(),
   ])
   shell.expect_run(script, "or\nno\nend\n")
 }
 
 fn a_group_stops_when_its_path_is_an_output(shell: Shell) {
   group = echo("one").then(command("false")).then(echo("two"))
-  script =
-    sequence([set_e(), group.redirect([sh.output_to(output_of(echo("log")))]), echo("after")])
+  script = set_e().then(group.redirect([sh.output_to(output_of(echo("log")))])).then(echo("after"))
   shell.expect_run(script, "log: one\n", setup: `trap 'sed "s/^/log: /" log' EXIT`, status: 1)
 }
 
 fn a_failed_output_keeps_its_status_in_a_trap(shell: Shell) {
-  trapped = command("trap").arg(failed_output().then(echo("after")).as_word()).arg("EXIT")
+  trapped = command("trap").arg(echo_failed_output().then(echo("after")).as_word()).arg("EXIT")
   shell.with_e().expect_run(trapped, "", status: 3)
 }
 
@@ -81,7 +77,6 @@ fn for_each_of(lines: [Text], body: any Runnable) -> sh.Script {
 }
 
 fn is_folder() -> sh.Command { command("test", ["-d"]).arg(variable("d")) }
-fn echo_line() -> sh.Command { command("echo").arg(variable("d")) }
 
 fn a_failed_step_ends_the_loop_and_the_shell(shell: Shell) {
   body = is_folder().then(command("echo", ["cleaning"]).arg(variable("d")))
@@ -93,7 +88,7 @@ fn a_failed_step_ends_the_loop_and_the_shell(shell: Shell) {
 }
 
 fn a_failed_output_ends_the_loop(shell: Shell) {
-  body = echo_line().then(failed_output()).then(echo("rest"))
+  body = echo_variable("d").then(echo_failed_output()).then(echo("rest"))
   steps = for_each_of(["a", "b"], body).then(echo("after"))
   shell.expect_run(set_e().then(steps), "a\n", status: 3)
   shell.expect_run(steps, "a\nrest\nb\nrest\nafter\n")
@@ -102,10 +97,10 @@ fn a_failed_output_ends_the_loop(shell: Shell) {
 fn a_loop_that_is_tested_ignores_set_e(shell: Shell) {
   for (body, printed) in [
     (is_folder().to_script(), "failed\nafter\n"),
-    (is_folder().then(echo_line()), "a\nb\nc\nafter\n"),
+    (is_folder().then(echo_variable("d")), "a\nb\nc\nafter\n"),
   ] {
     tested = for_each_of(["a", "b", "c"], body).or_else(echo("failed"))
-    shell.expect_run(sequence([set_e(), tested, echo("after")]), printed, setup: "mkdir a c")
+    shell.expect_run(set_e().then(tested).then(echo("after")), printed, setup: "mkdir a c")
   }
 }
 

@@ -4,8 +4,9 @@
 
 import random
 import sh { Runnable, command, output_of }
-import ./support/places { Place, echo, failed_output, put }
+import ./support/places { Place, put }
 import ./support/shells { Shell }
+import ./support/steps { echo, failed_output }
 
 data Twins { built: sh.Script, plain: sh.Script }
 

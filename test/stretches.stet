@@ -6,6 +6,7 @@ import random
 import sh { Runnable, command, output_of, variable }
 import ./support/samples { mixture, show }
 import ./support/shells { Outcome, Shell }
+import ./support/steps { echo, failed_output }
 import ./support/terminal { expect_nothing_runs, expect_pasted, max_line_size }
 
 // An empty argument and an odd IFS show whether a word is still expanded as it was. The last line
@@ -41,7 +42,7 @@ fn the_cut_can_fall_in_any_token(shell: Shell, edit rng: random.Rng, folder: Pat
 
 fn every_token() -> sh.Script {
   words = [sh.all_arguments(), variable("n"), sh.any_text().plus(".log"), sh.literal("")]
-  failing = command("echo").arg(output_of(command("exit", ["3"])))
+  failing = echo(failed_output())
   sh.sequence([
     sh.assign("n", "a/b"),
     show(["it's", "é`", "\t"]).args(words).redirect([sh.errors_to_output()]),

@@ -1,6 +1,7 @@
 // The places where a script can be in a larger one, which decide whether `set -e` applies to it.
 
 import sh { Runnable, command, output_of }
+import ./steps { echo, failed_output }
 
 pub type Place =
   | before_and
@@ -49,6 +50,3 @@ pub fn put(take a: sh.Script, place: Place) -> sh.Script {
     :loop_body => sh.for_each_line("v", command("seq", ["2"]), a)
   }
 }
-
-pub fn echo(word: any sh.Argument) -> sh.Command { command("echo").arg(word) }
-pub fn failed_output() -> sh.Word { output_of(command("exit", ["3"])) }
