@@ -8,6 +8,7 @@
 import io
 import random
 import sh { Runnable }
+import ./support/fake_ssh
 import ./support/shells { Outcome, Shell }
 
 // A step passes on its input, and reports on both streams how many steps its shell has run. So the
@@ -19,7 +20,6 @@ import ./support/shells { Outcome, Shell }
 const define_step = `
   trap '' PIPE
   count=0
-  ssh() { shift 2; sh -c "$*"; }
   step() {
     count=$((count + 1))
     while read -r line; do echo "$1 read $line" 2>/dev/null; done
@@ -138,7 +138,7 @@ fn compare(shell: Shell, sample: Sample, folder: Path) {
 // The stages of a pipeline run at the same time, so the lines are sorted.
 fn observe(shell: Shell, text: Str, folder: Path, functions: Str = "") -> Outcome {
   // A nested shell finds the definitions in its environment.
-  definitions = "{define_step}\n{functions}"
+  definitions = "{fake_ssh.as_function()}{define_step}\n{functions}"
   start = `export definitions="$1"; eval "$1"; unset v; : >log`
   report = `echo status $? count $count v $v; while read -r line; do echo "log $line"; done <log`
   outcome = shell.run(["-c", "{start}\n{text}\n{report}", "sh", definitions], folder)

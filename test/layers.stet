@@ -3,24 +3,15 @@
 import io
 import random
 import sh { Runnable }
+import ./support/fake_ssh
 import ./support/samples { mixture, show, shown }
 import ./support/shells { Shell }
-
-// Stands in for ssh. As that does, it joins the words after the destination and gives them to a
-// shell.
-const fake_ssh = `
-  #!/bin/sh
-  while [ "$1" != -- ]; do shift; done
-  shift 2
-  exec sh -c "$*"
-  `
 
 fn main() {
   io.with_temp_folder(folder => {
     shells.add_files(folder)
-    io.save("{folder}/ssh", fake_ssh)
+    fake_ssh.install(folder)
     installed = shells.installed()
-    installed[0].expect_output("chmod +x ssh", folder, "")
     for shell in installed {
       literals_pass_through_layers(shell, installed, folder)
       variables_expand_in_their_own_layer(shell, folder)

@@ -1,6 +1,7 @@
 // Checks what real shells do with a command's output, when it's used as a word.
 
 import sh { Runnable, command, output_of }
+import ./support/fake_ssh
 import ./support/samples { awkward_texts, show, shown }
 import ./support/shells { Shell }
 import ./support/steps { echo }
@@ -78,9 +79,8 @@ fn output_is_taken_in_its_own_layer(shell: Shell) {
   script =
     bracketed(output_of(cat(output_of(cat("which"))))).in_shell().over_ssh(output_of(cat("host")))
 
-  // A folder stands in for the server.
-  setup = `
-    ssh() ( shift; cd "$1" && shift && sh -c "$*" 2>/dev/null )
+  // A folder stands in for the server, whose errors are discarded.
+  setup = fake_ssh.as_function(on_arrival: `cd "$host" && exec 2>/dev/null`) + `
     echo web1 >host
     mkdir web1
     echo '$HOME' >"web1/it's )"'!'

@@ -2,6 +2,7 @@
 
 import io
 import sh { Runnable }
+import ./support/fake_ssh
 import ./support/shells { Shell }
 import ./support/terminal { expect_nothing_runs, max_line_size }
 
@@ -126,7 +127,7 @@ fn only_a_line_with_a_seam_escapes_its_backquotes(shell: Shell) {
 
 fn a_long_line_passes_through_layers(shell: Shell, folder: Path) {
   // A folder stands in for the server.
-  define_ssh = `ssh() { shift; mkdir "$1" && cd "$1" && shift && sh -c "$*"; }` + "\n"
+  define_ssh = fake_ssh.as_function(on_arrival: `mkdir "$host" && cd "$host"`)
   line = touch(400).in_shell().over_ssh("web1").line()
   expect_nothing_runs(shell, line, folder, setup: define_ssh)
   shell.expect_output(define_ssh + line, folder, "")
