@@ -75,15 +75,8 @@ fn no_text_runs_or_hides_a_step(shell: Shell, texts: [Text]) {
 }
 
 fn comments_change_nothing(shell: Shell, sample: Sample) {
-  expected = observe(shell, sample.plain.line())
-  if not expected.errors.is_empty() { panic("the plain twin failed: {sample.plain.line()}") }
-  for text in [sample.commented.line(), sample.commented.script()] {
-    shell.expect_outcome(text, observe(shell, text), expected)
-  }
-}
-
-fn observe(shell: Shell, text: Str) -> Outcome {
-  shell.run(["-c", "{define_step}\n{text}\necho status $?"], ".")
+  texts = [sample.commented.line(), sample.commented.script()]
+  shell.expect_same(texts, twin: sample.plain.line(), setup: define_step)
 }
 
 // bash expands its history before it parses a line, so a ! is only safe if it sees the # there too.

@@ -10,8 +10,8 @@ fn main() {
     for around in surroundings(shell) {
       for source in sources() {
         for body in bodies() {
-          compare(shell, around, source, body)
-          compare(shell.with_e(), around, source, body)
+          does_as_a_plain_for(shell, around, source, body)
+          does_as_a_plain_for(shell.with_e(), around, source, body)
         }
       }
     }
@@ -66,13 +66,9 @@ fn bodies() -> List<sh.Script> {
   endings.map(ending => echo_variable("x").then(sh.if_then(is_third, ending)))
 }
 
-fn compare(shell: Shell, around: Str, source: sh.Script, body: sh.Script) {
+fn does_as_a_plain_for(shell: Shell, around: Str, source: sh.Script, body: sh.Script) {
   round = "\{ {body.line()}; } </dev/null; case $? in 0) ;; *) exit $? ;; esac"
   twin = "( lines=$( {source.line()} ) && for x in $lines; do {round}; done )"
-  report = "\n" + `echo "went on after $?"`
-  expected = shell.run(["-c", around.replace("LOOP", twin) + report], ".")
-  if not expected.errors.is_empty() { panic("the plain twin failed: {twin}") }
-
-  text = around.replace("LOOP", sh.for_each_line("x", source, body).line()) + report
-  shell.expect_outcome(text, shell.run(["-c", text], "."), expected)
+  line = sh.for_each_line("x", source, body).line()
+  shell.expect_same([around.replace("LOOP", line)], twin: around.replace("LOOP", twin))
 }

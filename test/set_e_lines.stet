@@ -10,8 +10,8 @@ fn main() {
   samples = in_every_place(in_every_place(steps_with("a\n")))
     + in_every_place(steps_with(long) + steps_with("{long}\n"))
   for shell in shells.installed() {
-    for script in samples { compare(shell.with_e(), script) }
-    for script in in_every_place(steps_with("a\n")) { compare(shell, script) }
+    for script in samples { line_does_as_script(shell.with_e(), script) }
+    for script in in_every_place(steps_with("a\n")) { line_does_as_script(shell, script) }
   }
 }
 
@@ -24,9 +24,6 @@ fn in_every_place(scripts: [sh.Script]) -> List<sh.Script> {
   scripts.flat_map(script => Place.all.map(place => put(script, place)))
 }
 
-fn compare(shell: Shell, script: sh.Script) {
-  report = `echo "went on after $?"`
-  expected = shell.run(["-c", "{script.script()}{report}"], ".")
-  line = script.line()
-  shell.expect_outcome(line, shell.run(["-c", "{line}\n{report}"], "."), expected)
+fn line_does_as_script(shell: Shell, script: sh.Script) {
+  shell.expect_same([script.line()], twin: script.script())
 }

@@ -17,19 +17,14 @@ fn main() {
     + List.filled_by(100, round => random_twins(edit rng, 3 + round % 3))
   for shell in shells.installed() {
     for twins in samples {
-      compare(shell.with_e(), twins)
-      compare(shell, twins)
+      does_as_ordinary_commands(shell.with_e(), twins)
+      does_as_ordinary_commands(shell, twins)
     }
   }
 }
 
-fn compare(shell: Shell, twins: Twins) {
-  report = `echo "went on after $?"`
-  expected = shell.run(["-c", "{twins.plain.line()}\n{report}"], ".")
-  if not expected.errors.is_empty() { panic("the plain twin failed: {twins.plain.line()}") }
-  for text in [twins.built.line(), twins.built.script()] {
-    shell.expect_outcome(text, shell.run(["-c", "{text}\n{report}"], "."), expected)
-  }
+fn does_as_ordinary_commands(shell: Shell, twins: Twins) {
+  shell.expect_same([twins.built.line(), twins.built.script()], twin: twins.plain.line())
 }
 
 fn failed_command() -> sh.Script { command("sh", ["-c", "exit 3"]).to_script() }

@@ -62,6 +62,18 @@ pub fn Shell.expect_run(
   }
 }
 
+// Ends the test unless each of `texts` does what `twin` does after `setup`: it prints the same, and
+// either stops the shell or lets it go on with the same status. The twin mustn't report an error.
+pub fn Shell.expect_same(self, texts: [Text], twin: Str, setup: Str = "") {
+  expected = @run_and_go_on(setup, twin)
+  if not expected.errors.is_empty() { panic("the twin failed: {twin}\n{expected.errors}") }
+  for text in texts { @expect_outcome(text, @run_and_go_on(setup, text), expected) }
+}
+
+fn Shell.run_and_go_on(self, setup: Str, text: Str) -> Outcome {
+  @run(["-c", "{setup}\n{text}\necho went on after $?"], ".")
+}
+
 pub fn Shell.expect_outcome(self, text: Str, actual: Outcome, expected: Outcome) {
   if actual == expected { return }
   Console.print("{self} ran:\n{text.first_bytes(2000)}")
