@@ -25,19 +25,7 @@ These hold within the limits that README.md lists.
 13. `pipefail`, SIGPIPE and a closed input affect a loop only through my own source and body.
 
 ## Other rules that a user would notice
-- Nesting means passing a command as an argument to another. Using its output isn't nesting, and adds no
-  quotes. There is no way to ask for `~`.
-- A command's outputs are taken in the order that they're written: its `env` values, its program, its
-  arguments and then its paths, from the first `redirect` call to the last.
-- They're all taken before any `redirect` call on that command applies, however many there are. The same
-  goes for the paths of a group that's redirected more than once. They don't see the command's `env`.
-- In a loop's body, `exit` ends just the loop, with the status that it's given. `break` and `continue`
-  work too, though bash takes a negated `continue` for a failure of the body.
-- A body that ends with a failure ends its loop, even if `set -e` overlooks that failure, as in `a && b`.
-  Under `set -e`, the failed loop then stops the shell.
-- A line that has only blanks isn't empty, and a carriage return is part of its line.
-- A loop reads its lines as bytes, with `LC_ALL=C`, and its body keeps your locale. If your own `LC_ALL`
-  names a locale that isn't installed, bash repeats its warning for each line.
+### Words
 - A harmless word has only ASCII letters, digits and `_-./:,+=@%`. One that begins with `=` and goes
   on is quoted, for zsh's sake.
 - A program's name is also quoted if it's a keyword, has `=`, begins with `-` or `+`, or ends with `:`
@@ -48,36 +36,65 @@ These hold within the limits that README.md lists.
 - If a literal ends with a line break, its whole line is written as `eval "$(printf %b '…')"`. If it can
   end with a failure that `set -e` ignores, as `a && b` can, the `eval` saves its status in a helper
   variable, and `test "$?" = 0 && ( exit "$_output_1" ) && true` follows it.
-- A line's 4,095 bytes include its quotes, its escapes, its comments and any `eval`. The braces around a
-  longer one go outside the `eval`, and its comments go after both.
-- A longer line also has a seam, which is two backquotes with only blanks between them. The second is
-  its 4,096th byte. The seam is in an argument, a value or a quoted word, so aliases still apply to every
-  program. It goes at that word's end, unless more than 80 of its bytes are before the cut.
-- If no such word is before the cut, the line begins with the step `: padding`, which holds the seam. So
-  the first of my steps then sees `$?` as 0, as it does in a script.
-- In such a line, a literal is written with `printf` if it has a backquote, or a `!` that no blank or `=`
-  follows. After the seam, those two are shown as `\0140` and `\0041`, even in a comment.
-- A line that's only that long because of its comments is a long line like any other.
-- A nested command that's that long gets the braces, even in a script, but no seam. If the cut would fall
-  in its comments, it's padded with blanks so that the closing brace comes after the cut.
-- The three innermost layers are quoted. Any further ones are written with `printf`, so that a line
-  grows with the square of its depth, and not exponentially. Linux's limit of 128 KiB on an argument
-  is reached at about 100 layers.
-- A nested command is on one line even in a script, so both pass on the same argument.
+- A wildcard that matches nothing is passed as it is, and an unset variable gives an empty word. There is
+  no way to ask for `~`.
+
+### Groups and redirections
+- A step is still the same step after `redirect`. Any other way of combining makes a group, even a
+  `sequence` of one step. An empty `sequence` is `true`.
 - Redirections in one `redirect` call apply from left to right. Those in a later call surround them.
 - A redirected `assign` is put in braces, so the variable isn't set unless its files can be opened.
 - A subshell that's redirected by two calls is `( ( a ) >x ) >y`, since dash would lose `x` in braces.
 - A group, a subshell or an `if` that's redirected and then negated is put in braces, since bash would
   otherwise ignore the `!` when a file can't be opened.
-- A wildcard that matches nothing is passed as it is, and an unset variable gives an empty word.
-- An empty `sequence` is `true`.
 - A script doesn't set `-e`, and its lines are broken at about 80 bytes, but never inside a word
   or a comment.
-- In a comment, a control character, a Unicode line separator or a direction mark is shown as `\n`, `\t`
-  or octal bytes such as `\0033`, in a script as well as in a line. A null byte is refused.
-- A step is still the same step after `redirect`, so its comments go above any braces or outputs that
-  this adds, and a later comment follows them. Any other way of combining makes a group, even a
-  `sequence` of one step.
+
+### Outputs and loops
+- Each use of an output runs in a subshell, when its command is reached. The order is that of the command's
+  `env` values, its program, its arguments and then its paths, from the first `redirect` call to the last.
+  None is taken after one that fails.
+- They're all taken before any `redirect` call on that command applies, however many there are. The same
+  goes for the paths of a group that's redirected more than once. They don't see the command's `env`, but
+  they share a pipe or a group that it's in, with that group's redirections.
+- Helpers are named `_output_1`, `_output_2` and so on. If such a name is anywhere in what I built, even
+  in a literal or a nested command, they're `_output1_1` and so on instead, or else `_output2_1`, and so
+  forth. The line's own comments don't count.
+- In a loop's body, `exit` ends just the loop, with the status that it's given. `break` and `continue`
+  work too, though bash takes a negated `continue` for a failure of the body.
+- A body that ends with a failure ends its loop, even if `set -e` overlooks that failure, as in `a && b`.
+  Under `set -e`, so does any step of it that fails, and the loop is then a failed command like any other.
+- A line that has only blanks isn't empty, and a carriage return is part of its line.
+- A loop reads its lines as bytes, with `LC_ALL=C`, and its body keeps my locale and `IFS`. If my own
+  `LC_ALL` names a locale that isn't installed, bash repeats its warning for each line.
+
+### Nesting
+- Using a command's output isn't nesting, and adds no quotes.
+- The three innermost layers are quoted. Any further ones are written with `printf`, so that a line
+  grows with the square of its depth, and not exponentially.
+- A nested command is on one line even in a script, so both pass on the same argument. If its own line fits
+  in 4,095 bytes, it's exactly that line.
+- A longer one gets the braces, even in a script, but no seam. If the cut would fall in its comments, it's
+  padded with blanks so that the closing brace comes after the cut.
+
+### Long lines
+- A line's 4,095 bytes include its quotes, its escapes, its comments and any `eval`. The braces around a
+  longer one go outside the `eval`, and its comments go after both. A script gets no braces.
+- The seam is in an argument, a value or a quoted word, so aliases still apply to every program. It goes
+  at that word's end, unless more than 80 of its bytes are before the cut.
+- If no such word is before the cut, the line begins with the step `: padding`, which holds the seam. So
+  the first of my steps then sees `$?` as 0, as it does in a script.
+- In a long line, a literal is written with `printf` if it has a backquote, or a `!` that no blank or `=`
+  follows. After the seam, those two are shown as `\0140` and `\0041`, even in a comment.
+
+### Comments
+- A comment's text isn't quoted, and an empty one is the same as none. A control character, a Unicode line
+  separator or a direction mark is shown as `\n`, `\t` or octal bytes such as `\0033`, in a script as well
+  as in a line.
+- Comments come in the order that their steps are written, with a group's before those in it. A line puts
+  `; ` between them. A nested command takes its own with it.
+- A step's comments go above its first output, and above any braces that `redirect` adds. A later comment
+  follows the earlier ones. A `Command` that has one is still a `Command`.
 - In a script, a step with a comment starts a new line, unless it follows a `!`, where the comment goes
   above that line. A group's comment goes above its braces, and that of an `if` that's written as `elif`
   goes above the `elif`.

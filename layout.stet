@@ -9,7 +9,7 @@ const script_width = 80
 // seam.
 type Layout = line | long_line | script
 
-// Returns an indented script that does the same as `line`, and is ready to be saved as a file.
+// Returns an indented script of the same commands as `line`, which is ready to be saved as a file.
 pub fn Runnable.script(self) -> Text {
   claim parse(result) == with_names(@to_script().tree(), @to_script().helper_stem())
   claim is_printable(result)

@@ -242,6 +242,16 @@ test "a nested command is requoted at every layer" {
     == `ssh -p 22 -- web1 'sudo sh -c "rm '\''my file'\''"'`
 }
 
+test "README.md's first example prints what it shows" {
+  logs = literal("/srv/my app/").plus(any_text()).plus(".log")
+  count = command("grep", ["-e", "5 off"]).arg(logs).pipe(command("wc", ["-l"]))
+  as_app = count.in_shell(["sudo", "-u", "app"])
+  expect count.line() == `grep -e '5 off' '/srv/my app/'*.log | wc -l`
+  expect as_app.line() == `sudo -u app sh -c "grep -e '5 off' '/srv/my app/'*.log | wc -l"`
+  expect as_app.over_ssh("web1").line()
+    == `ssh -- web1 'sudo -u app sh -c "grep -e '\''5 off'\'' '\''/srv/my app/'\''*.log | wc -l"'`
+}
+
 test "only the innermost shell expands a nested command" {
   list = command("ls").arg(positional(1).plus(any_text()))
   expect list.in_shell(arguments: [variable("dir")]).line() == `sh -c 'ls "$1"*' sh "$dir"`
