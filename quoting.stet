@@ -1,7 +1,7 @@
 // Writes text so that a POSIX shell reads it back unchanged.
 
 import ./shell_model { is_reserved, items_read, literally, mode_after, stands_for }
-import ./terminal_model { is_printable, joined_is_printable }
+import ./terminal_model { is_printable }
 import ./token_model { is_program_name }
 
 // Where a word stands. The shell gives more spellings a meaning in a command's first word.
@@ -91,7 +91,7 @@ fn double_quoted(text: Str) -> Text {
   }
 
   claim result.size > text.size and result[0] == '"'
-  claim if is_printable(text) { is_printable(result) } by { joined_is_printable("\"", text) }
+  claim if is_printable(text) { is_printable(result) }
 
   "\"{text}\""
 }
